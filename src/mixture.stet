@@ -1,0 +1,118 @@
+// The arithmetic of oily water: how a low and a high estimate of its oil follow it as it's poured,
+// drained and sampled.
+import json { Json }
+import sql { Row }
+
+// The most that one container can hold. It is more than any storage barge does.
+pub const max_liters = 100_000_000
+
+pub type Liters = Int where 0 <= it <= max_liters
+pub type SomeLiters = Int where 1 <= it <= max_liters
+
+// Liters of oil. With four places, a percentage of whole liters needs no rounding.
+pub type Oil = Decimal(4)
+const one_liter: Oil = 1
+
+pub type Percent = Decimal(2) where 0 <= it <= 100
+
+// How much of a liquid is oil, as a range.
+pub data OilContent is Json { low: Percent, high: Percent }
+  where low <= high, "can't have a low that's above its high"
+
+pub const unknown_content = OilContent { low: 0, high: 100 }
+
+pub type Mixture {
+  pub readonly liters: Liters,
+  pub readonly oil_low: Oil,
+  pub readonly oil_high: Oil,
+}
+  claim 0 <= @oil_low <= @oil_high <= one_liter * @liters
+
+pub Mixture is Json
+pub Mixture is Row
+
+pub const empty = Mixture { liters: 0, oil_low: 0, oil_high: 0 }
+
+fn oil_in(liters: Liters, percent: Percent) -> Oil { Oil.units(liters * percent.units) }
+
+pub fn Mixture.new(liters: Liters, content: OilContent) -> Mixture {
+  claim result.liters == liters
+
+  Mixture { liters, oil_low: oil_in(liters, content.low), oil_high: oil_in(liters, content.high) }
+}
+
+// Whether two parts have exactly the liquid and the oil of the whole.
+pub spec fn add_up_to(a: Mixture, b: Mixture, whole: Mixture) -> Bool {
+  a.liters + b.liters == whole.liters
+    and a.oil_low + b.oil_low == whole.oil_low
+    and a.oil_high + b.oil_high == whole.oil_high
+}
+
+pub type Refusal = not_enough_liquid | not_enough_room | not_enough_water
+
+// Returns what a container of this capacity holds once `added` is poured in.
+pub fn Mixture.mixed_with(self, added: Mixture, capacity: Liters) -> Mixture {
+  claim fails == (@liters + added.liters > capacity)
+  claim if succeeds { add_up_to(self, added, result) }
+
+  if @liters + added.liters > capacity { fail Refusal.not_enough_room }
+
+  Mixture {
+    liters: @liters + added.liters,
+    oil_low: @oil_low + added.oil_low,
+    oil_high: @oil_high + added.oil_high,
+  }
+}
+
+fn share(oil: Oil, part: Liters, whole: SomeLiters) -> Oil {
+  require part <= whole
+
+  oil.mul_div(part, whole, :floor) else panic("a share is no more than the whole")
+}
+
+pub data Split { taken: Mixture, left: Mixture }
+
+// Takes some liters out, with their share of the oil. What's rounded off that share stays behind.
+pub fn Mixture.split(self, liters: Liters) -> Split {
+  claim fails == (liters > @liters)
+  claim if succeeds {
+    result.taken.liters == liters and add_up_to(result.taken, result.left, self)
+  }
+
+  claim if succeeds and liters > 0 {
+    result.taken.oil_low.units == @oil_low.units * liters / @liters
+      and result.taken.oil_high.units == @oil_high.units * liters / @liters
+  }
+
+  if liters > @liters { fail Refusal.not_enough_liquid }
+  if liters == 0 { return Split { taken: empty, left: self } }
+
+  oil_low = share(@oil_low, liters, @liters)
+  oil_high = share(@oil_high, liters, @liters)
+  Split {
+    taken: Mixture { liters, oil_low, oil_high },
+    left: Mixture {
+      liters: @liters - liters,
+      oil_low: @oil_low - oil_low,
+      oil_high: @oil_high - oil_high,
+    },
+  }
+}
+
+// Returns what's left once some water is drained off. The high estimate only falls if what's left
+// is too little to hold that much oil.
+pub fn Mixture.drained(self, water: Liters) -> Mixture {
+  // Oil that's known to be there can't be written off as water.
+  claim fails == (one_liter * water > one_liter * @liters - @oil_low)
+  claim if succeeds {
+    result.liters + water == @liters and result.oil_low == @oil_low
+  }
+
+  claim if succeeds { result.oil_high <= @oil_high }
+
+  if water > @liters { fail Refusal.not_enough_liquid }
+  liters = @liters - water
+  if one_liter * liters < @oil_low { fail Refusal.not_enough_water }
+
+  Mixture { liters, oil_low: @oil_low, oil_high: min(@oil_high, one_liter * liters) }
+}

@@ -1,0 +1,34 @@
+const oily_water = Mixture(1000, OilContent { low: 5, high: 12.5 })
+
+expect oily_water == Mixture { liters: 1000, oil_low: 50, oil_high: 125 }
+expect Mixture(1, OilContent { low: 0.01, high: 100 }).oil_low == 0.0001
+
+expect oily_water.split(400).taken == Mixture { liters: 400, oil_low: 20, oil_high: 50 }
+expect oily_water.split(1000) == Split { taken: oily_water, left: empty }
+expect oily_water.split(1001) fails :not_enough_liquid
+expect empty.split(0).taken == empty
+
+expect oily_water.mixed_with(oily_water, 2000).oil_high == 250
+expect oily_water.mixed_with(oily_water, 1999) fails :not_enough_room
+
+expect oily_water.drained(500) == Mixture { liters: 500, oil_low: 50, oil_high: 125 }
+expect oily_water.drained(950) == Mixture { liters: 50, oil_low: 50, oil_high: 50 }
+expect oily_water.drained(951) fails :not_enough_water
+expect oily_water.drained(1001) fails :not_enough_liquid
+
+test "emptying a tank a liter at a time rounds no oil into being, or away" {
+  start = Mixture { liters: 997, oil_low: 0.0333, oil_high: 996.9999 }
+  var from = start, to = empty
+  while from.liters > 0 {
+    parts = from.split(1)
+    from = parts.left
+    to = to.mixed_with(parts.taken, 997)
+  }
+
+  expect to == start
+}
+
+test "the largest container splits without overflow" {
+  parts = Mixture(max_liters, unknown_content).split(max_liters - 1)
+  expect parts.left == Mixture { liters: 1, oil_low: 0, oil_high: 1 }
+}
