@@ -56,3 +56,25 @@ pub Accounts is row_ids.Table {
 pub fn manage_accounts(by: Coordinator) -> sql.Writable<Accounts, sql.Everyone> {
   Accounts.whole().for_staff(by)
 }
+
+pub type Crews {}
+Crews is tables.Shared { name = "crew" }
+
+pub Crews is row_ids.Table {
+  Key = Int
+  fn column() -> row_ids.Column { Crews.whole().ids_in("id") }
+}
+
+pub fn crews() -> sql.Rows<Crews> { Crews.rows().read_only() }
+pub fn manage_crews(_: Coordinator) -> sql.Writable<Crews, sql.Everyone> { Crews.rows() }
+
+pub type Sites {}
+Sites is tables.Shared { name = "site" }
+
+pub Sites is row_ids.Table {
+  Key = Int
+  fn column() -> row_ids.Column { Sites.whole().ids_in("id") }
+}
+
+pub fn sites() -> sql.Rows<Sites> { Sites.rows().read_only() }
+pub fn manage_sites(_: Coordinator) -> sql.Writable<Sites, sql.Everyone> { Sites.rows() }

@@ -1,4 +1,5 @@
 // Coordinators add accounts, and hand out and revoke their tokens.
+import error
 import json { Json }
 import sql { Row }
 import server/auth
@@ -7,8 +8,9 @@ import server/http { Created }
 import server/row
 import server/row_ids { Id }
 import server/verbs { Verbs }
-import ./access { Accounts, Coordinator, Role }
+import ./access { Accounts, Coordinator, Crews, Role, Sites }
 import ./inputs { Name, Paging }
+import ./parties
 
 pub fn add_routes(edit router: http.Router<Text>) {
   router.read("GET /accounts", list_accounts)
@@ -19,16 +21,35 @@ pub fn add_routes(edit router: http.Router<Text>) {
   router.change("DELETE /accounts/:id/token", revoke_token)
 }
 
-data Account is Json, Row { id: Id<Accounts>, name: Text, role: Role }
-data NewAccount is Json { name: Name, role: Role }
+data Account is Json, Row {
+  id: Id<Accounts>,
+  name: Text,
+  role: Role,
+  crew_id: Id<Crews>?,
+  site_id: Id<Sites>?,
+}
+
+data NewAccount is Json { name: Name, role: Role, crew_id: Id<Crews>?, site_id: Id<Sites>? }
 
 fn list_accounts(by: Coordinator, paging: Paging) -> Page<Account> {
   db.page<Account>(access.manage_accounts(by).read_only(), "id", paging.page())
 }
 
 fn add_account(by: Coordinator, edit tx: Tx, new: NewAccount) -> Created<Account> {
+  error.check(
+    (new.role == :crew) == (new.crew_id is not none),
+    "A crew_id goes with the role crew.",
+  )
+  error.check(
+    (new.role == :site) == (new.site_id is not none),
+    "A site_id goes with the role site.",
+  )
+  if new.crew_id is some(id) { _ = parties.find_crew(edit tx, id) }
+  if new.site_id is some(id) { _ = parties.find_site(edit tx, id) }
+
   Created(row.required(tx.execute_one<Account>("""
-    insert into {access.manage_accounts(by)} (name, role) values ({new.name}, {new.role})
+    insert into {access.manage_accounts(by)} (name, role, crew_id, site_id)
+    values ({new.name}, {new.role}, {new.crew_id}, {new.site_id})
     returning *
     """)))
 }

@@ -7,7 +7,7 @@ with Keys, keys.KeyChecks = scene.fake_keys()
 
 test "only coordinators hand out tokens" {
   with_server(() => {
-    expect scene.add_account("ebi", "crew").post("/accounts/2/token", "").status() == 403
+    expect scene.add_crew("Bodo").client.post("/accounts/2/token", "").status() == 403
     expect anonymous().post("/accounts/2/token", "").status() == 401
     expect admin().post("/accounts/3/token", "").status() == 404
   })
@@ -16,9 +16,25 @@ test "only coordinators hand out tokens" {
 test "a token stops working once it's replaced or revoked" {
   method = each("POST", "DELETE")
   with_server(() => {
-    ngozi = scene.add_account("ngozi", "coordinator")
+    ngozi = scene.add_coordinator("ngozi")
     expect ngozi.get("/accounts").text_at("items.1.name") == "ngozi"
     _ = admin().call(method, "/accounts/2/token", "")
     expect ngozi.get("/accounts").status() == 401
+  })
+}
+
+test "an account belongs to the crew or the site that its role needs" {
+  with_server(() => {
+    _ = scene.add_crew("Bodo")
+    for (body, status) in [
+      (`{"name":"ebi","role":"crew","crew_id":1}`, 201),
+      (`{"name":"ebi","role":"crew","crew_id":2}`, 404),
+      (`{"name":"ebi","role":"site","site_id":1}`, 404),
+      (`{"name":"ebi","role":"crew"}`, 400),
+      (`{"name":"ebi","role":"site"}`, 400),
+      (`{"name":"ebi","role":"coordinator","crew_id":1}`, 400),
+    ] {
+      expect admin().post("/accounts", body).status() == status
+    }
   })
 }

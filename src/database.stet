@@ -23,5 +23,20 @@ pub Migrations is db.Schema {
         insert into account (name, role) values ('admin', 'coordinator')
         """,
     ),
+    db.step(
+      "create_crew_and_site",
+      """
+        create table crew (id bigserial primary key, name text not null unique);
+        create table site (
+          id bigserial primary key,
+          name text not null unique,
+          travel_hours bigint not null check (travel_hours > 0));
+        alter table account
+          add column crew_id bigint references crew,
+          add column site_id bigint references site,
+          add check ((role = 'crew') = (crew_id is not null)),
+          add check ((role = 'site') = (site_id is not null))
+        """,
+    ),
   ]
 }

@@ -23,8 +23,28 @@ fn with_token(name: Str, token: Str) -> TestClient {
 
 pub fn admin() -> TestClient { with_token("admin", admin_token) }
 
-pub fn add_account(name: Str, role: Str) -> TestClient {
-  body = json.object().put("name", name).put("role", role).finish()
+fn add_account(name: Str, body: Str) -> TestClient {
   id = admin().post("/accounts", body).int_at("id")
   with_token(name, admin().post("/accounts/{id}/token", "").text_at("token"))
+}
+
+pub fn add_coordinator(name: Str) -> TestClient {
+  add_account(name, json.object().put("name", name).put("role", "coordinator").finish())
+}
+
+// A crew or a site, and someone who works there.
+pub data Party { id: Int, client: TestClient }
+
+pub fn add_crew(name: Str) -> Party {
+  id = admin().post("/crews", json.object().put("name", name).finish()).int_at("id")
+  account = json.object().put("name", name).put("role", "crew").put("crew_id", id).finish()
+  Party { id, client: add_account(name, account) }
+}
+
+// Its loads are due six hours after they leave.
+pub fn add_site(name: Str) -> Party {
+  site = json.object().put("name", name).put("travel_hours", 6).finish()
+  id = admin().post("/sites", site).int_at("id")
+  account = json.object().put("name", name).put("role", "site").put("site_id", id).finish()
+  Party { id, client: add_account(name, account) }
 }
