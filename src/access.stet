@@ -5,9 +5,12 @@ import json { Json }
 import keys
 import sql { Row }
 import server/auth
-import server/http { Staff }
+import server/db { Tx }
+import server/http { SignedIn, Staff }
+import server/row
 import server/row_ids { Id }
 import server/tables
+import server/verbs
 
 // ## Callers
 
@@ -17,6 +20,24 @@ pub Role is Json
 pub Role is Row
 
 pub type Coordinator = Staff<Text>
+
+pub data Account is Row { id: Id<Accounts>, role: Role, crew_id: Id<Crews>?, site_id: Id<Sites>? }
+
+fn account_of(edit tx: Tx, caller: SignedIn<Text>) -> Account {
+  row.required(tx.one<Account>("select * from {Accounts.readable(caller.owner())}"))
+}
+
+// A crew's member or a coordinator.
+pub check Responder { pub account: Account }
+
+pub Responder is verbs.Caller<Text> {
+  checks = ["responder"]
+  role = Int(Role.crew)
+
+  fn admit(take by: SignedIn<Text>, _given: (), edit tx: Tx) -> Responder {
+    Responder { account: account_of(edit tx, by) }
+  }
+}
 
 // The first migration adds this account, which is a coordinator's.
 const admin_id: Str = "1"
@@ -78,3 +99,17 @@ pub Sites is row_ids.Table {
 
 pub fn sites() -> sql.Rows<Sites> { Sites.rows().read_only() }
 pub fn manage_sites(_: Coordinator) -> sql.Writable<Sites, sql.Everyone> { Sites.rows() }
+
+pub type Containers {}
+Containers is tables.Shared { name = "container" }
+
+pub Containers is row_ids.Table {
+  Key = Int
+  fn column() -> row_ids.Column { Containers.whole().ids_in("id") }
+}
+
+pub fn containers() -> sql.Rows<Containers> { Containers.rows().read_only() }
+
+pub fn manage_containers(_: Coordinator) -> sql.Writable<Containers, sql.Everyone> {
+  Containers.rows()
+}

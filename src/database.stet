@@ -38,5 +38,26 @@ pub Migrations is db.Schema {
           add check ((role = 'site') = (site_id is not null))
         """,
     ),
+    db.step(
+      "create_container",
+      """
+        create table container (
+          id bigserial primary key,
+          name text not null unique,
+          kind text not null,
+          crew_id bigint references crew,
+          capacity_liters bigint not null,
+          liters bigint not null default 0,
+          oil_low numeric(18, 4) not null default 0,
+          oil_high numeric(18, 4) not null default 0,
+          is_retired boolean not null default false,
+          constraint only_trucks_have_no_crew check ((kind = 'truck') = (crew_id is null)),
+          constraint oil_within_contents
+            check (0 <= oil_low and oil_low <= oil_high and oil_high <= liters),
+          constraint contents_fit check (liters <= capacity_liters),
+          constraint retired_is_empty check (liters = 0 or not is_retired));
+        create index container_by_crew on container (crew_id, id)
+        """,
+    ),
   ]
 }

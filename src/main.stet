@@ -10,12 +10,14 @@ import server/db { Db }
 import server/http
 import ./access { Role }
 import ./accounts
+import ./containers
 import ./database
 import ./parties
 
 fn add_routes(edit router: http.Router<Text>) {
   accounts.add_routes(edit router)
   parties.add_routes(edit router)
+  containers.add_routes(edit router)
   router.health("/healthz", () => true)
 }
 

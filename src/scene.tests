@@ -3,7 +3,7 @@
 import json
 import keys { FakeKeys }
 import server/db { Schema }
-import server/scenarios { TestClient, as_user }
+import server/scenarios { Reply, TestClient, as_user }
 import server/test_db
 import ./database
 import ./main
@@ -47,4 +47,29 @@ pub fn add_site(name: Str) -> Party {
   id = admin().post("/sites", site).int_at("id")
   account = json.object().put("name", name).put("role", "site").put("site_id", id).finish()
   Party { id, client: add_account(name, account) }
+}
+
+pub fn add_tank(name: Str, crew: Party, capacity: Int) -> Int {
+  body = json.object().put("name", name).put("kind", "tank").put("crew_id", crew.id)
+  admin().post("/containers", body.put("capacity_liters", capacity).finish()).int_at("id")
+}
+
+pub fn add_truck(name: Str, capacity: Int) -> Int {
+  body = json.object().put("name", name).put("kind", "truck")
+  admin().post("/containers", body.put("capacity_liters", capacity).finish()).int_at("id")
+}
+
+pub fn set_retired(container: Int, is_retired: Bool) -> Reply {
+  admin().patch("/containers/{container}", json.object().put("is_retired", is_retired).finish())
+}
+
+// Describes an amount in a reply, as in "1000 L, 50 to 125.5 oil".
+pub fn amount_at(reply: Reply, path: Str) -> Text {
+  low = reply.json_at("{path}.oil_low").without_trailing_zeros()
+  high = reply.json_at("{path}.oil_high").without_trailing_zeros()
+  "{reply.int_at("{path}.liters")} L, {low} to {high} oil"
+}
+
+pub fn contents(container: Int) -> Text {
+  amount_at(admin().get("/containers/{container}"), "contents")
 }
