@@ -39,6 +39,11 @@ pub Responder is verbs.Caller<Text> {
   }
 }
 
+// Whether they may record what happens to a container of this crew's. A truck has no crew.
+pub fn Responder.may_handle(self, owner: Id<Crews>?) -> Bool {
+  @account.role == :coordinator or owner is none or owner == @account.crew_id
+}
+
 // The first migration adds this account, which is a coordinator's.
 const admin_id: Str = "1"
 
@@ -113,3 +118,17 @@ pub fn containers() -> sql.Rows<Containers> { Containers.rows().read_only() }
 pub fn manage_containers(_: Coordinator) -> sql.Writable<Containers, sql.Everyone> {
   Containers.rows()
 }
+
+pub type Entries {}
+Entries is tables.Shared { name = "entry" }
+
+pub Entries is row_ids.Table {
+  Key = Int
+  fn column() -> row_ids.Column { Entries.whole().ids_in("id") }
+}
+
+pub fn entries() -> sql.Rows<Entries> { Entries.rows().read_only() }
+
+// package.stet lets only journal.stet call these two.
+pub fn entries_for_journal() -> sql.Writable<Entries, sql.Everyone> { Entries.rows() }
+pub fn containers_for_journal() -> sql.Writable<Containers, sql.Everyone> { Containers.rows() }

@@ -33,6 +33,12 @@ pub data Container is Json, Row {
   is_retired: Bool,
 }
 
+pub fn Container.check_in_use(self) {
+  if @is_retired {
+    fail error.conflict("That container is retired.", code: "retired")
+  }
+}
+
 pub fn find(edit tx: Tx, id: Id<Containers>) -> Container {
   tx.find<Container>(access.containers(), id)
     else fail error.not_found("There's no such container.")

@@ -1,5 +1,6 @@
 // The tables, and the rules that the database keeps about their rows.
 import server/db
+import server/db_rules
 import server/idempotency_sql
 
 pub type Migrations {}
@@ -59,5 +60,28 @@ pub Migrations is db.Schema {
         create index container_by_crew on container (crew_id, id)
         """,
     ),
+    db.step(
+      "create_entry",
+      """
+        create table entry (
+          id bigserial primary key,
+          kind text not null,
+          ticket text,
+          from_id bigint references container,
+          to_id bigint references container,
+          liters bigint not null check (liters >= 0),
+          oil_low numeric(18, 4) not null,
+          oil_high numeric(18, 4) not null,
+          percent_low numeric(5, 2),
+          percent_high numeric(5, 2),
+          recorded_by bigint not null references account,
+          recorded_at timestamptz not null default now());
+        create unique index ticket_counts_once on entry (coalesce(from_id, to_id), lower(ticket));
+        create index entry_by_source on entry (from_id, id);
+        create index entry_by_target on entry (to_id, id);
+        create index entry_by_kind on entry (kind, id)
+        """,
+    ),
+    db_rules.on_delete("entry_is_kept", "entry", "false"),
   ]
 }

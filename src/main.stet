@@ -12,12 +12,16 @@ import ./access { Role }
 import ./accounts
 import ./containers
 import ./database
+import ./handling
+import ./journal
 import ./parties
 
 fn add_routes(edit router: http.Router<Text>) {
   accounts.add_routes(edit router)
   parties.add_routes(edit router)
   containers.add_routes(edit router)
+  journal.add_routes(edit router)
+  handling.add_routes(edit router)
   router.health("/healthz", () => true)
 }
 

@@ -41,6 +41,27 @@ pub fn Mixture.new(liters: Liters, content: OilContent) -> Mixture {
   Mixture { liters, oil_low: oil_in(liters, content.low), oil_high: oil_in(liters, content.high) }
 }
 
+// A total of mixtures, or the difference between two, so it has no bounds of its own.
+pub data Amount is Json, Row { liters: Int, oil_low: Oil, oil_high: Oil }
+
+pub spec fn differ_by(more: Mixture, less: Mixture, amount: Amount) -> Bool {
+  more.liters == less.liters + amount.liters
+    and more.oil_low == less.oil_low + amount.oil_low
+    and more.oil_high == less.oil_high + amount.oil_high
+}
+
+pub fn Mixture.minus(self, other: Mixture) -> Amount {
+  claim differ_by(self, other, result)
+
+  Amount {
+    liters: @liters - other.liters,
+    oil_low: @oil_low - other.oil_low,
+    oil_high: @oil_high - other.oil_high,
+  }
+}
+
+pub fn Mixture.amount(self) -> Amount { @minus(empty) }
+
 // Whether two parts have exactly the liquid and the oil of the whole.
 pub spec fn add_up_to(a: Mixture, b: Mixture, whole: Mixture) -> Bool {
   a.liters + b.liters == whole.liters

@@ -7,6 +7,7 @@ import server/scenarios { Reply, TestClient, as_user }
 import server/test_db
 import ./database
 import ./main
+import ./mixture { OilContent, Percent }
 
 const admin_token: Str = "the admin's token for tests"
 
@@ -72,4 +73,18 @@ pub fn amount_at(reply: Reply, path: Str) -> Text {
 
 pub fn contents(container: Int) -> Text {
   amount_at(admin().get("/containers/{container}"), "contents")
+}
+
+// Begins a body with a ticket that hasn't been used.
+fn with_ticket() -> json.Writer { json.object().put("ticket", "T{Random.below(1 << 60)}") }
+
+pub fn collect(
+  by: Party,
+  container: Int,
+  liters: Int,
+  percent: (Percent, Percent)? = none,
+) -> Reply {
+  var body = with_ticket().put("liters", liters)
+  if percent is some((low, high)) { body = body.put("oil_percent", OilContent { low, high }) }
+  by.client.post("/containers/{container}/collections", body.finish())
 }

@@ -1,0 +1,119 @@
+// The journal has an entry for everything that happens to the liquid. An entry takes an amount from
+// one container, or gives it to one, or both, and nothing else changes what a container holds.
+import error
+import json { Json }
+import sql { Row }
+import server/db { Page, Tx }
+import server/http
+import server/row
+import server/row_ids { Id }
+import server/verbs { Verbs }
+import ./access { Account, Accounts, Containers, Entries, Responder }
+import ./containers { Container }
+import ./inputs { Paging }
+import ./mixture { Amount, Mixture, OilContent, Percent }
+
+pub fn add_routes(edit router: http.Router<Text>) { router.query("GET /entries", list_entries) }
+
+pub type Kind = collection
+pub Kind is Json
+pub Kind is Row
+
+// The sender's own number for an entry, such as that of a paper slip. A container takes each ticket
+// once, so a record can be sent again, however much later and by whomever.
+pub type Ticket = Text
+  where 1 <= it.size <= 64 and it.bytes.all(byte => byte is '!'..='~'),
+    "must be 1 to 64 ASCII characters, with no spaces"
+
+pub data Entry is Json, Row {
+  id: Id<Entries>,
+  kind: Kind,
+  ticket: Text?,
+  from_id: Id<Containers>?,
+  to_id: Id<Containers>?,
+  amount: Amount,
+  percent_low: Percent?,
+  percent_high: Percent?,
+  recorded_by: Id<Accounts>,
+  recorded_at: Moment,
+}
+
+// A container as it was read, and what it's to hold instead.
+pub data Update { container: Container, contents: Mixture }
+
+pub data Movement { amount: Amount, from: Update? = none, to: Update? = none }
+
+// Whether one container loses just the amount, and another gains just the amount.
+spec fn is_balanced(movement: Movement) -> Bool {
+  Movement { amount, from, to } = movement
+  (if from is some(source) {
+    mixture.differ_by(source.container.contents, source.contents, amount)
+  })
+    and (if to is some(target) {
+      mixture.differ_by(target.contents, target.container.contents, amount)
+    })
+    and (if from is some(source) and to is some(target) {
+      source.container.id != target.container.id
+    })
+}
+
+fn save(edit tx: Tx, update: Update) {
+  changed = Container { ..copy update.container, contents: update.contents }
+  tx.save(access.containers_for_journal(), update.container, changed)
+}
+
+fn apply(edit tx: Tx, movement: Movement) {
+  proved require is_balanced(movement)
+
+  if movement.from is some(source) { save(edit tx, source) }
+  if movement.to is some(target) { save(edit tx, target) }
+}
+
+// What an entry says besides its movement.
+pub data Details { kind: Kind, ticket: Text?, oil_percent: OilContent? = none }
+
+pub fn record(edit tx: Tx, by: Account, details: Details, movement: Movement) -> Entry {
+  proved require is_balanced(movement)
+
+  apply(edit tx, movement)
+  Movement { amount, from, to } = movement
+  row.required(tx.execute_one<Entry>("""
+    insert into {access.entries_for_journal()} (
+      kind, ticket, from_id, to_id, liters, oil_low, oil_high, percent_low, percent_high,
+      recorded_by)
+    values (
+      {details.kind}, {details.ticket}, {from?.container.id}, {to?.container.id},
+      {amount.liters}, {amount.oil_low}, {amount.oil_high},
+      {details.oil_percent?.low}, {details.oil_percent?.high}, {by.id})
+    returning *
+    """))
+}
+
+// Returns the container that a new entry is about, if the caller may add that entry to it.
+pub fn container_for(edit tx: Tx, by: Responder, id: Id<Containers>, ticket: Ticket) -> Container {
+  container = containers.find(edit tx, id)
+  if not by.may_handle(container.crew_id) {
+    fail error.forbidden("That's another crew's container.")
+  }
+
+  // This comes before any look at the contents, which the first try has changed.
+  earlier = tx.one<Int>("""
+    select id from {access.entries()}
+    where coalesce(from_id, to_id) = {id} and lower(ticket) = lower({ticket})
+    """)
+  if earlier is not none {
+    fail error.conflict("This container has an entry with that ticket.", code: "already_recorded")
+  }
+
+  container.check_in_use()
+  container
+}
+
+data Filter is http.Query { container_id: Id<Containers>? = none, kind: Kind? = none }
+
+fn list_entries(_: Responder, edit tx: Tx, filter: Filter, paging: Paging) -> Page<Entry> {
+  var rows = access.entries()
+  if filter.kind is some(kind) { rows = rows.where("kind = {kind}") }
+  if filter.container_id is some(id) { rows = rows.where_any(["from_id = {id}", "to_id = {id}"]) }
+  tx.page<Entry>(rows, "id desc", paging.page())
+}
