@@ -6,11 +6,15 @@ import server/http { Created }
 import server/row_ids { Id }
 import server/verbs { Verbs }
 import ./access { Containers, Responder }
+import ./containers
 import ./journal { Details, Entry, Movement, Ticket, Update }
 import ./mixture { Mixture, OilContent, SomeLiters }
 
 pub fn add_routes(edit router: http.Router<Text>) {
   router.change("POST /containers/:id/collections", record_collection)
+  router.change("POST /containers/:id/transfers", record_transfer)
+  router.change("POST /containers/:id/drains", record_drain)
+  router.change("POST /containers/:id/losses", record_loss)
 }
 
 data Collection is Json { ticket: Ticket, liters: SomeLiters, oil_percent: OilContent? }
@@ -28,8 +32,52 @@ fn record_collection(
   }
 
   details = Details { kind: :collection, ticket: new.ticket, oil_percent: new.oil_percent }
-  movement = Movement { amount: collected.amount(), to: Update { container, contents } }
+  Created(journal.record(edit tx, by.account, details, Movement.into(container, contents)))
+}
+
+data Transfer is Json { ticket: Ticket, to_id: Id<Containers>, liters: SomeLiters }
+
+fn record_transfer(
+  by: Responder,
+  edit tx: Tx,
+  id: Id<Containers>,
+  new: Transfer,
+) -> Created<Entry> {
+  source = journal.container_for(edit tx, by, id, new.ticket)
+  target = containers.find(edit tx, new.to_id)
+  if source.id == target.id { fail error.bad_request("A transfer needs two containers.") }
+  target.check_in_use()
+
+  parts = source.contents.split(new.liters) catch e { fail refused(e) }
+  mixed = target.contents.mixed_with(parts.taken, target.capacity_liters) catch e {
+    fail refused(e)
+  }
+
+  movement = Movement {
+    amount: parts.taken.amount(),
+    from: Update { container: source, contents: parts.left },
+    to: Update { container: target, contents: mixed },
+  }
+
+  details = Details { kind: :transfer, ticket: new.ticket }
   Created(journal.record(edit tx, by.account, details, movement))
+}
+
+data Outflow is Json { ticket: Ticket, liters: SomeLiters }
+
+fn record_drain(by: Responder, edit tx: Tx, id: Id<Containers>, new: Outflow) -> Created<Entry> {
+  container = journal.container_for(edit tx, by, id, new.ticket)
+  left = container.contents.drained(new.liters) catch e { fail refused(e) }
+  details = Details { kind: :drain, ticket: new.ticket }
+  Created(journal.record(edit tx, by.account, details, Movement.out_of(container, left)))
+}
+
+// A leak or a theft, which unlike a drain takes its share of the oil.
+fn record_loss(by: Responder, edit tx: Tx, id: Id<Containers>, new: Outflow) -> Created<Entry> {
+  container = journal.container_for(edit tx, by, id, new.ticket)
+  parts = container.contents.split(new.liters) catch e { fail refused(e) }
+  details = Details { kind: :loss, ticket: new.ticket }
+  Created(journal.record(edit tx, by.account, details, Movement.out_of(container, parts.left)))
 }
 
 fn refused(refusal: mixture.Refusal) -> error.Error {

@@ -15,7 +15,7 @@ import ./mixture { Amount, Mixture, OilContent, Percent }
 
 pub fn add_routes(edit router: http.Router<Text>) { router.query("GET /entries", list_entries) }
 
-pub type Kind = collection
+pub type Kind = collection | transfer | drain | loss
 pub Kind is Json
 pub Kind is Row
 
@@ -43,6 +43,14 @@ pub data Update { container: Container, contents: Mixture }
 
 pub data Movement { amount: Amount, from: Update? = none, to: Update? = none }
 
+pub fn Movement.into(container: Container, contents: Mixture) -> Movement {
+  Movement { amount: contents.minus(container.contents), to: Update { container, contents } }
+}
+
+pub fn Movement.out_of(container: Container, left: Mixture) -> Movement {
+  Movement { amount: container.contents.minus(left), from: Update { container, contents: left } }
+}
+
 // Whether one container loses just the amount, and another gains just the amount.
 spec fn is_balanced(movement: Movement) -> Bool {
   Movement { amount, from, to } = movement
@@ -69,11 +77,23 @@ fn apply(edit tx: Tx, movement: Movement) {
   if movement.to is some(target) { save(edit tx, target) }
 }
 
+// What each kind of entry may do. The totals depend on this, as does counting no oil twice.
+spec fn is_allowed(kind: Kind, movement: Movement) -> Bool {
+  Movement { amount, from, to } = movement
+  match kind {
+    :collection => from is none and to is not none
+    :transfer => from is not none and to is not none
+    :drain | :loss =>
+      from is not none and to is none and amount.oil_low >= 0 and amount.oil_high >= 0
+  }
+}
+
 // What an entry says besides its movement.
 pub data Details { kind: Kind, ticket: Text?, oil_percent: OilContent? = none }
 
 pub fn record(edit tx: Tx, by: Account, details: Details, movement: Movement) -> Entry {
   proved require is_balanced(movement)
+  proved require is_allowed(details.kind, movement)
 
   apply(edit tx, movement)
   Movement { amount, from, to } = movement

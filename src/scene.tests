@@ -88,3 +88,26 @@ pub fn collect(
   if percent is some((low, high)) { body = body.put("oil_percent", OilContent { low, high }) }
   by.client.post("/containers/{container}/collections", body.finish())
 }
+
+pub fn transfer(by: Party, from: Int, to: Int, liters: Int) -> Reply {
+  body = with_ticket().put("to_id", to).put("liters", liters).finish()
+  by.client.post("/containers/{from}/transfers", body)
+}
+
+pub fn drain(by: Party, container: Int, liters: Int) -> Reply {
+  by.client.post("/containers/{container}/drains", with_ticket().put("liters", liters).finish())
+}
+
+pub fn lose(by: Party, container: Int, liters: Int) -> Reply {
+  by.client.post("/containers/{container}/losses", with_ticket().put("liters", liters).finish())
+}
+
+pub data Camp { crew: Party, tank: Int, truck: Int }
+
+// A crew whose 2,000 L tank holds 1,000 L with 50 to 100 L of oil, and an empty 800 L truck.
+pub fn set_up_camp() -> Camp {
+  crew = add_crew("Bodo")
+  tank = add_tank("Tank", crew, 2000)
+  expect collect(crew, tank, 1000, (5, 10)).status() == 201
+  Camp { crew, tank, truck: add_truck("Truck", 800) }
+}
