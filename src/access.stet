@@ -39,6 +39,10 @@ pub Responder is verbs.Caller<Text> {
   }
 }
 
+pub fn as_responder(edit tx: Tx, by: Coordinator) -> Responder {
+  Responder { account: account_of(edit tx, http.caller_of_staff(by)) }
+}
+
 // Whether they may record what happens to a container of this crew's. A truck has no crew.
 pub fn Responder.may_handle(self, owner: Id<Crews>?) -> Bool {
   @account.role == :coordinator or owner is none or owner == @account.crew_id

@@ -39,6 +39,12 @@ pub fn Container.check_in_use(self) {
   }
 }
 
+pub fn Container.check_not_empty(self) {
+  if @contents.liters == 0 {
+    fail error.conflict("That container is empty.", code: "empty")
+  }
+}
+
 pub fn find(edit tx: Tx, id: Id<Containers>) -> Container {
   tx.find<Container>(access.containers(), id)
     else fail error.not_found("There's no such container.")

@@ -15,7 +15,7 @@ import ./mixture { Amount, Mixture, OilContent, Percent }
 
 pub fn add_routes(edit router: http.Router<Text>) { router.query("GET /entries", list_entries) }
 
-pub type Kind = collection | transfer | drain | loss
+pub type Kind = collection | transfer | drain | loss | sample | disputed_sample | reassessment
 pub Kind is Json
 pub Kind is Row
 
@@ -82,6 +82,8 @@ spec fn is_allowed(kind: Kind, movement: Movement) -> Bool {
   Movement { amount, from, to } = movement
   match kind {
     :collection => from is none and to is not none
+    :sample | :disputed_sample => from is none and amount.liters == 0 and amount.oil_high <= 0
+    :reassessment => from is none and amount.liters == 0
     :transfer => from is not none and to is not none
     :drain | :loss =>
       from is not none and to is none and amount.oil_low >= 0 and amount.oil_high >= 0

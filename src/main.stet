@@ -15,6 +15,7 @@ import ./database
 import ./handling
 import ./journal
 import ./parties
+import ./samples
 
 fn add_routes(edit router: http.Router<Text>) {
   accounts.add_routes(edit router)
@@ -22,6 +23,7 @@ fn add_routes(edit router: http.Router<Text>) {
   containers.add_routes(edit router)
   journal.add_routes(edit router)
   handling.add_routes(edit router)
+  samples.add_routes(edit router)
   router.health("/healthz", () => true)
 }
 

@@ -137,3 +137,38 @@ pub fn Mixture.drained(self, water: Liters) -> Mixture {
 
   Mixture { liters, oil_low: @oil_low, oil_high: min(@oil_high, one_liter * liters) }
 }
+
+spec fn Mixture.allows(self, oil: Oil) -> Bool { @oil_low <= oil <= @oil_high }
+
+// Whether some amount of oil fits both the estimate and the sample.
+pub fn Mixture.agrees_with(self, sample: OilContent) -> Bool {
+  measured = Mixture(@liters, sample)
+  measured.oil_low <= @oil_high and @oil_low <= measured.oil_high
+}
+
+// A sample narrows the estimate to what both allow. If they disagree, it can only lower the low
+// estimate, since any extra oil that it shows may already be counted in another container.
+pub fn Mixture.sampled(self, sample: OilContent) -> Mixture {
+  claim result.liters == @liters and result.oil_high <= @oil_high
+  claim if @agrees_with(sample) {
+    every oil: Oil {
+      result.allows(oil) == (@allows(oil) and Mixture(@liters, sample).allows(oil))
+    }
+  } else {
+    result.oil_low <= @oil_low and result.oil_high == @oil_high
+  }
+
+  // We never go on vouching for oil that the sample says isn't there.
+  claim result.oil_low <= Mixture(@liters, sample).oil_high
+
+  measured = Mixture(@liters, sample)
+  if not @agrees_with(sample) {
+    return Mixture { ..self, oil_low: min(@oil_low, measured.oil_low) }
+  }
+
+  Mixture {
+    liters: @liters,
+    oil_low: max(@oil_low, measured.oil_low),
+    oil_high: min(@oil_high, measured.oil_high),
+  }
+}

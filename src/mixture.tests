@@ -32,3 +32,15 @@ test "the largest container splits without overflow" {
   parts = Mixture(max_liters, unknown_content).split(max_liters - 1)
   expect parts.left == Mixture { liters: 1, oil_low: 0, oil_high: 1 }
 }
+
+fn after_sample(low: Percent, high: Percent) -> (Oil, Oil) {
+  sampled = oily_water.sampled(OilContent { low, high })
+  (sampled.oil_low, sampled.oil_high)
+}
+
+expect after_sample(6, 7) == (60, 70)
+expect after_sample(0, 100) == (50, 125)
+expect after_sample(12.5, 20) == (125, 125)
+expect after_sample(1, 5) == (50, 50)
+expect after_sample(12.51, 20) == (50, 125)
+expect after_sample(1, 4.99) == (10, 125)

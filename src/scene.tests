@@ -111,3 +111,11 @@ pub fn set_up_camp() -> Camp {
   expect collect(crew, tank, 1000, (5, 10)).status() == 201
   Camp { crew, tank, truck: add_truck("Truck", 800) }
 }
+
+pub fn sample_body(low: Percent, high: Percent) -> Text {
+  with_ticket().put("oil_percent", OilContent { low, high }).finish()
+}
+
+pub fn sample(by: Party, container: Int, low: Percent, high: Percent) -> Reply {
+  by.client.post("/containers/{container}/samples", sample_body(low, high))
+}

@@ -1,0 +1,46 @@
+// Measurements of how much of a container's liquid is oil.
+import json { Json }
+import server/db { Tx }
+import server/http { Created }
+import server/row_ids { Id }
+import server/verbs { Verbs }
+import ./access { Containers, Coordinator, Responder }
+import ./journal { Details, Entry, Movement, Ticket }
+import ./mixture { Mixture, OilContent }
+
+pub fn add_routes(edit router: http.Router<Text>) {
+  router.change("POST /containers/:id/samples", record_sample)
+  router.change("POST /containers/:id/reassessments", reassess)
+}
+
+data Sample is Json { ticket: Ticket, oil_percent: OilContent }
+
+fn record_sample(by: Responder, edit tx: Tx, id: Id<Containers>, new: Sample) -> Created<Entry> {
+  container = journal.container_for(edit tx, by, id, new.ticket)
+  container.check_not_empty()
+
+  contents = container.contents.sampled(new.oil_percent)
+  details = Details {
+    kind: if container.contents.agrees_with(new.oil_percent) { :sample } else { :disputed_sample },
+    ticket: new.ticket,
+    oil_percent: new.oil_percent,
+  }
+
+  Created(journal.record(edit tx, by.account, details, Movement.into(container, contents)))
+}
+
+// Settles a dispute by replacing the estimate. That can raise it, so it's for coordinators alone.
+fn reassess(
+  coordinator: Coordinator,
+  edit tx: Tx,
+  id: Id<Containers>,
+  new: Sample,
+) -> Created<Entry> {
+  by = access.as_responder(edit tx, coordinator)
+  container = journal.container_for(edit tx, by, id, new.ticket)
+  container.check_not_empty()
+
+  contents = Mixture(container.contents.liters, new.oil_percent)
+  details = Details { kind: :reassessment, ticket: new.ticket, oil_percent: new.oil_percent }
+  Created(journal.record(edit tx, by.account, details, Movement.into(container, contents)))
+}

@@ -1,0 +1,38 @@
+import keys
+import server/scenarios
+import ./scene { Camp, admin, contents, sample, set_up_camp, with_server }
+
+with scenarios
+with Keys, keys.KeyChecks = scene.fake_keys()
+
+test "a sample narrows the estimate" {
+  with_server(() => {
+    Camp { crew, tank, truck } = set_up_camp()
+    expect sample(crew, tank, 7.25, 20).text_at("kind") == "sample"
+    expect contents(tank) == "1000 L, 72.5 to 100 oil"
+    expect sample(crew, truck, 1, 2).text_at("code") == "empty"
+  })
+}
+
+test "oil that's skimmed off and sampled isn't counted in both containers" {
+  with_server(() => {
+    Camp { crew, tank, truck } = set_up_camp()
+    _ = scene.transfer(crew, tank, truck, 100)
+    for _ in 0..2 {
+      expect sample(crew, truck, 70, 80).text_at("kind") == "disputed_sample"
+    }
+
+    expect contents(tank) == "900 L, 45 to 90 oil" and contents(truck) == "100 L, 5 to 10 oil"
+    expect admin().get("/entries?kind=disputed_sample").int_at("items.size") == 2
+  })
+}
+
+test "only a coordinator replaces an estimate" {
+  with_server(() => {
+    Camp { crew, tank, .. } = set_up_camp()
+    (path, body) = ("/containers/{tank}/reassessments", scene.sample_body(20, 25))
+    expect crew.client.post(path, body).status() == 403
+    expect scene.amount_at(admin().post(path, body), "amount") == "0 L, 150 to 150 oil"
+    expect contents(tank) == "1000 L, 200 to 250 oil"
+  })
+}
