@@ -8,4 +8,5 @@ limits src/main.stet
   // One file says which rows a statement can reach. Plain SQL can reach any.
   only src/access may use server/tables
   only src/journal may use src/access.entries_for_journal, src/access.containers_for_journal
+  only src/containers may use src/access.trucks_for_trips
   nobody may use db.unchecked

@@ -1,6 +1,7 @@
 // Who is calling, and which rows they may reach. A statement takes each table from one of these
 // functions.
 
+import error
 import json { Json }
 import keys
 import sql { Row }
@@ -25,6 +26,30 @@ pub data Account is Row { id: Id<Accounts>, role: Role, crew_id: Id<Crews>?, sit
 
 fn account_of(edit tx: Tx, caller: SignedIn<Text>) -> Account {
   row.required(tx.one<Account>("select * from {Accounts.readable(caller.owner())}"))
+}
+
+// Anyone who has an account.
+pub check Member { pub account: Account }
+
+pub Member is verbs.Caller<Text> {
+  checks = []
+
+  fn admit(take by: SignedIn<Text>, _given: (), edit tx: Tx) -> Member {
+    Member { account: account_of(edit tx, by) }
+  }
+}
+
+// Someone at a disposal site. A coordinator won't do, since the team mustn't confirm its own loads.
+pub check SiteClerk { pub account: Account }
+
+pub SiteClerk is verbs.Caller<Text> {
+  checks = ["site"]
+
+  fn admit(take by: SignedIn<Text>, _given: (), edit tx: Tx) -> SiteClerk {
+    account = account_of(edit tx, by)
+    if account.role != :site { fail error.forbidden("Only a disposal site may do that.") }
+    SiteClerk { account }
+  }
 }
 
 // A crew's member or a coordinator.
@@ -123,6 +148,11 @@ pub fn manage_containers(_: Coordinator) -> sql.Writable<Containers, sql.Everyon
   Containers.rows()
 }
 
+// package.stet lets only containers.stet call this.
+pub fn trucks_for_trips() -> sql.Writable<Containers, sql.Everyone> {
+  Containers.rows().where("kind = 'truck'")
+}
+
 pub type Entries {}
 Entries is tables.Shared { name = "entry" }
 
@@ -136,3 +166,19 @@ pub fn entries() -> sql.Rows<Entries> { Entries.rows().read_only() }
 // package.stet lets only journal.stet call these two.
 pub fn entries_for_journal() -> sql.Writable<Entries, sql.Everyone> { Entries.rows() }
 pub fn containers_for_journal() -> sql.Writable<Containers, sql.Everyone> { Containers.rows() }
+
+pub type Loads {}
+Loads is tables.Shared { name = "load" }
+
+pub Loads is row_ids.Table {
+  Key = Int
+  fn column() -> row_ids.Column { Loads.whole().ids_in("id") }
+}
+
+// A site reaches only the loads that were sent to it.
+pub fn loads_for(account: Account) -> sql.Writable<Loads, sql.Everyone> {
+  match account.role {
+    :site => Loads.rows().where("site_id = {account.site_id}")
+    :crew | :coordinator => Loads.rows()
+  }
+}

@@ -6,7 +6,7 @@ import server/db { Page, Tx }
 import server/http { Created }
 import server/row_ids { Id }
 import server/verbs { Verbs }
-import ./access { Containers, Coordinator, Crews, Responder }
+import ./access { Containers, Coordinator, Crews, Loads, Responder }
 import ./inputs { Name, Paging }
 import ./mixture { Mixture, SomeLiters }
 import ./parties
@@ -31,11 +31,16 @@ pub data Container is Json, Row {
   capacity_liters: SomeLiters,
   contents: Mixture,
   is_retired: Bool,
+  load_id: Id<Loads>?,  // The load that a truck is away with.
 }
 
 pub fn Container.check_in_use(self) {
   if @is_retired {
     fail error.conflict("That container is retired.", code: "retired")
+  }
+
+  if @load_id is not none {
+    fail error.conflict("That truck is away with a load.", code: "away")
   }
 }
 
@@ -48,6 +53,10 @@ pub fn Container.check_not_empty(self) {
 pub fn find(edit tx: Tx, id: Id<Containers>) -> Container {
   tx.find<Container>(access.containers(), id)
     else fail error.not_found("There's no such container.")
+}
+
+pub fn set_load(edit tx: Tx, truck_id: Id<Containers>, load_id: Id<Loads>?) {
+  tx.must_change("update {access.trucks_for_trips()} set load_id = {load_id} where id = {truck_id}")
 }
 
 data Filter is http.Query { crew_id: Id<Crews>? = none }

@@ -83,5 +83,40 @@ pub Migrations is db.Schema {
         """,
     ),
     db_rules.on_delete("entry_is_kept", "entry", "false"),
+    db.step(
+      "create_load",
+      """
+        create table load (
+          id bigserial primary key,
+          truck_id bigint not null references container,
+          site_id bigint not null references site,
+          liters bigint not null,
+          oil_low numeric(18, 4) not null,
+          oil_high numeric(18, 4) not null,
+          dispatched_at timestamptz not null,
+          due_at timestamptz not null,
+          received_liters bigint,
+          received_oil_low numeric(18, 4),
+          received_oil_high numeric(18, 4),
+          constraint oil_within_load
+            check (0 <= oil_low and oil_low <= oil_high and oil_high <= liters),
+          constraint receipt_is_whole
+            check (num_nulls(received_liters, received_oil_low, received_oil_high) in (0, 3)),
+          constraint receipt_adds_no_oil
+            check (received_oil_low <= oil_low and received_oil_high <= oil_high));
+        create index load_by_site on load (site_id, id);
+        alter table container add column load_id bigint references load;
+        alter table entry add column load_id bigint references load
+        """,
+    ),
+    db_rules.on_delete("load_is_kept", "load", "false"),
+    db_rules.on_update(
+      "load_stays_as_sent",
+      "load",
+      """
+        new.truck_id = old.truck_id and new.site_id = old.site_id and new.due_at = old.due_at
+        and new.liters = old.liters and new.oil_low = old.oil_low and new.oil_high = old.oil_high
+        """,
+    ),
   ]
 }

@@ -1,6 +1,6 @@
 import keys
 import tasks
-import server/scenarios { day, kill, start, wait }
+import server/scenarios { day }
 import ./scene { Camp, admin, collect, contents, drain, lose, set_up_camp, transfer, with_server }
 
 with scenarios
@@ -64,9 +64,7 @@ test "a ticket counts once, whoever sends it and whenever" {
     senders = [bodo.client, admin()]
     expect tasks.map_index(2, i => senders[i].post(path, body).status()).sorted() == [201, 409]
 
-    kill()
-    wait(day * 30)
-    start([])
+    scene.skip(day * 30)
     expect bodo.client.post(path, body.replace("A1", "a1")).text_at("code") == "already_recorded"
     expect contents(tank) == "100 L, 0 to 100 oil"
   })

@@ -1,5 +1,5 @@
-// The journal has an entry for everything that happens to the liquid. An entry takes an amount from
-// one container, or gives it to one, or both, and nothing else changes what a container holds.
+// The journal has an entry for everything that happens to the liquid. An entry may take its amount
+// from one container, and may give it to one. Nothing else changes what a container holds.
 import error
 import json { Json }
 import sql { Row }
@@ -8,14 +8,24 @@ import server/http
 import server/row
 import server/row_ids { Id }
 import server/verbs { Verbs }
-import ./access { Account, Accounts, Containers, Entries, Responder }
+import ./access { Account, Accounts, Containers, Entries, Loads, Responder }
 import ./containers { Container }
 import ./inputs { Paging }
 import ./mixture { Amount, Mixture, OilContent, Percent }
 
 pub fn add_routes(edit router: http.Router<Text>) { router.query("GET /entries", list_entries) }
 
-pub type Kind = collection | transfer | drain | loss | sample | disputed_sample | reassessment
+pub type Kind =
+  | collection
+  | transfer
+  | drain
+  | loss
+  | sample
+  | disputed_sample
+  | reassessment
+  | dispatch
+  | receipt
+
 pub Kind is Json
 pub Kind is Row
 
@@ -31,6 +41,7 @@ pub data Entry is Json, Row {
   ticket: Text?,
   from_id: Id<Containers>?,
   to_id: Id<Containers>?,
+  load_id: Id<Loads>?,
   amount: Amount,
   percent_low: Percent?,
   percent_high: Percent?,
@@ -85,13 +96,19 @@ spec fn is_allowed(kind: Kind, movement: Movement) -> Bool {
     :sample | :disputed_sample => from is none and amount.liters == 0 and amount.oil_high <= 0
     :reassessment => from is none and amount.liters == 0
     :transfer => from is not none and to is not none
-    :drain | :loss =>
+    :receipt => from is none and to is none
+    :drain | :loss | :dispatch =>
       from is not none and to is none and amount.oil_low >= 0 and amount.oil_high >= 0
   }
 }
 
 // What an entry says besides its movement.
-pub data Details { kind: Kind, ticket: Text?, oil_percent: OilContent? = none }
+pub data Details {
+  kind: Kind,
+  ticket: Text?,
+  oil_percent: OilContent? = none,
+  load_id: Id<Loads>? = none,
+}
 
 pub fn record(edit tx: Tx, by: Account, details: Details, movement: Movement) -> Entry {
   proved require is_balanced(movement)
@@ -102,11 +119,11 @@ pub fn record(edit tx: Tx, by: Account, details: Details, movement: Movement) ->
   row.required(tx.execute_one<Entry>("""
     insert into {access.entries_for_journal()} (
       kind, ticket, from_id, to_id, liters, oil_low, oil_high, percent_low, percent_high,
-      recorded_by)
+      load_id, recorded_by)
     values (
       {details.kind}, {details.ticket}, {from?.container.id}, {to?.container.id},
       {amount.liters}, {amount.oil_low}, {amount.oil_high},
-      {details.oil_percent?.low}, {details.oil_percent?.high}, {by.id})
+      {details.oil_percent?.low}, {details.oil_percent?.high}, {details.load_id}, {by.id})
     returning *
     """))
 }

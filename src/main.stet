@@ -14,6 +14,7 @@ import ./containers
 import ./database
 import ./handling
 import ./journal
+import ./loads
 import ./parties
 import ./samples
 
@@ -24,6 +25,7 @@ fn add_routes(edit router: http.Router<Text>) {
   journal.add_routes(edit router)
   handling.add_routes(edit router)
   samples.add_routes(edit router)
+  loads.add_routes(edit router)
   router.health("/healthz", () => true)
 }
 

@@ -172,3 +172,19 @@ pub fn Mixture.sampled(self, sample: OilContent) -> Mixture {
     oil_high: min(@oil_high, measured.oil_high),
   }
 }
+
+pub data Arrival { delivered: Mixture, missing: Mixture }
+
+// Divides a load by what the site measured. Liters beyond those that were sent bring no oil.
+pub fn Mixture.arriving_as(self, received: Liters) -> Arrival {
+  claim result.delivered.liters == received and result.missing.liters == max(@liters - received, 0)
+  claim result.delivered.oil_low + result.missing.oil_low == @oil_low
+  claim result.delivered.oil_high + result.missing.oil_high == @oil_high
+
+  if received >= @liters {
+    return Arrival { delivered: Mixture { ..self, liters: received }, missing: empty }
+  }
+
+  parts = @split(received) catch _ { panic("less was received than was sent") }
+  Arrival { delivered: parts.taken, missing: parts.left }
+}

@@ -3,7 +3,7 @@
 import json
 import keys { FakeKeys }
 import server/db { Schema }
-import server/scenarios { Reply, TestClient, as_user }
+import server/scenarios { Reply, TestClient, as_user, kill, start, wait }
 import server/test_db
 import ./database
 import ./main
@@ -118,4 +118,25 @@ pub fn sample_body(low: Percent, high: Percent) -> Text {
 
 pub fn sample(by: Party, container: Int, low: Percent, high: Percent) -> Reply {
   by.client.post("/containers/{container}/samples", sample_body(low, high))
+}
+
+pub fn dispatch(by: Party, truck: Int, site: Party) -> Reply {
+  by.client.post("/containers/{truck}/dispatches", with_ticket().put("site_id", site.id).finish())
+}
+
+pub fn confirm(site: Party, load: Int, liters: Int) -> Reply {
+  site.client.post("/loads/{load}/receipt", json.object().put("liters", liters).finish())
+}
+
+// Sends some of the tank to a site, and returns the load's id.
+pub fn Camp.haul(self, liters: Int, site: Party) -> Int {
+  expect transfer(@crew, @tank, @truck, liters).status() == 201
+  dispatch(@crew, @truck, site).int_at("load_id")
+}
+
+// Time passes quickest while the server is off.
+pub fn skip(time: Duration) {
+  kill()
+  wait(time)
+  start([])
 }

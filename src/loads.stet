@@ -1,0 +1,124 @@
+// A load is all that a truck held when it left for a disposal site. From then on the liquid is
+// counted in the load and not in the truck, so a truck can come back while its load stays missing.
+import error
+import json { Json }
+import sql { Row }
+import server/db { Page, Tx }
+import server/http { Created }
+import server/row
+import server/row_ids { Id }
+import server/verbs { Verbs }
+import ./access { Containers, Coordinator, Loads, Member, Responder, SiteClerk, Sites }
+import ./containers { Container }
+import ./inputs { Paging }
+import ./journal { Details, Entry, Movement, Ticket }
+import ./mixture { Liters, Mixture, Oil }
+import ./parties
+
+pub fn add_routes(edit router: http.Router<Text>) {
+  router.change("POST /containers/:id/dispatches", record_dispatch)
+  router.change("POST /containers/:id/return", return_truck)
+  router.query("GET /loads", list_loads)
+  router.query("GET /loads/:id", show_load)
+  router.change("POST /loads/:id/receipt", record_receipt)
+}
+
+pub data Load is Json, Row {
+  id: Id<Loads>,
+  truck_id: Id<Containers>,
+  site_id: Id<Sites>,
+  sent: Mixture,
+  dispatched_at: Moment,
+  due_at: Moment,
+  received_liters: Liters?,
+  received_oil_low: Oil?,
+  received_oil_high: Oil?,
+}
+
+pub fn Load.is_overdue(self, now: Moment) -> Bool { @received_liters is none and @due_at <= now }
+
+data Filter is http.Query { is_received: Bool? = none }
+
+fn list_loads(by: Member, edit tx: Tx, filter: Filter, paging: Paging) -> Page<Load> {
+  var rows = access.loads_for(by.account).read_only()
+  if filter.is_received is some(is_received) {
+    rows = rows.where("(received_liters is not null) = {is_received}")
+  }
+
+  tx.page<Load>(rows, "id desc", paging.page())
+}
+
+fn show_load(by: Member, edit tx: Tx, id: Id<Loads>) -> Load {
+  error.found(tx.find<Load>(access.loads_for(by.account), id))
+}
+
+data Dispatch is Json { ticket: Ticket, site_id: Id<Sites> }
+
+fn record_dispatch(
+  by: Responder,
+  edit tx: Tx,
+  id: Id<Containers>,
+  new: Dispatch,
+) -> Created<Entry> {
+  truck = journal.container_for(edit tx, by, id, new.ticket)
+  if truck.kind != :truck {
+    fail error.conflict("Only trucks carry loads.", code: "not_a_truck")
+  }
+
+  truck.check_not_empty()
+
+  // The sender doesn't choose the deadline, or a distant one could keep a load from observers.
+  site = parties.find_site(edit tx, new.site_id)
+  now = Clock.now()
+  sent = truck.contents
+  load = row.required(tx.execute_one<Load>("""
+    insert into {access.loads_for(by.account)} (
+      truck_id, site_id, liters, oil_low, oil_high, dispatched_at, due_at)
+    values (
+      {truck.id}, {site.id}, {sent.liters}, {sent.oil_low}, {sent.oil_high},
+      {now}, {now + 1h * site.travel_hours})
+    returning *
+    """))
+
+  containers.set_load(edit tx, truck.id, load.id)
+  details = Details { kind: :dispatch, ticket: new.ticket, load_id: load.id }
+  Created(journal.record(edit tx, by.account, details, Movement.out_of(truck, mixture.empty)))
+}
+
+data Receipt is Json { liters: Liters }
+
+fn record_receipt(by: SiteClerk, edit tx: Tx, id: Id<Loads>, receipt: Receipt) -> Created<Entry> {
+  rows = access.loads_for(by.account)
+  load = error.found(tx.find<Load>(rows, id))
+  if load.received_liters is not none {
+    fail error.conflict("That load has a receipt.", code: "already_recorded")
+  }
+
+  delivered = load.sent.arriving_as(receipt.liters).delivered
+  tx.save(rows, load, Load {
+    ..load,
+    received_liters: delivered.liters,
+    received_oil_low: delivered.oil_low,
+    received_oil_high: delivered.oil_high,
+  })
+
+  // If the receipt is late, the truck may already be away with its next load.
+  truck = containers.find(edit tx, load.truck_id)
+  if truck.load_id == load.id { containers.set_load(edit tx, truck.id, none) }
+
+  details = Details { kind: :receipt, ticket: none, load_id: load.id }
+  Created(journal.record(edit tx, by.account, details, Movement { amount: delivered.amount() }))
+}
+
+// Puts a truck back to work though its load has no receipt. The load stays missing.
+fn return_truck(by: Coordinator, edit tx: Tx, id: Id<Containers>) -> Container {
+  truck = containers.find(edit tx, id)
+  load_id = truck.load_id else fail error.conflict("That container isn't away.", code: "not_away")
+  rows = access.loads_for(access.as_responder(edit tx, by).account)
+  if not row.required(tx.find<Load>(rows, load_id)).is_overdue(Clock.now()) {
+    fail error.conflict("Its load isn't due yet.", code: "not_due")
+  }
+
+  containers.set_load(edit tx, truck.id, none)
+  Container { ..truck, load_id: none }
+}
