@@ -175,6 +175,8 @@ pub Loads is row_ids.Table {
   fn column() -> row_ids.Column { Loads.whole().ids_in("id") }
 }
 
+pub fn loads() -> sql.Rows<Loads> { Loads.rows().read_only() }
+
 // A site reaches only the loads that were sent to it.
 pub fn loads_for(account: Account) -> sql.Writable<Loads, sql.Everyone> {
   match account.role {

@@ -16,6 +16,7 @@ import ./handling
 import ./journal
 import ./loads
 import ./parties
+import ./reports
 import ./samples
 
 fn add_routes(edit router: http.Router<Text>) {
@@ -26,6 +27,7 @@ fn add_routes(edit router: http.Router<Text>) {
   handling.add_routes(edit router)
   samples.add_routes(edit router)
   loads.add_routes(edit router)
+  reports.add_routes(edit router)
   router.health("/healthz", () => true)
 }
 

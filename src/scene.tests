@@ -3,7 +3,7 @@
 import json
 import keys { FakeKeys }
 import server/db { Schema }
-import server/scenarios { Reply, TestClient, as_user, kill, start, wait }
+import server/scenarios { Reply, TestClient, anonymous, as_user, kill, start, wait }
 import server/test_db
 import ./database
 import ./main
@@ -140,3 +140,19 @@ pub fn skip(time: Duration) {
   wait(time)
   start([])
 }
+
+// What an observer sees, which always has to balance.
+pub fn totals() -> Reply {
+  reply = anonymous().get("/public/totals")
+  expect reply.int_at("unaccounted_liters") == 0
+  reply
+}
+
+pub fn recovered() -> Text {
+  reply = totals()
+  ["low", "high"]
+    .map(end => "{reply.json_at("recovered_oil_liters.{end}").without_trailing_zeros()}")
+    .join(" to ")
+}
+
+pub fn missing_list() -> Reply { anonymous().get("/public/missing-loads") }

@@ -1,0 +1,129 @@
+// What community observers see. They need no account.
+import json { Json }
+import sql { Row }
+import server/db { Page, Tx }
+import server/http { Anyone }
+import server/rate
+import server/row
+import server/row_ids { Id }
+import server/verbs { Verbs }
+import ./access { Loads }
+import ./inputs { Paging }
+import ./journal
+import ./mixture { Amount, Oil }
+
+pub fn add_routes(edit router: http.Router<Text>) {
+  router.query("GET /public/totals", show_totals)
+  router.read("GET /public/missing-loads", list_missing_loads)
+}
+
+type Observers {}
+Observers is http.Limit { rate = rate.Rate { name: "observers", n: 120, per: 1m } }
+
+data MissingLoad is Json, Row {
+  id: Id<Loads>,
+  truck: Text,
+  site: Text,
+  dispatched_at: Moment,
+  due_at: Moment,
+  sent_liters: Int,
+  received_liters: Int?,
+  missing: Amount,
+}
+
+// The loads that are overdue or arrived short. The list and the total both come from here.
+fn missing_loads(now: Moment) -> sql.Rows<MissingLoad> {
+  """
+    select load.id, container.name as truck, site.name as site, load.dispatched_at, load.due_at,
+      load.liters as sent_liters, load.received_liters,
+      load.liters - coalesce(load.received_liters, 0) as liters,
+      load.oil_low - coalesce(load.received_oil_low, 0) as oil_low,
+      load.oil_high - coalesce(load.received_oil_high, 0) as oil_high
+    from {access.loads()}
+    join {access.containers()} on container.id = load.truck_id
+    join {access.sites()} on site.id = load.site_id
+    where load.received_liters < load.liters
+      or (load.received_liters is null and load.due_at <= {now})
+    """
+}
+
+fn list_missing_loads(_: Anyone<Observers>, paging: Paging) -> Page<MissingLoad> {
+  db.page<MissingLoad>(missing_loads(Clock.now()), "id desc", paging.page())
+}
+
+// Where the liquid came from, and where it is now. Each is added up from its own rows.
+data Balance is Json {
+  collected_liters: Int,
+  surplus_liters: Int,  // What sites measured beyond what was sent.
+  drained_liters: Int,
+  in_storage: Amount,
+  on_the_road: Amount,
+  delivered: Amount,
+  missing: Amount,
+  lost: Amount,
+}
+
+const sums: Sql = """
+  coalesce(sum(liters), 0)::bigint as liters,
+  coalesce(sum(oil_low), 0) as oil_low,
+  coalesce(sum(oil_high), 0) as oil_high
+  """
+
+fn recorded_liters(edit tx: Tx, kind: journal.Kind) -> Int {
+  row.required(tx.one<Int>("""
+    select coalesce(sum(liters), 0)::bigint from {access.entries()} where kind = {kind}
+    """))
+}
+
+fn read_balance(edit tx: Tx, now: Moment) -> Balance {
+  Balance {
+    collected_liters: recorded_liters(edit tx, :collection),
+    surplus_liters: row.required(tx.one<Int>("""
+      select coalesce(sum(received_liters - liters), 0)::bigint from {access.loads()}
+      where received_liters > liters
+      """)),
+    drained_liters: recorded_liters(edit tx, :drain),
+    in_storage: row.required(tx.one<Amount>("select {sums} from {access.containers()}")),
+    on_the_road: row.required(tx.one<Amount>("""
+      select {sums} from {access.loads()} where received_liters is null and due_at > {now}
+      """)),
+    delivered: row.required(tx.one<Amount>("""
+      select {sums} from (
+        select received_liters as liters, received_oil_low as oil_low, received_oil_high as oil_high
+        from {access.loads()}) received
+      """)),
+    missing: row.required(tx.one<Amount>("select {sums} from {missing_loads(now)} missing")),
+    lost: row.required(tx.one<Amount>("select {sums} from {access.entries()} where kind = 'loss'")),
+  }
+}
+
+data OilRange is Json { low: Oil, high: Oil }
+
+// Oil that's missing or lost isn't recovered.
+fn Balance.recovered_oil(self) -> OilRange {
+  held = [@in_storage, @on_the_road, @delivered]
+  OilRange { low: held.sum(amount => amount.oil_low), high: held.sum(amount => amount.oil_high) }
+}
+
+fn Balance.unaccounted_liters(self) -> Int {
+  places = [@in_storage, @on_the_road, @delivered, @missing, @lost]
+  @collected_liters + @surplus_liters - @drained_liters - places.sum(amount => amount.liters)
+}
+
+data Totals is Json {
+  as_of: Moment,
+  recovered_oil_liters: OilRange,
+  balance: Balance,
+  unaccounted_liters: Int,  // Anything but zero means that the records are damaged.
+}
+
+fn show_totals(_: Anyone<Observers>, edit tx: Tx) -> Totals {
+  now = Clock.now()
+  balance = read_balance(edit tx, now)
+  Totals {
+    as_of: now,
+    recovered_oil_liters: balance.recovered_oil(),
+    balance,
+    unaccounted_liters: balance.unaccounted_liters(),
+  }
+}

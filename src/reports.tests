@@ -1,0 +1,77 @@
+import keys
+import tasks
+import server/scenarios
+import ./scene { amount_at, confirm, missing_list, recovered, set_up_camp, totals, with_server }
+
+with scenarios
+with Keys, keys.KeyChecks = scene.fake_keys()
+
+test "before the cleanup begins, nothing is recovered or missing" {
+  with_server(() => {
+    expect recovered() == "0 to 0"
+    expect missing_list().int_at("items.size") == 0
+  })
+}
+
+test "the recovered oil stays the same from the tank to the site" {
+  with_server(() => {
+    (camp, onne) = (set_up_camp(), scene.add_site("Onne"))
+    expect recovered() == "50 to 100"
+    _ = scene.drain(camp.crew, camp.tank, 600)
+    load = camp.haul(300, onne)
+    expect recovered() == "50 to 100"
+    expect amount_at(totals(), "balance.on_the_road") == "300 L, 37.5 to 75 oil"
+
+    // The site's meter reads high, which adds liquid but no oil.
+    _ = confirm(onne, load, 320)
+    expect recovered() == "50 to 100"
+    expect amount_at(totals(), "balance.delivered") == "320 L, 37.5 to 75 oil"
+    expect totals().int_at("balance.surplus_liters") == 20
+    expect missing_list().int_at("items.size") == 0
+  })
+}
+
+test "a load is missing from when it's due until the site confirms it" {
+  with_server(() => {
+    (camp, onne) = (set_up_camp(), scene.add_site("Onne"))
+    load = camp.haul(400, onne)
+    scene.skip(6h - 1m)
+    expect missing_list().int_at("items.size") == 0
+
+    scene.skip(1m)
+    expect scene.admin().post("/containers/{camp.truck}/return", "").status() == 200
+    listed = missing_list()
+    expect listed.text_at("items.0.truck") == "Truck" and listed.text_at("items.0.site") == "Onne"
+    expect amount_at(listed, "items.0.missing") == "400 L, 20 to 40 oil"
+    expect recovered() == "30 to 60"
+
+    _ = confirm(onne, load, 400)
+    expect missing_list().int_at("items.size") == 0 and recovered() == "50 to 100"
+  })
+}
+
+test "a shortfall and a leak aren't recovered" {
+  with_server(() => {
+    (camp, onne) = (set_up_camp(), scene.add_site("Onne"))
+    _ = confirm(onne, camp.haul(400, onne), 399)
+    expect amount_at(missing_list(), "items.0.missing") == "1 L, 0.05 to 0.1 oil"
+    _ = scene.lose(camp.crew, camp.tank, 99)
+    expect amount_at(totals(), "balance.lost") == "99 L, 4.95 to 9.9 oil"
+    expect recovered() == "45 to 90"
+  })
+}
+
+test "an observer never sees liquid in two places while it's being moved" {
+  with_server(() => {
+    (camp, onne) = (set_up_camp(), scene.add_site("Onne"))
+    _ = tasks.map_index(2, i => {
+      for _ in 0..4 {
+        if i == 0 {
+          _ = confirm(onne, camp.haul(77, onne), 77)
+        } else {
+          expect recovered() == "50 to 100"
+        }
+      }
+    })
+  })
+}
