@@ -13,4 +13,4 @@
 3. A container's oil estimate stays between zero and its contents, and its contents fit in it.
 4. Nothing is counted twice, even if it's sent twice, or by two people at once.
 5. Trucks are recommended first for the crews whose storage will fill soonest.
-6. Only the disposal site can say that a load arrived, and nobody can hide from observers one that didn't.
+6. Only the disposal site can say that a load arrived, and observers see an overdue load until it does.

@@ -161,7 +161,17 @@ pub Entries is row_ids.Table {
   fn column() -> row_ids.Column { Entries.whole().ids_in("id") }
 }
 
-pub fn entries() -> sql.Rows<Entries> { Entries.rows().read_only() }
+// The entries that count, which are those that haven't been voided.
+pub fn entries() -> sql.Rows<Entries> { Entries.rows().where("voided_at is null").read_only() }
+
+// This has the voided ones too. A site reaches only those about its own loads.
+pub fn entries_for(account: Account) -> sql.Rows<Entries> {
+  rows = Entries.rows().read_only()
+  match account.role {
+    :site => rows.where("load_id in (select load.id from {loads_for(account)})")
+    :crew | :coordinator => rows
+  }
+}
 
 // package.stet lets only journal.stet call these two.
 pub fn entries_for_journal() -> sql.Writable<Entries, sql.Everyone> { Entries.rows() }
@@ -175,12 +185,16 @@ pub Loads is row_ids.Table {
   fn column() -> row_ids.Column { Loads.whole().ids_in("id") }
 }
 
-pub fn loads() -> sql.Rows<Loads> { Loads.rows().read_only() }
+// A load is canceled if its dispatch is voided, which puts its liquid back in the truck.
+fn sent_loads() -> sql.Writable<Loads, sql.Everyone> { Loads.rows().where("not is_canceled") }
+
+pub fn loads() -> sql.Rows<Loads> { sent_loads().read_only() }
+pub fn canceled_loads() -> sql.Rows<Loads> { Loads.rows().where("is_canceled").read_only() }
 
 // A site reaches only the loads that were sent to it.
 pub fn loads_for(account: Account) -> sql.Writable<Loads, sql.Everyone> {
   match account.role {
-    :site => Loads.rows().where("site_id = {account.site_id}")
-    :crew | :coordinator => Loads.rows()
+    :site => sent_loads().where("site_id = {account.site_id}")
+    :crew | :coordinator => sent_loads()
   }
 }

@@ -34,11 +34,14 @@ pub data Container is Json, Row {
   load_id: Id<Loads>?,  // The load that a truck is away with.
 }
 
-pub fn Container.check_in_use(self) {
+pub fn Container.check_not_retired(self) {
   if @is_retired {
     fail error.conflict("That container is retired.", code: "retired")
   }
+}
 
+pub fn Container.check_in_use(self) {
+  @check_not_retired()
   if @load_id is not none {
     fail error.conflict("That truck is away with a load.", code: "away")
   }

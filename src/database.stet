@@ -118,5 +118,24 @@ pub Migrations is db.Schema {
         and new.liters = old.liters and new.oil_low = old.oil_low and new.oil_high = old.oil_high
         """,
     ),
+    db.step(
+      "add_voiding",
+      """
+        alter table entry
+          add column voided_by bigint references account,
+          add column voided_at timestamptz,
+          add column void_reason text,
+          add constraint void_is_whole check (num_nulls(voided_by, voided_at, void_reason) in (0, 3));
+        alter table load add column is_canceled boolean not null default false
+        """,
+    ),
+    db_rules.on_update(
+      "entry_is_only_voided",
+      "entry",
+      """
+        old.voided_at is null and new.voided_at is not null and new.kind = old.kind
+        and new.liters = old.liters and new.oil_low = old.oil_low and new.oil_high = old.oil_high
+        """,
+    ),
   ]
 }

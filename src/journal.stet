@@ -8,7 +8,7 @@ import server/http
 import server/row
 import server/row_ids { Id }
 import server/verbs { Verbs }
-import ./access { Account, Accounts, Containers, Entries, Loads, Responder }
+import ./access { Account, Accounts, Containers, Entries, Loads, Member, Responder }
 import ./containers { Container }
 import ./inputs { Paging }
 import ./mixture { Amount, Mixture, OilContent, Percent }
@@ -47,6 +47,9 @@ pub data Entry is Json, Row {
   percent_high: Percent?,
   recorded_by: Id<Accounts>,
   recorded_at: Moment,
+  voided_by: Id<Accounts>?,
+  voided_at: Moment?,
+  void_reason: Text?,
 }
 
 // A container as it was read, and what it's to hold instead.
@@ -128,6 +131,47 @@ pub fn record(edit tx: Tx, by: Account, details: Details, movement: Movement) ->
     """))
 }
 
+// Returns the update that takes an entry back out of one of its containers.
+fn undo(edit tx: Tx, entry: Entry, id: Id<Containers>, change: Amount) -> Update {
+  // A later entry's share of the oil was worked out from this one's, and would be left wrong.
+  later = row.required(tx.one<Int>("""
+    select count(*) from {access.entries()}
+    where (from_id = {id} or to_id = {id}) and id > {entry.id}
+    """))
+  if later > 0 {
+    fail error.conflict("Void its containers' later entries first.", code: "not_latest")
+  }
+
+  container = containers.find(edit tx, id)
+  container.check_not_retired()
+  contents = container.contents.plus(change) else panic("it held just this before the entry")
+  Update { container, contents }
+}
+
+// Gives the entry's containers back what they held before it.
+pub fn void(edit tx: Tx, by: Account, entry: Entry, reason: Str) -> Entry {
+  if entry.voided_at is not none {
+    fail error.conflict("That entry has been voided.", code: "already_voided")
+  }
+
+  var reversal = Movement { amount: entry.amount }
+  if entry.to_id is some(id) {
+    reversal.from = undo(edit tx, entry, id, entry.amount.negated())
+  }
+
+  if entry.from_id is some(id) { reversal.to = undo(edit tx, entry, id, entry.amount) }
+  if reversal.from is some(source) and source.container.id == reversal.to?.container.id {
+    panic("a transfer is between two containers")
+  }
+
+  apply(edit tx, reversal)
+  row.required(tx.execute_one<Entry>("""
+    update {access.entries_for_journal()}
+    set voided_by = {by.id}, voided_at = now(), void_reason = {reason}
+    where id = {entry.id} returning *
+    """))
+}
+
 // Returns the container that a new entry is about, if the caller may add that entry to it.
 pub fn container_for(edit tx: Tx, by: Responder, id: Id<Containers>, ticket: Ticket) -> Container {
   container = containers.find(edit tx, id)
@@ -137,7 +181,7 @@ pub fn container_for(edit tx: Tx, by: Responder, id: Id<Containers>, ticket: Tic
 
   // This comes before any look at the contents, which the first try has changed.
   earlier = tx.one<Int>("""
-    select id from {access.entries()}
+    select id from {access.entries_for(by.account)}
     where coalesce(from_id, to_id) = {id} and lower(ticket) = lower({ticket})
     """)
   if earlier is not none {
@@ -150,8 +194,8 @@ pub fn container_for(edit tx: Tx, by: Responder, id: Id<Containers>, ticket: Tic
 
 data Filter is http.Query { container_id: Id<Containers>? = none, kind: Kind? = none }
 
-fn list_entries(_: Responder, edit tx: Tx, filter: Filter, paging: Paging) -> Page<Entry> {
-  var rows = access.entries()
+fn list_entries(by: Member, edit tx: Tx, filter: Filter, paging: Paging) -> Page<Entry> {
+  var rows = access.entries_for(by.account)
   if filter.kind is some(kind) { rows = rows.where("kind = {kind}") }
   if filter.container_id is some(id) { rows = rows.where_any(["from_id = {id}", "to_id = {id}"]) }
   tx.page<Entry>(rows, "id desc", paging.page())

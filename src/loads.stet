@@ -8,7 +8,7 @@ import server/http { Created }
 import server/row
 import server/row_ids { Id }
 import server/verbs { Verbs }
-import ./access { Containers, Coordinator, Loads, Member, Responder, SiteClerk, Sites }
+import ./access { Account, Containers, Coordinator, Loads, Member, Responder, SiteClerk, Sites }
 import ./containers { Container }
 import ./inputs { Paging }
 import ./journal { Details, Entry, Movement, Ticket }
@@ -102,23 +102,49 @@ fn record_receipt(by: SiteClerk, edit tx: Tx, id: Id<Loads>, receipt: Receipt) -
     received_oil_high: delivered.oil_high,
   })
 
-  // If the receipt is late, the truck may already be away with its next load.
-  truck = containers.find(edit tx, load.truck_id)
-  if truck.load_id == load.id { containers.set_load(edit tx, truck.id, none) }
-
+  end_trip(edit tx, load)
   details = Details { kind: :receipt, ticket: none, load_id: load.id }
   Created(journal.record(edit tx, by.account, details, Movement { amount: delivered.amount() }))
 }
 
 // Puts a truck back to work though its load has no receipt. The load stays missing.
-fn return_truck(by: Coordinator, edit tx: Tx, id: Id<Containers>) -> Container {
+fn return_truck(_: Coordinator, edit tx: Tx, id: Id<Containers>) -> Container {
   truck = containers.find(edit tx, id)
   load_id = truck.load_id else fail error.conflict("That container isn't away.", code: "not_away")
-  rows = access.loads_for(access.as_responder(edit tx, by).account)
-  if not row.required(tx.find<Load>(rows, load_id)).is_overdue(Clock.now()) {
+  if not row.required(tx.find<Load>(access.loads(), load_id)).is_overdue(Clock.now()) {
     fail error.conflict("Its load isn't due yet.", code: "not_due")
   }
 
   containers.set_load(edit tx, truck.id, none)
   Container { ..truck, load_id: none }
+}
+
+// The load is waited for again, under its first deadline. Its truck stays where it is.
+pub fn withdraw_receipt(edit tx: Tx, by: Account, id: Id<Loads>) {
+  tx.must_change("""
+    update {access.loads_for(by)}
+    set received_liters = null, received_oil_low = null, received_oil_high = null
+    where id = {id}
+    """)
+}
+
+pub fn cancel(edit tx: Tx, by: Account, id: Id<Loads>) {
+  load = row.required(tx.find<Load>(access.loads(), id))
+  if load.received_liters is not none {
+    fail error.conflict("That load has a receipt.", code: "received")
+  }
+
+  // Observers have been shown it, and only its site can clear it now.
+  if load.is_overdue(Clock.now()) {
+    fail error.conflict("That load is overdue.", code: "overdue")
+  }
+
+  tx.must_change("update {access.loads_for(by)} set is_canceled = true where id = {id}")
+  end_trip(edit tx, load)
+}
+
+// The truck may have returned already, and be away with its next load.
+fn end_trip(edit tx: Tx, load: Load) {
+  truck = containers.find(edit tx, load.truck_id)
+  if truck.load_id == load.id { containers.set_load(edit tx, truck.id, none) }
 }

@@ -11,6 +11,7 @@ import server/http
 import ./access { Role }
 import ./accounts
 import ./containers
+import ./corrections
 import ./database
 import ./handling
 import ./journal
@@ -28,6 +29,7 @@ fn add_routes(edit router: http.Router<Text>) {
   samples.add_routes(edit router)
   loads.add_routes(edit router)
   reports.add_routes(edit router)
+  corrections.add_routes(edit router)
   router.health("/healthz", () => true)
 }
 

@@ -44,6 +44,10 @@ pub fn Mixture.new(liters: Liters, content: OilContent) -> Mixture {
 // A total of mixtures, or the difference between two, so it has no bounds of its own.
 pub data Amount is Json, Row { liters: Int, oil_low: Oil, oil_high: Oil }
 
+pub fn Amount.negated(self) -> Amount {
+  Amount { liters: -@liters, oil_low: -@oil_low, oil_high: -@oil_high }
+}
+
 pub spec fn differ_by(more: Mixture, less: Mixture, amount: Amount) -> Bool {
   more.liters == less.liters + amount.liters
     and more.oil_low == less.oil_low + amount.oil_low
@@ -58,6 +62,21 @@ pub fn Mixture.minus(self, other: Mixture) -> Amount {
     oil_low: @oil_low - other.oil_low,
     oil_high: @oil_high - other.oil_high,
   }
+}
+
+// Returns none if no container could hold the result.
+pub fn Mixture.plus(self, amount: Amount) -> Mixture? {
+  claim if result is some(sum) { differ_by(sum, self, amount) }
+
+  liters = try Liters.of(@liters + amount.liters)
+  (oil_low, oil_high) = (@oil_low + amount.oil_low, @oil_high + amount.oil_high)
+  if not 0 <= oil_low <= oil_high <= one_liter * liters { return none }
+  Mixture { liters, oil_low, oil_high }
+}
+
+pub proof fn any_change_can_be_undone(before: Mixture, after: Mixture) {
+  claim after.plus(before.minus(after)) == before
+  claim after.plus(after.minus(before).negated()) == before
 }
 
 pub fn Mixture.amount(self) -> Amount { @minus(empty) }

@@ -115,6 +115,7 @@ data Totals is Json {
   recovered_oil_liters: OilRange,
   balance: Balance,
   unaccounted_liters: Int,  // Anything but zero means that the records are damaged.
+  canceled_loads: Int,      // Dispatches that were voided before they were due.
 }
 
 fn show_totals(_: Anyone<Observers>, edit tx: Tx) -> Totals {
@@ -125,5 +126,6 @@ fn show_totals(_: Anyone<Observers>, edit tx: Tx) -> Totals {
     recovered_oil_liters: balance.recovered_oil(),
     balance,
     unaccounted_liters: balance.unaccounted_liters(),
+    canceled_loads: row.required(tx.one<Int>("select count(*) from {access.canceled_loads()}")),
   }
 }

@@ -156,3 +156,7 @@ pub fn recovered() -> Text {
 }
 
 pub fn missing_list() -> Reply { anonymous().get("/public/missing-loads") }
+
+pub fn void(by: TestClient, entry: Int) -> Reply {
+  by.post("/entries/{entry}/void", `{"reason":"Typed wrongly."}`)
+}

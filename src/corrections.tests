@@ -1,0 +1,111 @@
+import keys
+import tasks
+import server/scenarios
+import ./scene { Camp, admin, confirm, contents, recovered, set_up_camp, void, with_server }
+
+with scenarios
+with Keys, keys.KeyChecks = scene.fake_keys()
+
+test "entries are voided latest first, and each restores what was there" {
+  with_server(() => {
+    Camp { crew, tank, truck } = set_up_camp()
+    var history = List<(Int, Text)>()
+    for step in 0..6 {
+      before = "{contents(tank)}; {contents(truck)}; {recovered()}"
+      reply = match step {
+        0 => scene.collect(crew, tank, 333)
+        1 => scene.transfer(crew, tank, truck, 701)
+        2 => scene.drain(crew, truck, 650)
+        3 => scene.sample(crew, truck, 70, 80)
+        4 => scene.sample(crew, truck, 1, 2)
+        else => scene.lose(crew, truck, 7)
+      }
+
+      history.push((reply.int_at("id"), before))
+    }
+
+    for _, (id, before) in reverse history {
+      expect void(crew.client, id - 1).text_at("code") == "not_latest"
+      expect void(crew.client, id).text_at("void_reason") == "Typed wrongly."
+      expect "{contents(tank)}; {contents(truck)}; {recovered()}" == before
+    }
+
+    expect admin().get("/entries").int_at("items.size") == 7
+  })
+}
+
+test "an entry is voided once, and a late retry doesn't bring it back" {
+  with_server(() => {
+    Camp { crew, tank, .. } = set_up_camp()
+    (path, body) = ("/containers/{tank}/losses", `{"ticket":"A1","liters":100}`)
+    id = crew.client.post(path, body).int_at("id")
+    expect void(scene.add_crew("Goi").client, id).status() == 403
+    expect tasks.map_index(2, _ => void(admin(), id).status()).sorted() == [200, 409]
+    expect crew.client.post(path, body).text_at("code") == "already_recorded"
+    expect recovered() == "50 to 100"
+  })
+}
+
+test "liquid isn't put back in a retired container" {
+  with_server(() => {
+    Camp { crew, tank, .. } = set_up_camp()
+    id = scene.lose(crew, tank, 1000).int_at("id")
+    _ = scene.set_retired(tank, true)
+    expect void(admin(), id).text_at("code") == "retired"
+  })
+}
+
+// It follows the camp's collection, and the transfer to the truck.
+const dispatch_id = 3
+
+test "a coordinator can cancel a load that isn't due, and observers are told" {
+  with_server(() => {
+    (camp, onne) = (set_up_camp(), scene.add_site("Onne"))
+    load = camp.haul(500, onne)
+    expect void(camp.crew.client, dispatch_id).status() == 403
+    expect void(onne.client, dispatch_id).status() == 403
+    expect void(admin(), dispatch_id).status() == 200
+    expect contents(camp.truck) == "500 L, 25 to 50 oil"
+    expect confirm(onne, load, 500).status() == 404
+    expect scene.totals().int_at("canceled_loads") == 1 and recovered() == "50 to 100"
+    expect scene.dispatch(camp.crew, camp.truck, onne).status() == 201
+  })
+}
+
+test "an overdue load can't be canceled" {
+  with_server(() => {
+    _ = set_up_camp().haul(500, scene.add_site("Onne"))
+    scene.skip(6h)
+    expect void(admin(), dispatch_id).text_at("code") == "overdue"
+    expect scene.missing_list().int_at("items.size") == 1 and recovered() == "25 to 50"
+  })
+}
+
+test "a load isn't both canceled and received" {
+  with_server(() => {
+    (camp, onne) = (set_up_camp(), scene.add_site("Onne"))
+    load = camp.haul(500, onne)
+    statuses = tasks.map_index(2, i => {
+      if i == 0 { void(admin(), dispatch_id).status() } else { confirm(onne, load, 500).status() }
+    })
+
+    expect statuses == [200, 404] or statuses == [409, 201]
+    expect recovered() == "50 to 100"
+  })
+}
+
+test "only its own site takes a receipt back" {
+  with_server(() => {
+    (camp, onne) = (set_up_camp(), scene.add_site("Onne"))
+    load = camp.haul(500, onne)
+    receipt = confirm(onne, load, 50).int_at("id")
+    expect void(admin(), dispatch_id).text_at("code") == "received"
+    expect void(admin(), receipt).status() == 403
+    expect void(scene.add_site("Eleme").client, receipt).status() == 404
+    expect onne.client.get("/entries").int_at("items.size") == 2
+
+    expect void(onne.client, receipt).status() == 200
+    expect confirm(onne, load, 500).status() == 201
+    expect recovered() == "50 to 100"
+  })
+}
