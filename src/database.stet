@@ -137,5 +137,6 @@ pub Migrations is db.Schema {
         and new.liters = old.liters and new.oil_low = old.oil_low and new.oil_high = old.oil_high
         """,
     ),
+    db.step("index_entry_by_time", "create index entry_by_time on entry (recorded_at)"),
   ]
 }

@@ -13,6 +13,7 @@ import ./accounts
 import ./containers
 import ./corrections
 import ./database
+import ./forecast
 import ./handling
 import ./journal
 import ./loads
@@ -30,6 +31,7 @@ fn add_routes(edit router: http.Router<Text>) {
   loads.add_routes(edit router)
   reports.add_routes(edit router)
   corrections.add_routes(edit router)
+  forecast.add_routes(edit router)
   router.health("/healthz", () => true)
 }
 

@@ -1,0 +1,73 @@
+import keys
+import server/scenarios
+import ./scene { Camp, admin, collect, set_up_camp, with_server }
+
+with scenarios
+with Keys, keys.KeyChecks = scene.fake_keys()
+
+// The seconds until 1,000 L of room is gone, if 500 L has come in since this long ago.
+fn fills_in(since: Duration) -> Int? {
+  now = Moment.from_seconds(1_800_000_000)
+  storage = Storage {
+    crew_id: Id<Crews>(1),
+    crew: "Bodo",
+    stored_liters: 500,
+    room_liters: 1000,
+    inflow_liters: 500,
+    inflow_since: now - since,
+  }
+
+  storage.outlook(now).seconds_until_full
+}
+
+expect fills_in(5h) == 10 * 3600
+expect fills_in(0s) == 2 * 3600
+expect fills_in(0s - 5m) == 2 * 3600  // The database's clock is ahead of ours.
+expect seconds_until_full(0, Pace { liters: 0, seconds: 3600 }) == 0
+
+fn names_in(list: Str, hours: Int = 24) -> List<Text> {
+  reply = admin().get("/forecast?hours={hours}")
+  json.decode<List<Outlook>>(reply.json_at(list)).map(outlook => outlook.crew)
+}
+
+test "the crews that will run out are listed soonest first" {
+  with_server(() => {
+    for (name, capacity, liters) in [
+      ("Idle", 10, 0),
+      ("Slow", 100_000_000, 1),
+      ("Today", 1100, 100),
+      ("Soon", 20_000, 10_000),
+      ("Full", 10, 10),
+    ] {
+      crew = scene.add_crew(name)
+      tank = scene.add_tank(name, crew, capacity)
+      if liters > 0 { _ = collect(crew, tank, liters) }
+    }
+
+    expect names_in("running_out") == ["Full", "Soon", "Today"]
+    expect names_in("others") == ["Slow", "Idle"]
+    expect names_in("running_out", hours: 1) == ["Full", "Soon"]
+
+    // A crew that has stopped because it's full still needs room.
+    scene.skip(25h)
+    expect names_in("running_out") == ["Full"]
+  })
+}
+
+test "the pace counts only what comes in from outside the crew's storage" {
+  with_server(() => {
+    Camp { crew, tank, truck } = set_up_camp()
+    (second, retired) = (scene.add_tank("Second", crew, 1000), scene.add_tank("Old", crew, 9000))
+    _ = scene.set_retired(retired, true)
+    _ = scene.transfer(crew, tank, second, 500)
+    _ = scene.void(crew.client, collect(crew, tank, 700).int_at("id"))
+    _ = collect(crew, truck, 800)
+    _ = scene.transfer(crew, truck, tank, 200)
+    _ = scene.drain(crew, tank, 600)
+
+    reply = crew.client.get("/forecast")
+    expect reply.int_at("running_out.0.liters_per_hour") == 1200
+    expect reply.int_at("running_out.0.room_liters") == 2400
+    expect reply.int_at("running_out.0.seconds_until_full") == 2 * 3600
+  })
+}
