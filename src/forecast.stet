@@ -73,6 +73,9 @@ pub data Outlook is Json {
   seconds_until_full: Int?,
 }
 
+// Sorts those that fill soonest first, and those that aren't filling last.
+pub fn Outlook.urgency_key(self) -> Int { @seconds_until_full else Int.max_value() }
+
 fn Storage.outlook(self, now: Moment) -> Outlook {
   period = max(now - (@inflow_since else now), shortest_period)
   pace = Pace { liters: @inflow_liters, seconds: period.seconds() }
@@ -101,7 +104,7 @@ fn Outlook.is_full_within(self, hours: Hours) -> Bool {
 }
 
 fn show_forecast(_: Responder, edit tx: Tx, horizon: Horizon) -> Forecast {
-  crews = outlooks(edit tx).sorted_by(crew => crew.seconds_until_full else Int.max_value())
+  crews = outlooks(edit tx).sorted_by(crew => crew.urgency_key())
   Forecast {
     running_out: crews.filter(crew => crew.is_full_within(horizon.hours)),
     others: crews.filter(crew => not crew.is_full_within(horizon.hours)),

@@ -20,6 +20,7 @@ import ./loads
 import ./parties
 import ./reports
 import ./samples
+import ./trucks
 
 fn add_routes(edit router: http.Router<Text>) {
   accounts.add_routes(edit router)
@@ -32,6 +33,7 @@ fn add_routes(edit router: http.Router<Text>) {
   reports.add_routes(edit router)
   corrections.add_routes(edit router)
   forecast.add_routes(edit router)
+  trucks.add_routes(edit router)
   router.health("/healthz", () => true)
 }
 

@@ -1,0 +1,53 @@
+import keys
+import server/scenarios
+import ./scene { add_truck, admin, collect, with_server }
+
+with scenarios
+with Keys, keys.KeyChecks = scene.fake_keys()
+
+fn recommended() -> List<Text> {
+  reply = json.decode<Recommendations>(admin().get("/truck-recommendations").body)
+  reply.items.map(item => "{item.outlook.crew}: {item.truck?.name else "waits"}")
+}
+
+fn add_crew_holding(name: Str, liters: Int, capacity: Int) {
+  crew = scene.add_crew(name)
+  tank = scene.add_tank(name, crew, capacity)
+  if liters > 0 { expect collect(crew, tank, liters).status() == 201 }
+}
+
+test "trucks go first to the crews that fill soonest, and not to those with the least room" {
+  with_server(() => {
+    add_crew_holding("Idle", 0, capacity: 5)
+    add_crew_holding("Later", 10, capacity: 100)
+    add_crew_holding("Tied", 10, capacity: 100)
+    add_crew_holding("Sooner", 5000, capacity: 10_000)
+    expect recommended() == ["Sooner: waits", "Later: waits", "Tied: waits"]
+
+    for name in ["A", "B"] { _ = add_truck(name, 9000) }
+    expect recommended() == ["Sooner: A", "Later: B", "Tied: waits"]
+  })
+}
+
+test "a crew gets the smallest truck that empties it, or else the largest" {
+  with_server(() => {
+    add_crew_holding("First", 500, capacity: 500)
+    add_crew_holding("Second", 20_000, capacity: 30_000)
+    for capacity in [9000, 499, 500, 501] { _ = add_truck("{capacity} L", capacity) }
+    expect recommended() == ["First: 500 L", "Second: 9000 L"]
+  })
+}
+
+test "a truck isn't recommended while it's full, away or retired" {
+  with_server(() => {
+    (camp, onne) = (scene.set_up_camp(), scene.add_site("Onne"))
+    _ = scene.transfer(camp.crew, camp.tank, camp.truck, 800)
+    expect recommended() == ["Bodo: waits"]
+    load = scene.dispatch(camp.crew, camp.truck, onne).int_at("load_id")
+    expect recommended() == ["Bodo: waits"]
+    _ = scene.confirm(onne, load, 800)
+    expect recommended() == ["Bodo: Truck"]
+    _ = scene.set_retired(camp.truck, true)
+    expect recommended() == ["Bodo: waits"]
+  })
+}
