@@ -1,0 +1,57 @@
+import server/access_test { Customer }
+import server/scenarios
+import server/test_db
+import ./scene { admin, with_server }
+
+with scenarios
+with Keys, keys.KeyChecks = scene.fake_keys()
+
+// Sends each route that records something a request that works, for the test to copy.
+fn set_up_crew_and_site(name: Str) -> Customer {
+  (crew, site) = (scene.add_crew(name), scene.add_site("{name}-site"))
+  tank = scene.add_tank("{name} tank", crew, 9000)
+  camp = scene.Camp { crew, tank, truck: scene.add_truck("{name} truck", 900) }
+  _ = scene.collect(crew, tank, 1000, (5, 10))
+  _ = scene.drain(crew, tank, 10)
+  _ = scene.sample(crew, tank, 6, 9)
+  _ = scene.void(crew.client, scene.lose(crew, tank, 10).int_at("id"))
+  _ = scene.confirm(site, camp.haul(100, site), 90)
+  _ = camp.haul(100, site)
+
+  both = [crew.client, site.client]
+  Customer {
+    people: both,
+    staff: [admin()],
+    staff_only: [
+      "/accounts/*",
+      "POST /crews",
+      "POST /sites",
+      "POST /containers",
+      "PATCH /containers/:id",
+      "/containers/:id/reassessments",
+      "/containers/:id/return",
+    ],
+    refused: [
+      (site.client, "/containers/*"),
+      (site.client, "/forecast"),
+      (site.client, "/truck-recommendations"),
+    ],
+    never_changes: [
+      (both, "select account::text from account"),
+      ([crew.client], "select id, received_liters from load where received_liters is not null"),
+      ([site.client], "select id, liters, oil_low, oil_high from container"),
+      ([site.client], "select load::text from load where site_id <> {site.id}"),
+    ],
+  }
+}
+
+// The crews are one team and share their records, so this only tests what each role may do.
+test "no route lets a role do another's work" {
+  set_time_limit(10m)
+  exceptions: List<access_test.Exception> = [
+    :shared("/*"),
+    // Observers are meant to see the truck and the site.
+    :shared_reply("GET /public/missing-loads"),
+  ]
+  access_test.run(with_server, set_up_crew_and_site, exceptions, read_rows: test_db.rows)
+}
