@@ -1,0 +1,122 @@
+#!/usr/bin/env python3
+"""Runs two copies of the built server on one database, with the largest inputs and racing crews."""
+import itertools
+import json
+import os
+import random
+import subprocess
+import time
+import urllib.error
+import urllib.request
+from collections import Counter
+from concurrent.futures import ThreadPoolExecutor
+from decimal import Decimal
+
+TOKEN = "a-token-that-only-this-test-uses"
+PORTS = [int(os.environ["PORT"]) + i for i in range(2)]
+MAX_LITERS = 100_000_000
+tickets = itertools.count()
+opener = urllib.request.build_opener(urllib.request.ProxyHandler({}))
+
+
+def call(path, body=None, port=PORTS[0]):
+    request = urllib.request.Request(
+        f"http://127.0.0.1:{port}{path}",
+        data=None if body is None else json.dumps(body).encode(),
+        headers={"authorization": f"Bearer {TOKEN}", "content-type": "application/json"},
+    )
+    try:
+        reply = opener.open(request, timeout=60)
+    except urllib.error.HTTPError as refusal:
+        reply = refusal
+    return reply.status, json.loads(reply.read(), parse_float=Decimal)
+
+
+def ok(path, body=None):
+    status, reply = call(path, body)
+    assert status == (200 if body is None else 201), (path, status, reply)
+    return reply
+
+
+def ticketed(**fields):
+    return {"ticket": f"{next(tickets):064}", **fields}
+
+
+def wait_for(port):
+    for _ in range(600):
+        try:
+            return call("/crews", port=port)
+        except OSError:
+            time.sleep(0.1)
+    raise SystemExit("the server didn't start")
+
+
+def add_container(name, capacity, crew=None):
+    kind = "truck" if crew is None else "tank"
+    body = {"name": name, "kind": kind, "crew_id": crew, "capacity_liters": capacity}
+    return ok("/containers", body)["id"]
+
+
+def recovered():
+    totals = ok("/public/totals")
+    assert totals["unaccounted_liters"] == 0, totals
+    return totals["recovered_oil_liters"]
+
+
+def largest_inputs():
+    name = "ọ" * 100
+    crew = ok("/crews", {"name": name})["id"]
+    site = ok("/sites", {"name": name, "travel_hours": 720})["id"]
+    tank, truck = add_container(name, MAX_LITERS, crew), add_container("Truck", MAX_LITERS)
+    percent = {"low": 99.99, "high": 100}
+    ok(f"/containers/{tank}/collections", ticketed(liters=MAX_LITERS, oil_percent=percent))
+    assert ok("/truck-recommendations")["items"][0]["truck"]["id"] == truck
+
+    ok(f"/containers/{tank}/transfers", ticketed(liters=MAX_LITERS - 1, to_id=truck))
+    dispatch = ok(f"/containers/{truck}/dispatches", ticketed(site_id=site))
+    assert recovered() == {"low": 99_990_000, "high": MAX_LITERS}
+    assert call(f"/entries/{dispatch['id']}/void", {"reason": "ọ" * 1000})[0] == 200
+    assert recovered() == {"low": 99_990_000, "high": MAX_LITERS}
+
+
+def racing_transfers():
+    crew = ok("/crews", {"name": "Bodo"})["id"]
+    tanks = [add_container(f"Tank {i}", 100_000, crew) for i in range(6)]
+    for i, tank in enumerate(tanks):
+        percent = {"low": i + 0.25, "high": 7 * i + 1}
+        ok(f"/containers/{tank}/collections", ticketed(liters=50_000, oil_percent=percent))
+    before = recovered()
+
+    # Each transfer is sent to both copies at once, and has to count once.
+    rng, sends = random.Random(1), []
+    expected = dict.fromkeys(tanks, 50_000)
+    for _ in range(200):
+        source, target = rng.sample(tanks, 2)
+        body = ticketed(liters=rng.randint(1, 200), to_id=target)
+        expected[source] -= body["liters"]
+        expected[target] += body["liters"]
+        sends += [(f"/containers/{source}/transfers", body, port) for port in PORTS]
+
+    with ThreadPoolExecutor(8) as pool:
+        replies = list(pool.map(lambda send: call(*send), sends))
+
+    outcomes = Counter((status, reply.get("code")) for status, reply in replies)
+    assert outcomes == {(201, None): 200, (409, "already_recorded"): 200}, outcomes
+    assert {tank: ok(f"/containers/{tank}")["contents"]["liters"] for tank in tanks} == expected
+    assert recovered() == before
+
+
+servers = []
+try:
+    for port in PORTS:
+        settings = {**os.environ, "PORT": str(port), "ADMIN_TOKEN": TOKEN}
+        servers.append(subprocess.Popen([os.environ["PROGRAM"]], env=settings))
+    for port in PORTS:
+        wait_for(port)
+    largest_inputs()
+    racing_transfers()
+finally:
+    for server in servers:
+        server.terminate()
+    for server in servers:
+        server.wait()
