@@ -16,7 +16,17 @@ fn set_up_crew_and_site(name: Str) -> Customer {
   _ = scene.sample(crew, tank, 6, 9)
   _ = scene.void(crew.client, scene.lose(crew, tank, 10).int_at("id"))
   _ = scene.confirm(site, camp.haul(100, site), 90)
+
+  // This load is another site's, and never arrives.
+  _ = camp.haul(100, scene.add_site("{name}-elsewhere"))
+  scenarios.move_clock(6h)
+  _ = admin().post("/containers/{camp.truck}/return", "")
   _ = camp.haul(100, site)
+  _ = scene.transfer(crew, tank, scene.add_truck("{name} spare", 900), 1)
+
+  for list in ["/containers", "/entries", "/loads", "/sites"] {
+    _ = crew.client.get("{list}?after={crew.client.get("{list}?limit=1").text_at("next")}")
+  }
 
   both = [crew.client, site.client]
   Customer {

@@ -75,3 +75,24 @@ test "an observer never sees liquid in two places while it's being moved" {
     })
   })
 }
+
+test "missing loads come a page at a time, newest first" {
+  with_server(() => {
+    (camp, onne) = (set_up_camp(), scene.add_site("Onne"))
+    for _ in 0..3 { _ = confirm(onne, camp.haul(100, onne), 0) }
+
+    first = scenarios.anonymous().get("/public/missing-loads?limit=2")
+    rest = scenarios.anonymous().get("/public/missing-loads?after={first.text_at("next")}")
+    expect first.int_at("items.0.id") == 3 and first.int_at("items.1.id") == 2
+    expect rest.int_at("items.0.id") == 1 and rest.int_at("items.size") == 1
+  })
+}
+
+test "one address can't flood the public routes, or shut the crews out by trying" {
+  with_server(() => {
+    camp = set_up_camp()
+    statuses = List.filled_by(121, _ => missing_list().status())
+    expect statuses.count(status => status == 200) == 120 and statuses.last() == 429
+    expect scene.drain(camp.crew, camp.tank, 1).status() == 201
+  })
+}
