@@ -25,7 +25,10 @@ fn record_collection(
   id: Id<Containers>,
   new: Collection,
 ) -> Created<Entry> {
-  container = journal.container_for(edit tx, by, id, new.ticket)
+  container = journal.container_for(edit tx, by, id, new.ticket, earlier => {
+    earlier.moved(:collection, new.liters) and earlier.measured(new.oil_percent)
+  })
+
   collected = Mixture(new.liters, new.oil_percent else mixture.unknown_content)
   contents = container.contents.mixed_with(collected, container.capacity_liters) catch e {
     fail refused(e)
@@ -43,7 +46,10 @@ fn record_transfer(
   id: Id<Containers>,
   new: Transfer,
 ) -> Created<Entry> {
-  source = journal.container_for(edit tx, by, id, new.ticket)
+  source = journal.container_for(edit tx, by, id, new.ticket, earlier => {
+    earlier.moved(:transfer, new.liters) and earlier.to_id == new.to_id
+  })
+
   target = containers.find(edit tx, new.to_id)
   if source.id == target.id { fail error.bad_request("A transfer needs two containers.") }
   target.check_in_use()
@@ -66,7 +72,10 @@ fn record_transfer(
 data Outflow is Json { ticket: Ticket, liters: SomeLiters }
 
 fn record_drain(by: Responder, edit tx: Tx, id: Id<Containers>, new: Outflow) -> Created<Entry> {
-  container = journal.container_for(edit tx, by, id, new.ticket)
+  container = journal.container_for(edit tx, by, id, new.ticket, earlier => {
+    earlier.moved(:drain, new.liters)
+  })
+
   left = container.contents.drained(new.liters) catch e { fail refused(e) }
   details = Details { kind: :drain, ticket: new.ticket }
   Created(journal.record(edit tx, by.account, details, Movement.out_of(container, left)))
@@ -74,7 +83,10 @@ fn record_drain(by: Responder, edit tx: Tx, id: Id<Containers>, new: Outflow) ->
 
 // A leak or a theft, which unlike a drain takes its share of the oil.
 fn record_loss(by: Responder, edit tx: Tx, id: Id<Containers>, new: Outflow) -> Created<Entry> {
-  container = journal.container_for(edit tx, by, id, new.ticket)
+  container = journal.container_for(edit tx, by, id, new.ticket, earlier => {
+    earlier.moved(:loss, new.liters)
+  })
+
   parts = container.contents.split(new.liters) catch e { fail refused(e) }
   details = Details { kind: :loss, ticket: new.ticket }
   Created(journal.record(edit tx, by.account, details, Movement.out_of(container, parts.left)))

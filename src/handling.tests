@@ -137,3 +137,28 @@ test "whatever fails during a transfer, sending it again moves the liquid once" 
     expect contents(tank) == "800 L, 40 to 80 oil" and contents(truck) == "200 L, 10 to 20 oil"
   })
 }
+
+test "a different record under a used ticket isn't mistaken for a repeat" {
+  records = [
+    ("collections", `{"ticket":"A1","liters":100}`),
+    ("collections", `{"ticket":"A1","liters":101}`),
+    ("collections", `{"ticket":"A1","liters":100,"oil_percent":{"low":6,"high":7}}`),
+    ("transfers", `{"ticket":"A1","liters":100,"to_id":2}`),
+    ("transfers", `{"ticket":"A1","liters":100,"to_id":3}`),
+    ("drains", `{"ticket":"A1","liters":100}`),
+    ("losses", `{"ticket":"A1","liters":100}`),
+    ("samples", `{"ticket":"A1","oil_percent":{"low":6,"high":7}}`),
+    ("samples", `{"ticket":"A1","oil_percent":{"low":60,"high":70}}`),
+    ("reassessments", `{"ticket":"A1","oil_percent":{"low":6,"high":7}}`),
+  ]
+  first = each(0..records.size)
+  with_server(() => {
+    path = "/containers/{set_up_camp().tank}"
+    _ = scene.add_truck("Other", 800)
+    expect admin().post("{path}/{records[first].0}", records[first].1).status() == 201
+    for at, (route, body) in records {
+      code = admin().post("{path}/{route}", body).text_at("code")
+      expect code == if at == first { "already_recorded" } else { "ticket_taken" }
+    }
+  })
+}

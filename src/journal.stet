@@ -52,6 +52,14 @@ pub data Entry is Json, Row {
   void_reason: Text?,
 }
 
+pub fn Entry.moved(self, kind: Kind, liters: Int) -> Bool {
+  @kind == kind and @amount.liters == liters
+}
+
+pub fn Entry.measured(self, percent: OilContent?) -> Bool {
+  @percent_low == percent?.low and @percent_high == percent?.high
+}
+
 // A container as it was read, and what it's to hold instead.
 pub data Update { container: Container, contents: Mixture }
 
@@ -172,20 +180,33 @@ pub fn void(edit tx: Tx, by: Account, entry: Entry, reason: Str) -> Entry {
     """))
 }
 
+// A client takes this to mean that its record is safe, so it's only for a true repeat.
+pub fn already_recorded() -> error.Error {
+  error.conflict("That has been recorded.", code: "already_recorded")
+}
+
 // Returns the container that a new entry is about, if the caller may add that entry to it.
-pub fn container_for(edit tx: Tx, by: Responder, id: Id<Containers>, ticket: Ticket) -> Container {
+// `is_repeat_of` says whether an earlier entry with this ticket records the same thing.
+pub fn container_for(
+  edit tx: Tx,
+  by: Responder,
+  id: Id<Containers>,
+  ticket: Ticket,
+  is_repeat_of: fn(Entry) -> Bool,
+) -> Container {
   container = containers.find(edit tx, id)
   if not by.may_handle(container.crew_id) {
     fail error.forbidden("That's another crew's container.")
   }
 
   // This comes before any look at the contents, which the first try has changed.
-  earlier = tx.one<Int>("""
-    select id from {access.entries_for(by.account)}
+  earlier = tx.one<Entry>("""
+    select * from {access.entries_for(by.account)}
     where coalesce(from_id, to_id) = {id} and lower(ticket) = lower({ticket})
     """)
-  if earlier is not none {
-    fail error.conflict("This container has an entry with that ticket.", code: "already_recorded")
+  if earlier is some(entry) {
+    if is_repeat_of(entry) { fail already_recorded() }
+    fail error.conflict("That ticket was used for something else.", code: "ticket_taken")
   }
 
   container.check_in_use()

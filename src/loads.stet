@@ -35,7 +35,13 @@ pub data Load is Json, Row {
   received_oil_high: Oil?,
 }
 
-pub fn Load.is_overdue(self, now: Moment) -> Bool { @received_liters is none and @due_at <= now }
+fn Load.is_overdue(self, now: Moment) -> Bool { @received_liters is none and @due_at <= now }
+
+fn Load.check_not_received(self) {
+  if @received_liters is not none {
+    fail error.conflict("That load has a receipt.", code: "received")
+  }
+}
 
 data Filter is http.Query { is_received: Bool? = none }
 
@@ -60,7 +66,10 @@ fn record_dispatch(
   id: Id<Containers>,
   new: Dispatch,
 ) -> Created<Entry> {
-  truck = journal.container_for(edit tx, by, id, new.ticket)
+  truck = journal.container_for(edit tx, by, id, new.ticket, earlier => {
+    earlier.kind == :dispatch and earlier.voided_at is none
+  })
+
   if truck.kind != :truck {
     fail error.conflict("Only trucks carry loads.", code: "not_a_truck")
   }
@@ -90,9 +99,8 @@ data Receipt is Json { liters: Liters }
 fn record_receipt(by: SiteClerk, edit tx: Tx, id: Id<Loads>, receipt: Receipt) -> Created<Entry> {
   rows = access.loads_for(by.account)
   load = error.found(tx.find<Load>(rows, id))
-  if load.received_liters is not none {
-    fail error.conflict("That load has a receipt.", code: "already_recorded")
-  }
+  if load.received_liters == receipt.liters { fail journal.already_recorded() }
+  load.check_not_received()
 
   delivered = load.sent.arriving_as(receipt.liters).delivered
   tx.save(rows, load, Load {
@@ -130,9 +138,7 @@ pub fn withdraw_receipt(edit tx: Tx, by: Account, id: Id<Loads>) {
 
 pub fn cancel(edit tx: Tx, by: Account, id: Id<Loads>) {
   load = row.required(tx.find<Load>(access.loads(), id))
-  if load.received_liters is not none {
-    fail error.conflict("That load has a receipt.", code: "received")
-  }
+  load.check_not_received()
 
   // Observers have been shown it, and only its site can clear it now.
   if load.is_overdue(Clock.now()) {

@@ -47,6 +47,8 @@ test "a load is confirmed once, and only by the site that it was sent to" {
     expect eleme.client.get("/loads").int_at("items.size") == 0
     expect eleme.client.get("/loads/{load}").status() == 404
     expect tasks.map_index(2, _ => confirm(onne, load, 500).status()).sorted() == [201, 409]
+    expect confirm(onne, load, 500).text_at("code") == "already_recorded"
+    expect confirm(onne, load, 499).text_at("code") == "received"
   })
 }
 

@@ -16,7 +16,10 @@ pub fn add_routes(edit router: http.Router<Text>) {
 data Sample is Json { ticket: Ticket, oil_percent: OilContent }
 
 fn record_sample(by: Responder, edit tx: Tx, id: Id<Containers>, new: Sample) -> Created<Entry> {
-  container = journal.container_for(edit tx, by, id, new.ticket)
+  container = journal.container_for(edit tx, by, id, new.ticket, earlier => {
+    earlier.kind is :sample | :disputed_sample and earlier.measured(new.oil_percent)
+  })
+
   container.check_not_empty()
 
   contents = container.contents.sampled(new.oil_percent)
@@ -37,7 +40,10 @@ fn reassess(
   new: Sample,
 ) -> Created<Entry> {
   by = access.as_responder(edit tx, coordinator)
-  container = journal.container_for(edit tx, by, id, new.ticket)
+  container = journal.container_for(edit tx, by, id, new.ticket, earlier => {
+    earlier.kind == :reassessment and earlier.measured(new.oil_percent)
+  })
+
   container.check_not_empty()
 
   contents = Mixture(container.contents.liters, new.oil_percent)
