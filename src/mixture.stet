@@ -38,6 +38,10 @@ fn oil_in(liters: Liters, percent: Percent) -> Oil { Oil.units(liters * percent.
 pub fn Mixture.new(liters: Liters, content: OilContent) -> Mixture {
   claim result.liters == liters
 
+  // A hundredth of a percent of a liter is one unit of Oil.
+  claim result.oil_low.units == liters * content.low.units
+  claim result.oil_high.units == liters * content.high.units
+
   Mixture { liters, oil_low: oil_in(liters, content.low), oil_high: oil_in(liters, content.high) }
 }
 
@@ -161,7 +165,11 @@ spec fn Mixture.allows(self, oil: Oil) -> Bool { @oil_low <= oil <= @oil_high }
 
 // Whether some amount of oil fits both the estimate and the sample.
 pub fn Mixture.agrees_with(self, sample: OilContent) -> Bool {
+  claim result == any oil: Oil { @allows(oil) and Mixture(@liters, sample).allows(oil) }
+
   measured = Mixture(@liters, sample)
+  spec least = max(@oil_low, measured.oil_low)
+  prove if least <= min(@oil_high, measured.oil_high) { @allows(least) and measured.allows(least) }
   measured.oil_low <= @oil_high and @oil_low <= measured.oil_high
 }
 

@@ -54,6 +54,7 @@ spec fn copies(trucks: [Truck], truck: Truck) -> Int { trucks.count(other => oth
 fn recommend(crews: [Outlook], trucks: [Truck]) -> List<Recommendation> {
   claim result.map(each => each.outlook) == queue(crews)
   claim every at, each in result { (each.truck is not none) == (at < trucks.size) }
+  claim every at, each in result { each.truck == choose_trucks(queue(crews), trucks).get(at) }
 
   // No crew goes without while a truck is sent to one that could have waited longer.
   claim every served in result {
