@@ -14,3 +14,36 @@
 4. Nothing is counted twice, even if it's sent twice, or by two people at once.
 5. Trucks are recommended first for the crews whose storage will fill soonest.
 6. Only the disposal site can say that a load arrived, and observers see an overdue load until it does.
+
+## Other rules
+Amounts
+- Sludge and other waste are recorded like oily water, in whole liters. A container holds up to 100,000,000.
+- A percentage has up to two decimal places, and oil has four. A transfer's share is rounded down, and the rest stays behind.
+- A collection with no `oil_percent` is taken as 0 to 100% oil.
+- A drain lowers the high estimate only if what's left is too little to hold it.
+- A sample that's wholly below the estimate is disputed too. It lowers the low estimate to its own.
+
+Containers and tickets
+- A boat or a tank belongs to one crew, and trucks to none. A crew records on its own containers and on any truck, and may transfer into anyone's.
+- Only an empty container can be retired. It then takes no entries, and isn't storage.
+- A ticket is used once on a container, whatever its case, even if its entry is voided. A different record under it gets `ticket_taken`. Crews share trucks, so each should give its tickets its own prefix.
+- An entry's time is when the server got it.
+
+Loads
+- A dispatch sends all that a truck holds. The load is due after its site's `travel_hours`, which are at most 720.
+- The truck takes nothing on until the receipt, or until a coordinator returns it once the load is overdue.
+- A load is missing while it's overdue. So is any shortfall in its receipt, with no allowance for meter error.
+- Liters that a site measures beyond what was sent are shown as surplus, and have no oil.
+- A site sees only its own loads and their entries.
+- One address may make 120 public requests a minute.
+
+Voiding
+- Voiding undoes an entry, which stays in the journal. Later entries on its containers have to be voided first.
+- A crew's member voids their own entries, apart from dispatches. A coordinator voids any but a receipt, which only its site can void.
+- A dispatch can't be voided once its load is overdue or has a receipt. Observers see how many were voided.
+
+Forecasts and trucks
+- A crew's storage is all of its boats and tanks together. A crew with none isn't listed.
+- Its pace is what came into them from outside in the last 24 hours, over the time since the first of those entries, or an hour if that's longer.
+- A crew that's full fills now. One that has room and no pace isn't filling, and gets no truck. In a tie, the crew that was added first goes first.
+- Each crew in turn gets one truck: the one with the least room that takes all it has stored, or else the one with the most. A recommendation reserves nothing.

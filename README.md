@@ -1,3 +1,73 @@
 # How Much Oil Came Back
 
-An HTTP service on Postgres that follows oily water and waste through a spill cleanup, and reports the recovered oil as a range.
+An HTTP service on Postgres that follows oily water and waste through a spill cleanup. It carries a low and a high oil estimate from boat to tank to truck to disposal site, predicts which crews will run out of storage, and shows anyone the recovered total and the loads that never arrived. NOTES.md has the finer rules.
+
+## Running it
+`stet build` writes the server to tmp/main. Set DATABASE_URL to a database on Postgres 14 or later, where it creates its own tables. It listens on HOST and PORT, which are 127.0.0.1 and 8080 unless you set them.
+
+    export ADMIN_TOKEN=$(openssl rand -hex 16)
+    tmp/main &
+
+ADMIN_TOKEN signs in as the first coordinator. Once the server is up, this follows one load:
+
+    post() { curl -s "127.0.0.1:8080$1" --json "$2" -H "Authorization: Bearer ${3:-$ADMIN_TOKEN}"; }
+    post /crews '{"name": "Bodo Creek"}'
+    post /sites '{"name": "Onne", "travel_hours": 6}'
+    post /containers '{"name": "Boat 1", "kind": "boat", "crew_id": 1, "capacity_liters": 5000}'
+    post /containers '{"name": "Truck 1", "kind": "truck", "capacity_liters": 9000}'
+    post /accounts '{"name": "Gate clerk", "role": "site", "site_id": 1}'
+    clerk=$(post /accounts/2/token '' | cut -d '"' -f 4)
+
+    post /containers/1/collections '{"ticket": "B-1", "liters": 4000}'
+    post /containers/1/samples '{"ticket": "B-2", "oil_percent": {"low": 5, "high": 8}}'
+    post /containers/1/drains '{"ticket": "B-3", "liters": 3000}'
+    post /containers/1/transfers '{"ticket": "B-4", "to_id": 2, "liters": 1000}'
+    post /containers/2/dispatches '{"ticket": "B-5", "site_id": 1}'
+    post /loads/1/receipt '{"liters": 900}' "$clerk"
+    curl -s 127.0.0.1:8080/public/totals
+
+That reports 180 to 288 liters of oil as recovered, and 100 liters of liquid as missing, with 20 to 32 liters of oil in it.
+
+## Routes
+An account's role is `coordinator`, `crew` or `site`. A coordinator can do whatever a crew can, but can't speak for a site. A `?` marks an optional field.
+
+| Route | Who | Input |
+|-|-|-|
+| `GET /public/totals`, `/public/missing-loads` | anyone | |
+| `POST /containers/:id/collections` | crew | `ticket`, `liters`, `oil_percent?` |
+| `POST /containers/:id/transfers` | crew | `ticket`, `liters`, `to_id` |
+| `POST /containers/:id/drains` (water), `/losses` (a leak or a theft) | crew | `ticket`, `liters` |
+| `POST /containers/:id/samples` | crew | `ticket`, `oil_percent` |
+| `POST /containers/:id/dispatches` | crew | `ticket`, `site_id` |
+| `GET /forecast` | crew | `hours?` to look ahead, or else 24 |
+| `GET /truck-recommendations` | crew | |
+| `GET /containers`, `/containers/:id` | crew | `crew_id?` |
+| `POST /loads/:id/receipt` | site | `liters` |
+| `GET /loads`, `/loads/:id` | any account | `is_received?` |
+| `GET /entries` (the journal) | any account | `container_id?`, `kind?` such as `disputed_sample` |
+| `POST /entries/:id/void` | see NOTES.md | `reason` |
+| `GET /crews`, `/sites` | any account | |
+| `POST /crews` | coordinator | `name` |
+| `POST /sites` | coordinator | `name`, `travel_hours` |
+| `POST /containers` | coordinator | `name`, `kind` (`boat`, `tank` or `truck`), `capacity_liters`, `crew_id?` |
+| `PATCH /containers/:id` | coordinator | `is_retired` |
+| `POST /containers/:id/reassessments` (replaces the estimate) | coordinator | `ticket`, `oil_percent` |
+| `POST /containers/:id/return` (frees a truck whose load is overdue) | coordinator | |
+| `GET`, `POST /accounts` | coordinator | `name`, `role`, `crew_id?`, `site_id?` |
+| `POST`, `DELETE /accounts/:id/token` | coordinator | |
+
+A `ticket` is your own number for a record. If you get no reply, send the record again: a 409 whose `code` is `already_recorded` means that the first try was saved. A list that has more pages has a `next`, which you pass as `after`. A reply leaves out any field that has no value.
+
+## What's proved, and what's tested
+Proved, for every input:
+- An oil estimate is between zero and the liquid that it's in, and its low is never above its high.
+- In the contents that a transfer is given to save, one container gains exactly the liters and the oil that the other loses. No drain, loss or sample raises a container's high estimate.
+- Pouring is refused just when the liquid isn't there or doesn't fit, and a drain just when it would take more than could be water.
+- A sample that overlaps the estimate leaves exactly the overlap.
+- Dividing a load by its receipt makes no oil and drops none.
+- The time until a crew is full is right to the second, for the room and the pace that were found. Finding those is only tested.
+- No crew goes without a truck while one that fills later gets one, and no truck is given out twice. Finding the available trucks is only tested.
+
+Checked by the database on each write: a container's estimate is within its contents, its contents fit, a ticket is used once on it, a receipt adds no oil, and no entry or load is deleted.
+
+Only tested: saving and reading the rows, the public totals and their balance to the liter, the list of missing loads, voiding, who may do what, and retries, crashes and races. The tests include a plain model of the liquid, and two real servers on one database. Each reply from `/public/totals` also works out `unaccounted_liters`, which should be 0.
