@@ -62,7 +62,7 @@ A `ticket` is your own number for a record. If you get no reply, send the record
 Proved, for every input:
 - An oil estimate is between zero and the liquid that it's in, and its low is never above its high.
 - In the contents that a transfer is given to save, one container gains exactly the liters and the oil that the other loses. No drain, loss or sample raises a container's high estimate.
-- Pouring is refused just when the liquid isn't there or doesn't fit, and a drain just when it would take more than could be water.
+- The arithmetic refuses a pour just when the liquid isn't there or doesn't fit, and a drain just when it would take more than could be water.
 - A sample that overlaps the estimate leaves exactly the overlap.
 - Dividing a load by its receipt makes no oil and drops none.
 - The time until a crew is full is right to the second, for the room and the pace that were found. Finding those is only tested.
