@@ -6,6 +6,7 @@
 - **What if a sample shows more oil than the estimate allows?** That oil may already be counted in another container, so the sample is kept as disputed and raises nothing. A coordinator can then reassess the container.
 - **Do observers sign in?** Taken as no, so that the team can't choose who watches it. They see no people's names, and no load that's still on its way.
 - **Should the forecast count on future draining?** Taken as no. It says when storage fills if nothing more is drained or hauled away, so it warns early.
+- **Is a dispatch a repeat if its truck has been filled again since?** Taken as no, even to the same site, since it can't be told from the truck's next load. It gets `ticket_taken`, so look in the journal before sending it under a new ticket.
 
 ## Rules that must always hold
 1. Moving liquid between containers never increases the oil reported as recovered.
@@ -27,6 +28,7 @@ Containers and tickets
 - A boat or a tank belongs to one crew, and trucks to none. A crew records on its own containers and on any truck, and may transfer into anyone's.
 - Only an empty container can be retired. It then takes no entries, and isn't storage.
 - A ticket is used once on a container, whatever its case, even if its entry is voided. A different record under it gets `ticket_taken`. Crews share trucks, so each should give its tickets its own prefix.
+- A dispatch that's sent again gets `already_recorded` only if it names the same site, its load wasn't canceled and the truck is empty.
 - An entry's time is when the server got it.
 
 Loads

@@ -150,11 +150,22 @@ test "a different record under a used ticket isn't mistaken for a repeat" {
     ("samples", `{"ticket":"A1","oil_percent":{"low":6,"high":7}}`),
     ("samples", `{"ticket":"A1","oil_percent":{"low":60,"high":70}}`),
     ("reassessments", `{"ticket":"A1","oil_percent":{"low":6,"high":7}}`),
+    ("reassessments", `{"ticket":"A1","oil_percent":{"low":6,"high":8}}`),
+    ("drains", `{"ticket":"A1","liters":101}`),
+    ("losses", `{"ticket":"A1","liters":101}`),
+    ("transfers", `{"ticket":"A1","liters":101,"to_id":2}`),
+    ("dispatches", `{"ticket":"A1","site_id":1}`),
+    ("dispatches", `{"ticket":"A1","site_id":2}`),
   ]
   first = each(0..records.size)
   with_server(() => {
-    path = "/containers/{set_up_camp().tank}"
-    _ = scene.add_truck("Other", 800)
+    // Only a truck takes every kind of record.
+    truck = scene.add_truck("Truck", 2000)
+    _ = collect(scene.add_crew("Bodo"), truck, 1000, (5, 10))
+    for name in ["Second", "Third"] { _ = scene.add_truck(name, 800) }
+    for name in ["Onne", "Eleme"] { _ = scene.add_site(name) }
+
+    path = "/containers/{truck}"
     expect admin().post("{path}/{records[first].0}", records[first].1).status() == 201
     for at, (route, body) in records {
       code = admin().post("{path}/{route}", body).text_at("code")

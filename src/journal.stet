@@ -185,6 +185,23 @@ pub fn already_recorded() -> error.Error {
   error.conflict("That has been recorded.", code: "already_recorded")
 }
 
+pub fn ticket_used(is_repeat: Bool) -> error.Error {
+  if is_repeat { return already_recorded() }
+  error.conflict("That ticket was used for something else.", code: "ticket_taken")
+}
+
+// Returns the container's entry that has this ticket, if the caller may record on that container.
+pub fn entry_under(edit tx: Tx, by: Responder, container: Container, ticket: Ticket) -> Entry? {
+  if not by.may_handle(container.crew_id) {
+    fail error.forbidden("That's another crew's container.")
+  }
+
+  tx.one<Entry>("""
+    select * from {access.entries_for(by.account)}
+    where coalesce(from_id, to_id) = {container.id} and lower(ticket) = lower({ticket})
+    """)
+}
+
 // Returns the container that a new entry is about, if the caller may add that entry to it.
 // `is_repeat_of` says whether an earlier entry with this ticket records the same thing.
 pub fn container_for(
@@ -195,18 +212,10 @@ pub fn container_for(
   is_repeat_of: fn(Entry) -> Bool,
 ) -> Container {
   container = containers.find(edit tx, id)
-  if not by.may_handle(container.crew_id) {
-    fail error.forbidden("That's another crew's container.")
-  }
 
   // This comes before any look at the contents, which the first try has changed.
-  earlier = tx.one<Entry>("""
-    select * from {access.entries_for(by.account)}
-    where coalesce(from_id, to_id) = {id} and lower(ticket) = lower({ticket})
-    """)
-  if earlier is some(entry) {
-    if is_repeat_of(entry) { fail already_recorded() }
-    fail error.conflict("That ticket was used for something else.", code: "ticket_taken")
+  if entry_under(edit tx, by, container, ticket) is some(earlier) {
+    fail ticket_used(is_repeat_of(earlier))
   }
 
   container.check_in_use()

@@ -60,15 +60,26 @@ fn show_load(by: Member, edit tx: Tx, id: Id<Loads>) -> Load {
 
 data Dispatch is Json { ticket: Ticket, site_id: Id<Sites> }
 
+// A dispatch names no amount, so once the truck has been filled again, a repeat looks just like its
+// next load. Calling that recorded would let it leave with nobody waiting for it.
+fn is_repeat(edit tx: Tx, new: Dispatch, truck: Container, earlier: Entry) -> Bool {
+  if earlier.kind != :dispatch or truck.contents.liters > 0 { return false }
+  load = tx.find<Load>(access.loads(), earlier.load_id else panic("a dispatch has a load"))
+  load?.site_id == new.site_id  // There's none if it was canceled.
+}
+
 fn record_dispatch(
   by: Responder,
   edit tx: Tx,
   id: Id<Containers>,
   new: Dispatch,
 ) -> Created<Entry> {
-  truck = journal.container_for(edit tx, by, id, new.ticket, earlier => {
-    earlier.kind == :dispatch and earlier.voided_at is none
-  })
+  truck = containers.find(edit tx, id)
+  if journal.entry_under(edit tx, by, truck, new.ticket) is some(earlier) {
+    fail journal.ticket_used(is_repeat: is_repeat(edit tx, new, truck, earlier))
+  }
+
+  truck.check_in_use()
 
   if truck.kind != :truck {
     fail error.conflict("Only trucks carry loads.", code: "not_a_truck")
