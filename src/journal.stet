@@ -103,14 +103,28 @@ fn apply(edit tx: Tx, movement: Movement) {
 spec fn is_allowed(kind: Kind, movement: Movement) -> Bool {
   Movement { amount, from, to } = movement
   match kind {
-    :collection => from is none and to is not none
-    :sample | :disputed_sample => from is none and amount.liters == 0 and amount.oil_high <= 0
-    :reassessment => from is none and amount.liters == 0
-    :transfer => from is not none and to is not none
+    :collection => from is none and to is not none and is_liquid(amount)
+    :sample => is_estimate(movement) and amount.oil_low >= 0 and amount.oil_high <= 0
+    :disputed_sample => is_estimate(movement) and amount.oil_low <= 0 and amount.oil_high == 0
+    :reassessment => is_estimate(movement)
+    :transfer => from is not none and to is not none and is_liquid(amount)
+    :drain => is_outflow(movement) and amount.oil_low == 0 and amount.oil_high >= 0
+    :loss => is_outflow(movement) and is_liquid(amount)
+    :dispatch => is_outflow(movement) and from?.contents == mixture.empty
     :receipt => from is none and to is none
-    :drain | :loss | :dispatch =>
-      from is not none and to is none and amount.oil_low >= 0 and amount.oil_high >= 0
   }
+}
+
+spec fn is_liquid(amount: Amount) -> Bool {
+  amount.liters > 0 and 0 <= amount.oil_low <= amount.oil_high
+}
+
+spec fn is_estimate(movement: Movement) -> Bool {
+  movement.from is none and movement.to is not none and movement.amount.liters == 0
+}
+
+spec fn is_outflow(movement: Movement) -> Bool {
+  movement.from is not none and movement.to is none and movement.amount.liters > 0
 }
 
 // What an entry says besides its movement.

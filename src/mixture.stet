@@ -152,7 +152,14 @@ pub fn Mixture.drained(self, water: Liters) -> Mixture {
     result.liters + water == @liters and result.oil_low == @oil_low
   }
 
-  claim if succeeds { result.oil_high <= @oil_high }
+  claim if succeeds { result.oil_high == min(@oil_high, one_liter * result.liters) }
+
+  // Draining water never rules out an amount of oil that could still be there.
+  claim if succeeds {
+    every oil: Oil {
+      result.allows(oil) == (@allows(oil) and oil <= one_liter * result.liters)
+    }
+  }
 
   if water > @liters { fail Refusal.not_enough_liquid }
   liters = @liters - water
@@ -182,8 +189,13 @@ pub fn Mixture.sampled(self, sample: OilContent) -> Mixture {
       result.allows(oil) == (@allows(oil) and Mixture(@liters, sample).allows(oil))
     }
   } else {
-    result.oil_low <= @oil_low and result.oil_high == @oil_high
+    // It stretches down just far enough to take in the sample.
+    result.oil_low == min(@oil_low, Mixture(@liters, sample).oil_low)
+      and result.oil_high == @oil_high
   }
+
+  // Oil that both the estimate and the sample vouch for is never written off.
+  claim result.oil_low >= min(@oil_low, Mixture(@liters, sample).oil_low)
 
   // We never go on vouching for oil that the sample says isn't there.
   claim result.oil_low <= Mixture(@liters, sample).oil_high
@@ -207,6 +219,16 @@ pub fn Mixture.arriving_as(self, received: Liters) -> Arrival {
   claim result.delivered.liters == received and result.missing.liters == max(@liters - received, 0)
   claim result.delivered.oil_low + result.missing.oil_low == @oil_low
   claim result.delivered.oil_high + result.missing.oil_high == @oil_high
+  claim if received >= @liters {
+    result.missing == empty
+  } else {
+    result.delivered.oil_low.units == @oil_low.units * received / @liters
+      and result.delivered.oil_high.units == @oil_high.units * received / @liters
+  }
+
+  // A shortfall can't be passed off as water: what's missing is at least as oily as the load was.
+  claim result.missing.oil_low.units * @liters >= @oil_low.units * result.missing.liters
+  claim result.missing.oil_high.units * @liters >= @oil_high.units * result.missing.liters
 
   if received >= @liters {
     return Arrival { delivered: Mixture { ..self, liters: received }, missing: empty }
