@@ -77,6 +77,17 @@ pub data Outlook is Json {
 pub fn Outlook.urgency_key(self) -> Int { @seconds_until_full else Int.max_value() }
 
 fn Storage.outlook(self, now: Moment) -> Outlook {
+  claim result.crew_id == @crew_id and result.crew == @crew
+  claim result.stored_liters == @stored_liters and result.room_liters == @room_liters
+
+  // The pace is over the time since the first inflow, or an hour if that's longer.
+  spec seconds = max((now - (@inflow_since else now)).seconds(), 3600)
+  claim (result.seconds_until_full is none) == (@room_liters > 0 and @inflow_liters == 0)
+  claim if @room_liters == 0 { result.seconds_until_full == 0 }
+  claim if result.seconds_until_full is some(left) {
+    left * @inflow_liters <= @room_liters * seconds <= (left + 1) * @inflow_liters
+  }
+
   period = max(now - (@inflow_since else now), shortest_period)
   pace = Pace { liters: @inflow_liters, seconds: period.seconds() }
   Outlook {

@@ -24,6 +24,13 @@ fn queue(crews: [Outlook]) -> List<Outlook> {
     every j in i..result.size { fills_no_later(result[i], result[j]) }
   }
 
+  // Crews that tie stay in the order that they were given.
+  claim keeps_ties(
+    result,
+    crews.filter(crew => crew.seconds_until_full is not none),
+    (a, b) => a.urgency_key() < b.urgency_key(),
+  )
+
   crews.filter(crew => crew.seconds_until_full is not none).sorted_by(crew => crew.urgency_key())
 }
 
@@ -36,10 +43,24 @@ spec fn fills_no_later(first: Outlook, second: Outlook) -> Bool {
 fn choose_trucks(waiting: [Outlook], trucks: [Truck]) -> List<Truck> {
   claim result.size == min(waiting.size, trucks.size)
   claim every truck: Truck { copies(result, truck) <= copies(trucks, truck) }
+  claim every at, truck in result {
+    every other in trucks {
+      if not result[..at].has(other) { suits_as_well(truck, other, waiting[at].stored_liters) }
+    }
+  }
 
   var free = trucks.sorted_by(truck => truck.room_liters), chosen = List<Truck>()
   for at, crew in waiting {
     invariant chosen.size == at and is_permutation(chosen + free, trucks)
+    invariant every i in 0..free.size {
+      every j in i..free.size { free[i].room_liters <= free[j].room_liters }
+    }
+
+    invariant every i, truck in chosen {
+      every other in trucks {
+        if not chosen[..i].has(other) { suits_as_well(truck, other, waiting[i].stored_liters) }
+      }
+    }
 
     if free.is_empty() { break }
     too_small = free.partition_point(truck => truck.room_liters < crew.stored_liters)
@@ -47,6 +68,14 @@ fn choose_trucks(waiting: [Outlook], trucks: [Truck]) -> List<Truck> {
   }
 
   chosen
+}
+
+spec fn suits_as_well(truck: Truck, other: Truck, liters: Int) -> Bool {
+  if other.room_liters >= liters {
+    liters <= truck.room_liters <= other.room_liters
+  } else {
+    truck.room_liters >= other.room_liters
+  }
 }
 
 spec fn copies(trucks: [Truck], truck: Truck) -> Int { trucks.count(other => other == truck) }
