@@ -71,3 +71,69 @@ test "the pace counts only what comes in from outside the crew's storage" {
     expect reply.int_at("running_out.0.seconds_until_full") == 2 * 3600
   })
 }
+
+// Each filling crew's pace, as in "Bodo: 50 L/h".
+fn paces() -> List<Text> {
+  reply = json.decode<Forecast>(admin().get("/forecast?hours=8760").body)
+  reply.running_out.map(outlook => "{outlook.crew}: {outlook.liters_per_hour} L/h")
+}
+
+test "the pace looks back 24 hours, and runs from the first inflow in that time" {
+  with_server(() => {
+    crew = scene.add_crew("Bodo")
+    tank = scene.add_tank("Tank", crew, 2000)
+    _ = collect(crew, tank, 1000)
+    scene.skip(20h)
+    _ = collect(crew, tank, 190)
+    expect paces() == ["Bodo: 60 L/h"]  // 1,190 L in 20 hours
+
+    scene.skip(4h - 1m)
+    expect paces() == ["Bodo: 50 L/h"]  // 1,190 L in 24 hours
+    scene.skip(2m)
+    expect paces() == ["Bodo: 48 L/h"]  // 190 L in 4 hours
+    scene.skip(20h)
+    expect paces() == []
+  })
+}
+
+test "liquid from another crew's tank counts toward the pace of the crew that gets it" {
+  with_server(() => {
+    Camp { crew, tank, .. } = set_up_camp()
+    theirs = scene.add_tank("Goi's tank", scene.add_crew("Goi"), 400)
+    _ = scene.transfer(crew, tank, theirs, 300)
+    expect paces() == ["Goi: 300 L/h", "Bodo: 1000 L/h"]
+  })
+}
+
+test "a sample doesn't start the time that the pace is taken over" {
+  with_server(() => {
+    Camp { crew, tank, .. } = set_up_camp()
+    scene.skip(20h)
+    _ = scene.sample(crew, tank, 6, 9)
+    scene.skip(10h)
+    _ = collect(crew, tank, 100)
+    expect paces() == ["Bodo: 100 L/h"]
+  })
+}
+
+test "a crew is listed only while it has storage" {
+  with_server(() => {
+    _ = scene.add_crew("Bodo")
+    tank = scene.add_tank("Tank", scene.add_crew("Goi"), 400)
+    expect names_in("running_out") == [] and names_in("others") == ["Goi"]
+    _ = scene.set_retired(tank, true)
+    expect names_in("running_out") == [] and names_in("others") == []
+  })
+}
+
+test "the forecast looks 24 hours ahead unless it's told otherwise" {
+  with_server(() => {
+    for (name, capacity) in [("In time", 2500), ("Just after", 2501)] {
+      crew = scene.add_crew(name)
+      _ = collect(crew, scene.add_tank(name, crew, capacity), 100)
+    }
+
+    reply = admin().get("/forecast")
+    expect reply.int_at("running_out.size") == 1 and reply.text_at("others.0.crew") == "Just after"
+  })
+}

@@ -51,3 +51,27 @@ test "a truck isn't recommended while it's full, away or retired" {
     expect recommended() == ["Bodo: waits"]
   })
 }
+
+test "a partly filled truck is chosen by the room that it has left" {
+  with_server(() => {
+    add_crew_holding("Bodo", 500, capacity: 600)
+    (small, large) = (add_truck("Small", 600), add_truck("Large", 9000))
+    haulers = scene.add_crew("Haulers")
+    _ = collect(haulers, small, 100)
+    expect recommended() == ["Bodo: Small"]
+    _ = collect(haulers, small, 1)
+    expect recommended() == ["Bodo: Large"]
+    _ = collect(haulers, large, 8600)
+    expect recommended() == ["Bodo: Small"]
+    expect admin().get("/truck-recommendations").int_at("items.0.truck.room_liters") == 499
+  })
+}
+
+test "a crew's truck is chosen for all that its containers hold together" {
+  with_server(() => {
+    crew = scene.add_crew("Bodo")
+    for name in ["First", "Second"] { _ = collect(crew, scene.add_tank(name, crew, 5000), 300) }
+    for capacity in [599, 600, 9400] { _ = add_truck("{capacity} L", capacity) }
+    expect recommended() == ["Bodo: 600 L"]
+  })
+}
