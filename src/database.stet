@@ -138,5 +138,54 @@ pub Migrations is db.Schema {
         """,
     ),
     db.step("index_entry_by_time", "create index entry_by_time on entry (recorded_at)"),
+    // What each container's entries add up to. A trigger keeps it, apart from the code that saves
+    // containers. Summing the entries at each write was 30 times slower for a tank with 20,000.
+    db.step(
+      "create_journal_total",
+      """
+        create table journal_total (
+          container_id bigint primary key references container,
+          liters bigint not null,
+          oil_low numeric(18, 4) not null,
+          oil_high numeric(18, 4) not null);
+
+        create function add_to_journal_total() returns trigger language plpgsql as $$
+        declare
+          counted boolean := tg_op = 'UPDATE' and old.voided_at is null;
+          counts boolean := new.voided_at is null;
+          times int := counts::int - counted::int;
+        begin
+          insert into journal_total as total
+          select id, sign * new.liters, sign * new.oil_low, sign * new.oil_high
+          from (values (new.from_id, -times), (new.to_id, times)) side (id, sign)
+          where id is not null
+          on conflict (container_id) do update set
+            liters = total.liters + excluded.liters,
+            oil_low = total.oil_low + excluded.oil_low,
+            oil_high = total.oil_high + excluded.oil_high;
+          return null;
+        end $$;
+
+        create trigger add_to_journal_total after insert or update of voided_at on entry
+        for each row execute function add_to_journal_total();
+
+        insert into journal_total
+        select side.id, sum(sign * liters), sum(sign * oil_low), sum(sign * oil_high)
+        from entry, lateral (values (from_id, -1), (to_id, 1)) side (id, sign)
+        where side.id is not null and voided_at is null
+        group by side.id
+        """,
+    ),
+    db_rules.always(
+      "container_matches_journal",
+      "container",
+      """
+        coalesce(
+          (select total.liters = container.liters and total.oil_low = container.oil_low
+              and total.oil_high = container.oil_high
+            from journal_total total where total.container_id = container.id),
+          liters = 0)
+        """,
+    ),
   ]
 }

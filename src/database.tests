@@ -2,6 +2,7 @@ import keys
 import sql
 import server/scenarios
 import server/test_db
+import ./main
 import ./scene { with_server }
 
 with scenarios
@@ -33,5 +34,67 @@ test "the database refuses a write that breaks a rule, whoever sends it" {
     expect_stopped_by("load_stays_as_sent", "update load set due_at = due_at + interval '1 day'")
     expect_stopped_by("entry_is_only_voided", "update entry set liters = liters + 1")
     expect_stopped_by("entry_is_kept", "delete from entry")
+  })
+}
+
+test "a container holds just what its entries add up to" {
+  with_server(() => {
+    _ = scene.set_up_camp()
+    rule = "container_matches_journal"
+    expect_stopped_by(rule, "update container set liters = liters + 1 where id = 1")
+    expect_stopped_by(rule, "update container set oil_low = oil_low + 0.0001 where id = 1")
+    expect_stopped_by(rule, "update container set oil_high = oil_high - 0.0001 where id = 1")
+    expect_stopped_by(rule, "update container set liters = 1 where id = 2")  // It has no entries.
+    expect_stopped_by(rule, """
+      insert into container (name, kind, capacity_liters, liters) values ('Full', 'truck', 9, 9)
+      """)
+    expect_stopped_by(rule, "update entry set voided_by = 1, voided_at = now(), void_reason = 'No'")
+    expect_stopped_by(rule, """
+      insert into entry (kind, ticket, to_id, liters, oil_low, oil_high, recorded_by)
+      values ('collection', 'A1', 2, 10, 0, 1, 1)
+      """)
+
+    // This transfer's oil reaches the truck, and stays in the tank too.
+    expect_stopped_by(rule, """
+      with poured as (update container set liters = 500 where id = 1),
+        filled as (update container set liters = 500, oil_low = 25, oil_high = 50 where id = 2)
+      insert into entry (kind, ticket, from_id, to_id, liters, oil_low, oil_high, recorded_by)
+      values ('transfer', 'A1', 1, 2, 500, 25, 50, 1)
+      """)
+  })
+}
+
+// The first release had this many migrations.
+const first_release_steps = 13
+
+// A tank of which 400 L was hauled away and confirmed, after a first try that was canceled.
+const first_release_rows: Sql = """
+  insert into crew (name) values ('Bodo');
+  insert into site (name, travel_hours) values ('Onne', 6);
+  insert into account (name, role, site_id) values ('Clerk', 'site', 1);
+  insert into container (name, kind, crew_id, capacity_liters, liters, oil_low, oil_high)
+  values ('Tank', 'tank', 1, 2000, 600, 30, 60), ('Truck', 'truck', null, 800, 0, 0, 0);
+  insert into load (
+    truck_id, site_id, liters, oil_low, oil_high, dispatched_at, due_at,
+    received_liters, received_oil_low, received_oil_high, is_canceled)
+  values (2, 1, 400, 20, 40, now(), now() + interval '6 hours', null, null, null, true),
+    (2, 1, 400, 20, 40, now(), now() + interval '6 hours', 300, 15, 30, false);
+  insert into entry (
+    kind, ticket, from_id, to_id, load_id, liters, oil_low, oil_high, recorded_by,
+    voided_by, voided_at, void_reason)
+  values ('collection', 'A1', null, 1, null, 1000, 50, 100, 1, null, null, null),
+    ('transfer', 'A2', 1, 2, null, 400, 20, 40, 1, null, null, null),
+    ('dispatch', 'A3', 2, null, 1, 400, 20, 40, 1, 1, now(), 'Too early'),
+    ('dispatch', 'A4', 2, null, 2, 400, 20, 40, 1, null, null, null),
+    ('receipt', null, null, null, 2, 30, 1.5, 3, 2, 2, now(), 'Typed wrongly'),
+    ('receipt', null, null, null, 2, 300, 15, 30, 2, null, null, null)
+  """
+
+test "the first release's rows meet the later rules, and can still be built on" {
+  old_steps = Migrations.steps[..first_release_steps]
+  test_db.run(main.main, old_steps, inserts: [first_release_rows], () => {
+    expect scene.recovered() == "45 to 90"
+    expect scene.lose(scene.Party { id: 1, client: scene.admin() }, 1, 100).status() == 201
+    expect scene.contents(1) == "500 L, 25 to 50 oil" and scene.recovered() == "40 to 80"
   })
 }
