@@ -187,5 +187,58 @@ pub Migrations is db.Schema {
           liters = 0)
         """,
     ),
+    // The totals go by an entry's kind, so a transfer with one end would make or lose oil unseen.
+    db.step(
+      "add_entry_fits_its_kind",
+      """
+        alter table entry add constraint entry_fits_its_kind check (
+          (from_id is not null) = (kind in ('transfer', 'drain', 'loss', 'dispatch'))
+          and (to_id is not null)
+            = (kind in ('collection', 'transfer', 'sample', 'disputed_sample', 'reassessment'))
+          and (load_id is not null) = (kind in ('dispatch', 'receipt'))
+          and (ticket is null) = (kind = 'receipt')
+          and case kind
+            when 'sample' then liters = 0 and oil_low >= 0 and oil_high <= 0
+            when 'disputed_sample' then liters = 0 and oil_low <= 0 and oil_high = 0
+            when 'reassessment' then liters = 0
+            when 'drain' then oil_low = 0 and oil_high between 0 and liters
+            else 0 <= oil_low and oil_low <= oil_high and oil_high <= liters
+          end) not valid
+        """,
+    ),
+    db.step(
+      "validate_entry_fits_its_kind",
+      "alter table entry validate constraint entry_fits_its_kind",
+    ),
+    db.step(
+      "index_entry_by_load",
+      """
+        create index concurrently if not exists entry_by_load on entry (load_id)
+        where load_id is not null
+        """,
+    ),
+    db_rules.always(
+      "load_matches_dispatch",
+      "load",
+      """
+        (select count(*) = 1 and bool_and(
+            entry.from_id = load.truck_id and entry.liters = load.liters
+            and entry.oil_low = load.oil_low and entry.oil_high = load.oil_high
+            and (entry.voided_at is not null) = load.is_canceled)
+          from entry where entry.load_id = load.id and entry.kind = 'dispatch')
+        """,
+    ),
+    db_rules.always(
+      "load_matches_receipt",
+      "load",
+      """
+        (select case when load.received_liters is null then count(*) = 0
+            else count(*) = 1 and bool_and(
+              entry.liters = load.received_liters and entry.oil_low = load.received_oil_low
+              and entry.oil_high = load.received_oil_high) end
+          from entry
+          where entry.load_id = load.id and entry.kind = 'receipt' and entry.voided_at is null)
+        """,
+    ),
   ]
 }

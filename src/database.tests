@@ -64,6 +64,93 @@ test "a container holds just what its entries add up to" {
   })
 }
 
+test "an entry has the containers and the amount that its kind calls for" {
+  with_server(() => {
+    _ = scene.set_up_camp()
+    rows: List<(Text, Int?, Int?, Int, Int, Int)> = [
+      ("transfer", none, 1, 10, 0, 1),
+      ("transfer", 1, none, 10, 0, 1),
+      ("collection", 2, 1, 10, 0, 1),
+      ("collection", none, 1, 10, 0, 11),
+      ("sample", none, 1, 10, 0, 0),
+      ("sample", none, 1, 0, 0, 1),
+      ("disputed_sample", none, 1, 0, 1, 0),
+      ("reassessment", none, 1, 10, 0, 0),
+      ("drain", 1, none, 10, 1, 1),
+      ("loss", 1, none, 10, -1, 0),
+      ("dispatch", 1, none, 10, 0, 1),  // It has no load.
+    ]
+    for (kind, from, to, liters, low, high) in rows {
+      expect_stopped_by(
+        "entry_fits_its_kind",
+        """
+          insert into entry (kind, ticket, from_id, to_id, liters, oil_low, oil_high, recorded_by)
+          values ({kind}, 'A1', {from}, {to}, {liters}, {low}, {high}, 1)
+          """,
+      )
+    }
+  })
+}
+
+// Dispatches all 500 L in container 2, which has 25 to 50 L of oil, and saves this as its load.
+fn dispatch_saving(truck: Int, liters: Int, low: Int, high: Int) -> sql.Statement {
+  """
+    with emptied as (update container set liters = 0, oil_low = 0, oil_high = 0 where id = 2),
+      sent as (
+        insert into load (truck_id, site_id, liters, oil_low, oil_high, dispatched_at, due_at)
+        values ({truck}, 1, {liters}, {low}, {high}, now(), now() + interval '6 hours')
+        returning id)
+    insert into entry (kind, ticket, from_id, load_id, liters, oil_low, oil_high, recorded_by)
+    select 'dispatch', 'A1', 2, id, 500, 25, 50, 1 from sent
+    """
+}
+
+test "a load is just what its dispatch took from the truck" {
+  with_server(() => {
+    (camp, _) = (scene.set_up_camp(), scene.add_site("Onne"))
+    _ = scene.transfer(camp.crew, camp.tank, camp.truck, 500)
+    rule = "load_matches_dispatch"
+    expect_stopped_by(rule, dispatch_saving(1, 500, 25, 50))
+    expect_stopped_by(rule, dispatch_saving(2, 499, 25, 50))
+    expect_stopped_by(rule, dispatch_saving(2, 500, 26, 50))
+    expect_stopped_by(rule, dispatch_saving(2, 500, 25, 51))
+    expect refusal(dispatch_saving(2, 500, 25, 50)) is none
+
+    expect_stopped_by(rule, "update load set is_canceled = true")
+    expect_stopped_by(rule, """
+      insert into load (truck_id, site_id, liters, oil_low, oil_high, dispatched_at, due_at)
+      select truck_id, site_id, liters, oil_low, oil_high, dispatched_at, due_at from load
+      """)
+  })
+}
+
+test "a load has arrived just as its one receipt says" {
+  with_server(() => {
+    onne = scene.add_site("Onne")
+    load = scene.set_up_camp().haul(500, onne)
+    rule = "load_matches_receipt"
+    expect_stopped_by(rule, """
+      update load set received_liters = 500, received_oil_low = 25, received_oil_high = 50
+      """)
+
+    _ = scene.confirm(onne, load, 400)
+    expect_stopped_by(rule, "update load set received_liters = 500")
+    expect_stopped_by(rule, "update load set received_oil_low = 25")
+    expect_stopped_by(rule, "update load set received_oil_high = 50")
+    expect_stopped_by(rule, """
+      update load set received_liters = null, received_oil_low = null, received_oil_high = null
+      """)
+    expect_stopped_by(rule, """
+      insert into entry (kind, load_id, liters, oil_low, oil_high, recorded_by)
+      select kind, load_id, liters, oil_low, oil_high, recorded_by from entry where kind = 'receipt'
+      """)
+    expect_stopped_by(rule, """
+      update entry set voided_by = recorded_by, voided_at = now(), void_reason = 'No'
+      where kind = 'receipt'
+      """)
+  })
+}
+
 // The first release had this many migrations.
 const first_release_steps = 13
 
