@@ -240,5 +240,48 @@ pub Migrations is db.Schema {
           where entry.load_id = load.id and entry.kind = 'receipt' and entry.voided_at is null)
         """,
     ),
+    db.step(
+      "add_canceled_has_no_receipt",
+      """
+        alter table load add constraint canceled_has_no_receipt
+          check (received_liters is null or not is_canceled)
+        """,
+    ),
+    // This has a message, since an honest request breaks it if our clock is behind the database's.
+    db_rules.on_update(
+      "overdue_load_is_not_canceled",
+      "load",
+      "old.is_canceled or not new.is_canceled or now() < old.due_at",
+      message: "That load is overdue.",
+    ),
+    // These are the columns that entry_is_only_voided leaves out.
+    db_rules.on_update(
+      "void_changes_nothing_else",
+      "entry",
+      """
+        (new.id, new.ticket, new.from_id, new.to_id, new.load_id,
+          new.percent_low, new.percent_high, new.recorded_by, new.recorded_at)
+        is not distinct from (old.id, old.ticket, old.from_id, old.to_id, old.load_id,
+          old.percent_low, old.percent_high, old.recorded_by, old.recorded_at)
+        """,
+    ),
+    db_rules.on_insert(
+      "only_its_site_confirms",
+      "entry",
+      """
+        new.kind <> 'receipt' or exists (
+          select 1 from load join account on account.site_id = load.site_id
+          where load.id = new.load_id and account.id = new.recorded_by)
+        """,
+    ),
+    db_rules.on_update(
+      "only_its_site_voids_a_receipt",
+      "entry",
+      """
+        new.kind <> 'receipt' or exists (
+          select 1 from load join account on account.site_id = load.site_id
+          where load.id = new.load_id and account.id = new.voided_by)
+        """,
+    ),
   ]
 }

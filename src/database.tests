@@ -151,6 +151,105 @@ test "a load has arrived just as its one receipt says" {
   })
 }
 
+// Cancels the camp's one load, with every row changed to match.
+fn cancellation() -> sql.Statement {
+  """
+    with canceled as (update load set is_canceled = true),
+      refilled as (
+        update container set liters = 500, oil_low = 25, oil_high = 50, load_id = null where id = 2)
+    update entry set voided_by = 1, voided_at = now(), void_reason = 'No' where kind = 'dispatch'
+    """
+}
+
+test "a load is canceled only before it's due, and while it has no receipt" {
+  with_server(() => {
+    onne = scene.add_site("Onne")
+    load = scene.set_up_camp().haul(500, onne)
+    receipt = scene.confirm(onne, load, 500).int_at("id")
+    expect_stopped_by("canceled_has_no_receipt", cancellation())
+    expect scene.void(onne.client, receipt).status() == 200
+
+    is_overdue = each(false, true)
+    scene.skip(if is_overdue { 6h } else { 6h - 1m })
+    if is_overdue {
+      expect_stopped_by("That load is overdue.", cancellation())
+    } else {
+      expect refusal(cancellation()) is none
+      expect_stopped_by("load_matches_dispatch", "update load set is_canceled = false")
+    }
+  })
+}
+
+type EntryChange {}
+
+// Voids a drain of 100 L, gives that back to a container, and changes something else about it too.
+fn void_drain_and(change: sql.Fragment<EntryChange>, refilled: Int = 1) -> sql.Statement {
+  """
+    with refilled as (update container set liters = liters + 100 where id = {refilled})
+    update entry set voided_by = 1, voided_at = now(), void_reason = 'No', {change}
+    where kind = 'drain'
+    """
+}
+
+test "a void changes nothing else about its entry" {
+  with_server(() => {
+    camp = scene.set_up_camp()
+    _ = scene.drain(camp.crew, camp.tank, 100)
+    rule = "void_changes_nothing_else"
+    expect_stopped_by(rule, void_drain_and("ticket = 'Another'"))
+    expect_stopped_by(rule, void_drain_and("from_id = 2", refilled: 2))
+    expect_stopped_by(rule, void_drain_and("recorded_by = 1"))
+    expect_stopped_by(rule, void_drain_and("recorded_at = recorded_at - interval '1 day'"))
+    expect_stopped_by(rule, void_drain_and("percent_low = 1"))
+    expect refusal(void_drain_and("ticket = ticket")) is none
+
+    _ = scene.sample(camp.crew, camp.tank, 0, 100)
+    expect_stopped_by(rule, """
+      update entry set voided_by = 1, voided_at = now(), void_reason = 'No', to_id = 2
+      where kind = 'sample'
+      """)
+  })
+}
+
+fn receipt_by(name: Str) -> sql.Statement {
+  """
+    with received as (
+      update load set received_liters = 500, received_oil_low = 25, received_oil_high = 50)
+    insert into entry (kind, load_id, liters, oil_low, oil_high, recorded_by)
+    select 'receipt', 1, 500, 25, 50, id from account where name = {name}
+    """
+}
+
+fn receipt_voided_by(name: Str) -> sql.Statement {
+  """
+    with withdrawn as (
+      update load set received_liters = null, received_oil_low = null, received_oil_high = null)
+    update entry
+    set voided_by = (select id from account where name = {name}), voided_at = now(),
+      void_reason = 'No'
+    where kind = 'receipt'
+    """
+}
+
+test "a receipt is saved or voided only in the name of its load's site" {
+  with_server(() => {
+    _ = scene.add_site("Eleme")
+    _ = scene.set_up_camp().haul(500, scene.add_site("Onne"))
+    others = ["admin", "Bodo", "Eleme"]
+    for name in others {
+      expect_stopped_by("only_its_site_confirms", receipt_by(name))
+    }
+
+    expect refusal(receipt_by("Onne")) is none
+
+    for name in others {
+      expect_stopped_by("only_its_site_voids_a_receipt", receipt_voided_by(name))
+    }
+
+    expect refusal(receipt_voided_by("Onne")) is none
+  })
+}
+
 // The first release had this many migrations.
 const first_release_steps = 13
 
