@@ -250,6 +250,23 @@ test "a receipt is saved or voided only in the name of its load's site" {
   })
 }
 
+test "damage that gets past the rules shows in the public totals" {
+  with_server(() => {
+    _ = scene.set_up_camp()
+    expect refusal("""
+      with forged as (
+        update journal_total set liters = liters - 3, oil_low = oil_low + 1, oil_high = oil_high + 2)
+      update container set liters = liters - 3, oil_low = oil_low + 1, oil_high = oil_high + 2
+      where id = 1
+      """)
+      is none
+
+    totals = scenarios.anonymous().get("/public/totals")
+    expect totals.int_at("unaccounted_liters") == 3
+    expect scene.range_at(totals, "unaccounted_oil_liters") == "-1 to -2"
+  })
+}
+
 // The first release had this many migrations.
 const first_release_steps = 13
 

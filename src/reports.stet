@@ -69,20 +69,30 @@ const sums: Sql = """
   coalesce(sum(oil_high), 0) as oil_high
   """
 
-fn recorded_liters(edit tx: Tx, kind: journal.Kind) -> Int {
-  row.required(tx.one<Int>("""
-    select coalesce(sum(liters), 0)::bigint from {access.entries()} where kind = {kind}
-    """))
+// What the journal says has entered the cleanup or left it. Moving liquid changes none of these.
+data Flows { collected: Amount, revised: Amount, drained: Amount, lost: Amount }
+
+fn total_of(edit tx: Tx, kinds: [journal.Kind]) -> Amount {
+  row.required(tx.one<Amount>("select {sums} from {access.entries()} where kind = any({kinds})"))
 }
 
-fn read_balance(edit tx: Tx, now: Moment) -> Balance {
+fn read_flows(edit tx: Tx) -> Flows {
+  Flows {
+    collected: total_of(edit tx, [:collection]),
+    revised: total_of(edit tx, [:sample, :disputed_sample, :reassessment]),
+    drained: total_of(edit tx, [:drain]),
+    lost: total_of(edit tx, [:loss]),
+  }
+}
+
+fn read_balance(edit tx: Tx, flows: Flows, now: Moment) -> Balance {
   Balance {
-    collected_liters: recorded_liters(edit tx, :collection),
+    collected_liters: flows.collected.liters,
     surplus_liters: row.required(tx.one<Int>("""
       select coalesce(sum(received_liters - liters), 0)::bigint from {access.loads()}
       where received_liters > liters
       """)),
-    drained_liters: recorded_liters(edit tx, :drain),
+    drained_liters: flows.drained.liters,
     in_storage: row.required(tx.one<Amount>("select {sums} from {access.containers()}")),
     on_the_road: row.required(tx.one<Amount>("""
       select {sums} from {access.loads()} where received_liters is null and due_at > {now}
@@ -93,7 +103,7 @@ fn read_balance(edit tx: Tx, now: Moment) -> Balance {
         from {access.loads()}) received
       """)),
     missing: row.required(tx.one<Amount>("select {sums} from {missing_loads(now)} missing")),
-    lost: row.required(tx.one<Amount>("select {sums} from {access.entries()} where kind = 'loss'")),
+    lost: flows.lost,
   }
 }
 
@@ -105,27 +115,41 @@ fn Balance.recovered_oil(self) -> OilRange {
   OilRange { low: held.sum(amount => amount.oil_low), high: held.sum(amount => amount.oil_high) }
 }
 
+fn Balance.places(self) -> [Amount; 5] { [@in_storage, @on_the_road, @delivered, @missing, @lost] }
+
 fn Balance.unaccounted_liters(self) -> Int {
-  places = [@in_storage, @on_the_road, @delivered, @missing, @lost]
-  @collected_liters + @surplus_liters - @drained_liters - places.sum(amount => amount.liters)
+  @collected_liters + @surplus_liters - @drained_liters - @places().sum(amount => amount.liters)
+}
+
+// Oil that's counted twice makes this negative.
+fn Balance.unaccounted_oil(self, flows: Flows) -> OilRange {
+  sources = [flows.collected, flows.revised, flows.drained.negated()]
+  OilRange {
+    low: sources.sum(amount => amount.oil_low) - @places().sum(amount => amount.oil_low),
+    high: sources.sum(amount => amount.oil_high) - @places().sum(amount => amount.oil_high),
+  }
 }
 
 data Totals is Json {
   as_of: Moment,
   recovered_oil_liters: OilRange,
   balance: Balance,
-  unaccounted_liters: Int,  // Anything but zero means that the records are damaged.
-  canceled_loads: Int,      // Dispatches that were voided before they were due.
+  // Anything but zero in these two means that the records are damaged.
+  unaccounted_liters: Int,
+  unaccounted_oil_liters: OilRange,
+  canceled_loads: Int,  // Dispatches that were voided before they were due.
 }
 
 fn show_totals(_: Anyone<Observers>, edit tx: Tx) -> Totals {
   now = Clock.now()
-  balance = read_balance(edit tx, now)
+  flows = read_flows(edit tx)
+  balance = read_balance(edit tx, flows, now)
   Totals {
     as_of: now,
     recovered_oil_liters: balance.recovered_oil(),
     balance,
     unaccounted_liters: balance.unaccounted_liters(),
+    unaccounted_oil_liters: balance.unaccounted_oil(flows),
     canceled_loads: row.required(tx.one<Int>("select count(*) from {access.canceled_loads()}")),
   }
 }

@@ -145,15 +145,17 @@ pub fn skip(time: Duration) {
 pub fn totals() -> Reply {
   reply = anonymous().get("/public/totals")
   expect reply.int_at("unaccounted_liters") == 0
+  expect range_at(reply, "unaccounted_oil_liters") == "0 to 0"
   reply
 }
 
-pub fn recovered() -> Text {
-  reply = totals()
+pub fn range_at(reply: Reply, path: Str) -> Text {
   ["low", "high"]
-    .map(end => "{reply.json_at("recovered_oil_liters.{end}").without_trailing_zeros()}")
+    .map(end => "{reply.json_at("{path}.{end}").without_trailing_zeros()}")
     .join(" to ")
 }
+
+pub fn recovered() -> Text { range_at(totals(), "recovered_oil_liters") }
 
 pub fn missing_list() -> Reply { anonymous().get("/public/missing-loads") }
 

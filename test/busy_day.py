@@ -60,6 +60,7 @@ def add_container(name, capacity, crew=None):
 def recovered():
     totals = ok("/public/totals")
     assert totals["unaccounted_liters"] == 0, totals
+    assert totals["unaccounted_oil_liters"] == {"low": 0, "high": 0}, totals
     return totals["recovered_oil_liters"]
 
 
