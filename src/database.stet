@@ -265,22 +265,25 @@ pub Migrations is db.Schema {
           old.percent_low, old.percent_high, old.recorded_by, old.recorded_at)
         """,
     ),
-    db_rules.on_insert(
-      "only_its_site_confirms",
-      "entry",
+    // This is a plain trigger so that only receipts set it off. As a step from db_rules, it made
+    // all entries wait their turn, and cut the rate of writes to a quarter.
+    db.step(
+      "add_receipt_is_its_sites",
       """
-        new.kind <> 'receipt' or exists (
-          select 1 from load join account on account.site_id = load.site_id
-          where load.id = new.load_id and account.id = new.recorded_by)
-        """,
-    ),
-    db_rules.on_update(
-      "only_its_site_voids_a_receipt",
-      "entry",
-      """
-        new.kind <> 'receipt' or exists (
-          select 1 from load join account on account.site_id = load.site_id
-          where load.id = new.load_id and account.id = new.voided_by)
+        create function receipt_is_its_sites() returns trigger language plpgsql as $$
+        begin
+          if not exists (
+            select 1 from load join account on account.site_id = load.site_id
+            where load.id = new.load_id and account.id = coalesce(new.voided_by, new.recorded_by))
+          then
+            raise check_violation using constraint = 'receipt_is_its_sites',
+              message = 'the write breaks the rule receipt_is_its_sites';
+          end if;
+          return null;
+        end $$;
+
+        create trigger receipt_is_its_sites after insert or update on entry
+        for each row when (new.kind = 'receipt') execute function receipt_is_its_sites()
         """,
     ),
   ]

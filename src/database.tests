@@ -236,14 +236,12 @@ test "a receipt is saved or voided only in the name of its load's site" {
     _ = scene.add_site("Eleme")
     _ = scene.set_up_camp().haul(500, scene.add_site("Onne"))
     others = ["admin", "Bodo", "Eleme"]
-    for name in others {
-      expect_stopped_by("only_its_site_confirms", receipt_by(name))
-    }
+    for name in others { expect_stopped_by("receipt_is_its_sites", receipt_by(name)) }
 
     expect refusal(receipt_by("Onne")) is none
 
     for name in others {
-      expect_stopped_by("only_its_site_voids_a_receipt", receipt_voided_by(name))
+      expect_stopped_by("receipt_is_its_sites", receipt_voided_by(name))
     }
 
     expect refusal(receipt_voided_by("Onne")) is none

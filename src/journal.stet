@@ -95,8 +95,14 @@ fn save(edit tx: Tx, update: Update) {
 fn apply(edit tx: Tx, movement: Movement) {
   proved require is_balanced(movement)
 
-  if movement.from is some(source) { save(edit tx, source) }
-  if movement.to is some(target) { save(edit tx, target) }
+  // Saving locks a container, so go in order of id, or two opposite transfers could deadlock.
+  var (first, second) = (movement.from, movement.to)
+  if first is some(a) and second is some(b) and b.container.id < a.container.id {
+    swap(edit first, edit second)
+  }
+
+  if first is some(update) { save(edit tx, update) }
+  if second is some(update) { save(edit tx, update) }
 }
 
 // What each kind of entry may do. The totals depend on this, as does counting no oil twice.

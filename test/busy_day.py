@@ -5,6 +5,8 @@ import json
 import os
 import random
 import subprocess
+import sys
+import tempfile
 import time
 import urllib.error
 import urllib.request
@@ -107,17 +109,42 @@ def racing_transfers():
     assert recovered() == before
 
 
+def opposite_transfers():
+    crew = ok("/crews", {"name": "Goi"})["id"]
+    pair = [add_container(f"Boat {i}", 1000, crew) for i in range(2)]
+    for boat in pair:
+        ok(f"/containers/{boat}/collections", ticketed(liters=500))
+
+    def pump(side):
+        for _ in range(100):
+            body = ticketed(liters=1, to_id=pair[1 - side])
+            status, reply = call(f"/containers/{pair[side]}/transfers", body, PORTS[side])
+            assert status == 201, reply
+
+    with ThreadPoolExecutor(2) as pool:
+        list(pool.map(pump, range(2)))
+    assert [ok(f"/containers/{boat}")["contents"]["liters"] for boat in pair] == [500, 500]
+
+
+log = tempfile.TemporaryFile("a+")
 servers = []
 try:
     for port in PORTS:
         settings = {**os.environ, "PORT": str(port), "ADMIN_TOKEN": TOKEN}
-        servers.append(subprocess.Popen([os.environ["PROGRAM"]], env=settings))
+        servers.append(subprocess.Popen([os.environ["PROGRAM"]], env=settings, stderr=log))
     for port in PORTS:
         wait_for(port)
     largest_inputs()
     racing_transfers()
+    opposite_transfers()
 finally:
     for server in servers:
         server.terminate()
     for server in servers:
         server.wait()
+    log.seek(0)
+    logged = [line for line in log if "audit:" not in line]
+    sys.stderr.writelines(logged)
+
+# A deadlock is retried, so it's usually seen only as a stall, but under load it ends in a 503.
+assert not any("deadlock" in line for line in logged), "two writes deadlocked"
