@@ -1,38 +1,86 @@
 // Runs generated steps on the server and on a plain model, which shares no code with it.
+import json
 import keys
-import server/scenarios
-import ./mixture { Percent }
-import ./scene { amount_at, with_server }
+import random
+import server/scenarios { Reply, TestClient }
+import ./scene { admin, amount_at, with_server }
 
 with scenarios
 with Keys, keys.KeyChecks = scene.fake_keys()
 
-table Place | capacity: Int {
-  boat      | 500
-  tank      | 900
-  truck     | 400
+// ## Steps
+
+// Two crews and two sites. Each has one account, and `party_id` is the crew's or the site's id.
+table Person | party_id: Int {
+  admin      | 0
+  bodo       | 1
+  goi        | 2
+  onne       | 1
+  eleme      | 2
 }
 
+table Place | capacity: Int | crew: Person? {
+  boat      | 500           | :bodo
+  tank      | 900           | :bodo
+  barge     | 700           | :goi
+  truck     | 400           | none
+  tanker    | 600           | none
+}
+
+fn Place.id(self) -> Int { Int(self) + 1 }
+
 type Volume = Int where 1 <= it <= 320
+type Measured = Int where 0 <= it <= 640
 type Share = Int where 0 <= it <= 100
+data Shares { low: Share, high: Share } where low <= high
+type Site = Person where it is :onne | :eleme
+type Hours = Int where 1 <= it <= 12
+
+// Counts back from the latest load, so that a step usually names one that exists.
+type Recent = Int where 0 <= it <= 2
+
+// Whether a step is sent by the person whose business it is, or by someone else.
+type Sender = owner | coordinator | stranger
+
+type Act =
+  | collect(Volume, Shares?)
+  | transfer(Place, Volume)
+  | drain(Volume)
+  | lose(Volume)
+  | sample(Shares)
+  | dispatch(Site)
 
 type Step =
-  | collect(Place, Volume, Share, Share)
-  | transfer(Place, Place, Volume)
-  | drain(Place, Volume)
-  | lose(Place, Volume)
-  | sample(Place, Share, Share)
-  | dispatch
-  | confirm(Volume)
-  | wait_until_due
+  | record(Sender, Place, Act)
+  | confirm(Sender, Recent, Measured)
+  | return_truck(Place)
+  | set_retired(Place, Bool)
+  | wait(Hours)
 
 type Steps = List<Step> where it.size <= 24
+
+type Outcome = accepted | refused | already_recorded
+
+fn Sender.instead_of(self, owner: Person) -> Person {
+  match self {
+    :owner => owner
+    :coordinator => :admin
+    :stranger => match owner {
+      :admin | :goi => :bodo
+      :bodo => :goi
+      :onne => :eleme
+      :eleme => :onne
+    }
+  }
+}
+
+// ## The model
 
 // The oil is in ten-thousandths of a liter.
 data Lot { liters: Int = 0, low: Int = 0, high: Int = 0 }
 
-fn lot_of(liters: Int, a: Share, b: Share) -> Lot {
-  Lot { liters, low: liters * min(a, b) * 100, high: liters * max(a, b) * 100 }
+fn lot_of(liters: Int, shares: Shares) -> Lot {
+  Lot { liters, low: liters * shares.low * 100, high: liters * shares.high * 100 }
 }
 
 fn Lot.add(edit self, other: Lot) {
@@ -55,49 +103,83 @@ fn Lot.oil_text(self) -> Text {
 
 fn Lot.describe(self) -> Text { "{@liters} L, {@oil_text()} oil" }
 
+data Vessel { lot: Lot = Lot {}, is_retired: Bool = false, away_with: Int? = none }
+
+data Load { id: Int, truck: Place, site: Site, lot: Lot, due_hour: Int, received: Int? = none }
+
+// What the site says that it got, and the rest.
+fn Load.divided(self, received: Int) -> (Lot, Lot) {
+  var rest = copy @lot
+  arrived = rest.pour_out(min(received, rest.liters))
+  (Lot { ..arrived, liters: received }, rest)
+}
+
+data Record { by: Person, place: Place, ticket: Int, act: Act }
+
+// A step, once the model has said who sends it and what it's about.
+type Request =
+  | record(Record)
+  | confirm(Person, Int, Measured)
+  | return_truck(Place)
+  | set_retired(Place, Bool)
+  | wait(Hours)
+
 data Model {
-  held: List<Lot> = [Lot {}, Lot {}, Lot {}],
-  load: Lot? = none,
-  is_overdue: Bool = false,
-  loads_sent: Int = 0,
-  delivered: Lot = Lot {},
-  short: Lot = Lot {},
+  hour: Int = 0,
+  vessels: List<Vessel> = Place.all.map(_ => Vessel {}),
+  loads: List<Load> = [],
+  collected: Int = 0,
+  drained: Int = 0,
+  lost: Lot = Lot {},
 }
 
-fn Model.has_room(self, place: Place, liters: Int) -> Bool {
-  not (place == :truck and @load is not none)
-    and @held[Int(place)].liters + liters <= place.capacity
-}
-
-// Returns false if the step should be refused.
-fn Model.apply(edit self, step: Step) -> Bool {
+// Returns none if the step is about something that hasn't happened yet.
+fn Model.request_for(self, step: Step, ticket: Int) -> Request? {
   match step {
-    :collect(place, liters, a, b) => {
-      if not @has_room(place, liters) { return false }
-      @held[Int(place)].add(lot_of(liters, a, b))
+    :record(sender, place, act) =>
+      :record(Record { by: sender.instead_of(place.crew else :bodo), place, ticket, act })
+    :confirm(sender, recent, liters) => {
+      load = try @loads.get(@loads.size - 1 - recent)
+      :confirm(sender.instead_of(load.site), load.id, liters)
     }
-    :transfer(from, to, liters) => {
-      if from == to or not @has_room(to, liters) or @held[Int(from)].liters < liters {
-        return false
-      }
+    :return_truck(place) => :return_truck(place)
+    :set_retired(place, is_retired) => :set_retired(place, is_retired)
+    :wait(hours) => :wait(hours)
+  }
+}
 
-      moved = @held[Int(from)].pour_out(liters)
-      @held[Int(to)].add(moved)
+fn Model.room_in(self, place: Place) -> Int {
+  vessel = @vessels[Int(place)]
+  if vessel.is_retired or vessel.away_with is not none { return 0 }
+  place.capacity - vessel.lot.liters
+}
+
+// Returns false, and changes nothing, if the liquid can't be handled like that.
+fn Model.handle(edit self, place: Place, act: Act) -> Bool {
+  var lot = copy @vessels[Int(place)].lot
+  match act {
+    :collect(liters, shares) => {
+      if @room_in(place) < liters { return false }
+      lot.add(lot_of(liters, shares else Shares { low: 0, high: 100 }))
+      @collected += liters
     }
-    :drain(place, liters) => {
-      edit lot = @held[Int(place)]
+    :transfer(to, liters) => {
+      if to == place or @room_in(to) < liters or lot.liters < liters { return false }
+      @vessels[Int(to)].lot.add(lot.pour_out(liters))
+    }
+    :drain(liters) => {
       if (lot.liters - liters) * 10_000 < lot.low { return false }
       lot.liters -= liters
       lot.high = min(lot.high, lot.liters * 10_000)
+      @drained += liters
     }
-    :lose(place, liters) => {
-      if @held[Int(place)].liters < liters { return false }
-      _ = @held[Int(place)].pour_out(liters)
+    :lose(liters) => {
+      if lot.liters < liters { return false }
+      @lost.add(lot.pour_out(liters))
     }
-    :sample(place, a, b) => {
-      edit lot = @held[Int(place)]
+    :sample(shares) => {
       if lot.liters == 0 { return false }
-      measured = lot_of(lot.liters, a, b)
+      measured = lot_of(lot.liters, shares)
       if measured.high < lot.low {
         lot.low = measured.low
       } else if measured.low <= lot.high {
@@ -105,81 +187,237 @@ fn Model.apply(edit self, step: Step) -> Bool {
         lot.high = min(lot.high, measured.high)
       }
     }
-    :dispatch => {
-      if @held[Int(Place.truck)].liters == 0 { return false }
-      @load = replace(edit @held[Int(Place.truck)], Lot {})
-      @loads_sent += 1
-      @is_overdue = false
+    :dispatch(site) => {
+      if place.crew is not none or lot.liters == 0 { return false }
+      id = @loads.size + 1
+      @loads.push(Load { id, truck: place, site, lot, due_hour: @hour + 6 })
+      @vessels[Int(place)].away_with = id
+      lot = Lot {}
     }
-    :confirm(liters) => {
-      var load = @load.take() else return false
-      arrived = load.pour_out(min(liters, load.liters))
-      @delivered.add(Lot { ..arrived, liters })
-      @short.add(load)
-    }
-    :wait_until_due => @is_overdue = true
   }
 
+  @vessels[Int(place)].lot = lot
   true
 }
 
-fn Model.expect_server_agrees(self) {
-  var recovered = @delivered, missing = @short
-  for at, lot in @held {
-    expect scene.contents(at + 1) == lot.describe()
-    recovered.add(lot)
-  }
-
-  if @load is some(load) {
-    if @is_overdue { missing.add(load) } else { recovered.add(load) }
-  }
-
-  expect scene.recovered() == recovered.oil_text()
-  expect amount_at(scene.totals(), "balance.missing") == missing.describe()
+fn Model.record(edit self, record: Record) -> Outcome {
+  Record { by, place, act, .. } = record
+  if by != :admin and by != (place.crew else by) { return :refused }
+  if @handle(place, act) { :accepted } else { :refused }
 }
 
-fn Place.id(self) -> Int { Int(self) + 1 }
-fn percent(share: Share) -> Percent { Percent.units(share * 100) }
+fn Model.end_trip(edit self, load_id: Int) {
+  for edit vessel in @vessels {
+    if vessel.away_with == load_id { vessel.away_with = none }
+  }
+}
 
-// Returns false if the server refuses the step.
-fn send(step: Step, crew: scene.Party, site: scene.Party, last_load: Int) -> Bool {
-  reply = match step {
-    :collect(place, liters, a, b) =>
-      scene.collect(crew, place.id(), liters, (percent(min(a, b)), percent(max(a, b))))
-    :transfer(from, to, liters) => scene.transfer(crew, from.id(), to.id(), liters)
-    :drain(place, liters) => scene.drain(crew, place.id(), liters)
-    :lose(place, liters) => scene.lose(crew, place.id(), liters)
-    :sample(place, a, b) => scene.sample(crew, place.id(), percent(min(a, b)), percent(max(a, b)))
-    :dispatch => scene.dispatch(crew, Place.truck.id(), site)
-    :confirm(liters) => scene.confirm(site, last_load, liters)
-    :wait_until_due => {
-      scene.skip(6h)
-      return true
+fn Model.apply(edit self, request: Request) -> Outcome {
+  match request {
+    :record(record) => return @record(record)
+    :confirm(by, id, liters) => {
+      load = @loads[id - 1]
+      if by != load.site { return :refused }
+      if load.received == liters { return :already_recorded }
+      if load.received is not none { return :refused }
+      @loads[id - 1].received = liters
+      @end_trip(id)
+    }
+    :return_truck(place) => {
+      id = @vessels[Int(place)].away_with else return :refused
+      if @hour < @loads[id - 1].due_hour { return :refused }
+      @end_trip(id)
+    }
+    :set_retired(place, is_retired) => {
+      if is_retired and @vessels[Int(place)].lot.liters > 0 { return :refused }
+      @vessels[Int(place)].is_retired = is_retired
+    }
+    :wait(hours) => @hour += hours
+  }
+
+  :accepted
+}
+
+// ## The server
+
+// Returns a client for each Person.
+fn set_up_server() -> List<TestClient> {
+  crews = [scene.add_crew("bodo"), scene.add_crew("goi")]
+  sites = [scene.add_site("onne"), scene.add_site("eleme")]
+  for place in Place.all {
+    _ = match place.crew {
+      some(crew) => scene.add_tank(place.name, crews[crew.party_id - 1], place.capacity)
+      none => scene.add_truck(place.name, place.capacity)
+    }
+  }
+
+  [admin(), crews[0].client, crews[1].client, sites[0].client, sites[1].client]
+}
+
+fn send_record(client: TestClient, record: Record) -> Reply {
+  body = json.object().put("ticket", "T{record.ticket}")
+  (route, filled) = match record.act {
+    :collect(liters, none) => ("collections", body.put("liters", liters))
+    :collect(liters, some(shares)) =>
+      ("collections", with_shares(body, shares).put("liters", liters))
+    :transfer(to, liters) => ("transfers", body.put("to_id", to.id()).put("liters", liters))
+    :drain(liters) => ("drains", body.put("liters", liters))
+    :lose(liters) => ("losses", body.put("liters", liters))
+    :sample(shares) => ("samples", with_shares(body, shares))
+    :dispatch(site) => ("dispatches", body.put("site_id", site.party_id))
+  }
+
+  client.post("/containers/{record.place.id()}/{route}", filled.finish())
+}
+
+fn with_shares(take body: json.Writer, shares: Shares) -> json.Writer {
+  body.object("oil_percent", json.object().put("low", shares.low).put("high", shares.high))
+}
+
+fn send(clients: [TestClient], request: Request) -> Outcome {
+  reply = match request {
+    :record(record) => send_record(clients[Int(record.by)], record)
+    :confirm(by, id, liters) =>
+      clients[Int(by)].post("/loads/{id}/receipt", json.object().put("liters", liters).finish())
+    :return_truck(place) => admin().post("/containers/{place.id()}/return", "")
+    :set_retired(place, is_retired) => scene.set_retired(place.id(), is_retired)
+    :wait(hours) => {
+      scene.skip(1h * hours)
+      return :accepted
     }
   }
 
   expect reply.status() < 500
-  reply.status() == 201
+  if reply.status() < 300 { return :accepted }
+  if reply.status() != 409 { return :refused }
+  Outcome.from_name(reply.text_at("code")) else :refused
 }
 
-// Without something in each container, most steps would be refused.
+// ## Comparing them
+
+fn Model.expect_same_balance(self) {
+  var stored = Lot {}, on_the_road = Lot {}, delivered = Lot {}, missing = Lot {}, surplus = 0
+  containers = admin().get("/containers")
+  for at, vessel in @vessels {
+    expect amount_at(containers, "items.{at}.contents") == vessel.lot.describe()
+    stored.add(vessel.lot)
+  }
+
+  var missing_loads = List<Text>()
+  for _, load in reverse @loads {
+    if load.received is none and @hour < load.due_hour {
+      on_the_road.add(load.lot)
+      continue
+    }
+
+    (arrived, rest) = load.divided(load.received else 0)
+    delivered.add(arrived)
+    missing.add(rest)
+    surplus += max(arrived.liters - load.lot.liters, 0)
+    if rest.liters > 0 {
+      missing_loads.push("{load.id} to {load.site.name}: {rest.describe()}")
+    }
+  }
+
+  totals = scene.totals()
+  expect totals.int_at("balance.collected_liters") == @collected
+  expect totals.int_at("balance.drained_liters") == @drained
+  expect totals.int_at("balance.surplus_liters") == surplus
+  expect amount_at(totals, "balance.in_storage") == stored.describe()
+  expect amount_at(totals, "balance.on_the_road") == on_the_road.describe()
+  expect amount_at(totals, "balance.delivered") == delivered.describe()
+  expect amount_at(totals, "balance.missing") == missing.describe()
+  expect amount_at(totals, "balance.lost") == @lost.describe()
+
+  var recovered = copy stored
+  for lot in [on_the_road, delivered] { recovered.add(lot) }
+  expect scene.range_at(totals, "recovered_oil_liters") == recovered.oil_text()
+
+  listed = scene.missing_list()
+  expect missing_loads == List.filled_by(listed.int_at("items.size"), at => {
+    (id, site) = (listed.int_at("items.{at}.id"), listed.text_at("items.{at}.site"))
+    "{id} to {site}: {amount_at(listed, "items.{at}.missing")}"
+  })
+}
+
+// Without something in each container and a load on its way, most steps would be refused.
 const opening: List<Step> = [
-  :collect(:boat, 307, 3, 41),
-  :collect(:tank, 311, 17, 90),
-  :collect(:truck, 101, 0, 7),
+  :record(:owner, :tanker, :collect(211, Shares { low: 9, high: 30 })),
+  :record(:owner, :tanker, :dispatch(:onne)),
+  :record(:owner, :boat, :collect(307, Shares { low: 3, high: 41 })),
+  :record(:owner, :tank, :collect(311, Shares { low: 17, high: 90 })),
+  :record(:owner, :barge, :collect(293, none)),
+  :record(:owner, :truck, :collect(101, Shares { low: 0, high: 7 })),
 ]
+
+// Returns each kind of step with each way that it ended, as in "drain refused".
+fn run_on_both(steps: [Step]) -> Set<Text> {
+  clients = set_up_server()
+  var model = Model {}, seen = Set<Text>()
+  for at, step in opening + steps {
+    request = model.request_for(step, ticket: at) else continue
+    outcome = send(clients, request)
+    expect outcome == model.apply(request)
+    model.expect_same_balance()
+    seen.add("{kind_of(request)} {outcome.name}")
+  }
+
+  seen
+}
+
+fn kind_of(request: Request) -> Text {
+  printed = if request is :record(record) { "{record.act}" } else { "{request}" }
+  printed.trim_prefix(":").cut('(').0
+}
 
 test "the server agrees with a plain model, and balances after every step" (steps: Steps) {
   set_time_limit(10m)
-  with_server(() => {
-    (crew, site) = (scene.add_crew("Bodo"), scene.add_site("Onne"))
-    for place in [Place.boat, :tank] { _ = scene.add_tank(place.name, crew, place.capacity) }
-    _ = scene.add_truck("truck", Place.truck.capacity)
+  with_server(() => _ = run_on_both(steps))
+}
 
-    var model = Model {}
-    for step in opening + steps {
-      expect send(step, crew, site, model.loads_sent) == model.apply(step)
-      model.expect_server_agrees()
+// ## A long run
+// Generated lists are short, so they seldom reach a truck's second load.
+
+fn pick<T: Copy>(edit rng: random.Rng, choices: [T]) -> T { choices[rng.below(choices.size)] }
+
+fn draw_act(edit rng: random.Rng) -> Act {
+  liters = 1 + rng.below(320)
+  (a, b) = (rng.below(101), rng.below(101))
+  shares = Shares { low: min(a, b), high: max(a, b) }
+  match rng.below(12) {
+    0..=1 => :collect(liters, shares)
+    2 => :collect(liters, none)
+    3..=5 => :transfer(pick(edit rng, Place.all), liters)
+    6 => :drain(liters)
+    7 => :lose(liters)
+    8 => :sample(shares)
+    else => :dispatch(pick(edit rng, [Person.onne, :eleme]))
+  }
+}
+
+fn draw_step(edit rng: random.Rng) -> Step {
+  sender = if rng.below(2) == 0 { Sender.owner } else { pick(edit rng, Sender.all) }
+  (place, recent) = (pick(edit rng, Place.all), rng.below(3))
+  match rng.below(20) {
+    0..=2 => :confirm(sender, recent, pick(edit rng, [Measured(0), 90, 90, 400]))
+    3 => :return_truck(pick(edit rng, [Place.truck, :tanker]))
+    4 => :set_retired(place, rng.below(3) == 0)
+    5..=6 => :wait(1 + rng.below(12))
+    else => :record(sender, place, draw_act(edit rng))
+  }
+}
+
+test "the server agrees with the model over a long run, which takes every kind of step" {
+  set_time_limit(10m)
+  var rng = random.new(1)
+  steps = List.filled_by(400, _ => draw_step(edit rng))
+  with_server(() => {
+    seen = run_on_both(steps)
+    kinds = "collect transfer drain lose sample dispatch confirm return_truck set_retired"
+    for kind in kinds.words() {
+      expect seen.has("{kind} accepted") and seen.has("{kind} refused")
     }
+
+    expect seen.has("confirm already_recorded")
   })
 }
