@@ -36,7 +36,7 @@ data Shares { low: Share, high: Share } where low <= high
 type Site = Person where it is :onne | :eleme
 type Hours = Int where 1 <= it <= 12
 
-// Counts back from the latest load, so that a step usually names one that exists.
+// Counts back from the latest load or entry, so that a step usually names one that exists.
 type Recent = Int where 0 <= it <= 2
 
 // Whether a step is sent by the person whose business it is, or by someone else.
@@ -48,10 +48,14 @@ type Act =
   | drain(Volume)
   | lose(Volume)
   | sample(Shares)
+  | reassess(Shares)
   | dispatch(Site)
 
 type Step =
   | record(Sender, Place, Act)
+  | repeat(Sender, Recent)
+  | reuse_ticket(Recent, Act)
+  | void(Sender, Recent)
   | confirm(Sender, Recent, Measured)
   | return_truck(Place)
   | set_retired(Place, Bool)
@@ -59,7 +63,7 @@ type Step =
 
 type Steps = List<Step> where it.size <= 24
 
-type Outcome = accepted | refused | already_recorded
+type Outcome = accepted | refused | already_recorded | ticket_taken
 
 fn Sender.instead_of(self, owner: Person) -> Person {
   match self {
@@ -105,7 +109,14 @@ fn Lot.describe(self) -> Text { "{@liters} L, {@oil_text()} oil" }
 
 data Vessel { lot: Lot = Lot {}, is_retired: Bool = false, away_with: Int? = none }
 
-data Load { id: Int, truck: Place, site: Site, lot: Lot, due_hour: Int, received: Int? = none }
+data Load {
+  id: Int,
+  site: Site,
+  lot: Lot,
+  due_hour: Int,
+  received: Int? = none,
+  is_canceled: Bool = false,
+}
 
 // What the site says that it got, and the rest.
 fn Load.divided(self, received: Int) -> (Lot, Lot) {
@@ -116,9 +127,22 @@ fn Load.divided(self, received: Int) -> (Lot, Lot) {
 
 data Record { by: Person, place: Place, ticket: Int, act: Act }
 
+// The server voids an entry by subtracting it. The model puts back what its containers held before.
+data Entry {
+  id: Int,
+  by: Person,
+  record: Record?,  // A receipt has none.
+  load_id: Int?,
+  before: List<(Place, Lot)> = [],
+  is_voided: Bool = false,
+}
+
+fn Entry.touches(self, place: Place) -> Bool { @before.any(((touched, _)) => touched == place) }
+
 // A step, once the model has said who sends it and what it's about.
 type Request =
   | record(Record)
+  | void(Person, Int)
   | confirm(Person, Int, Measured)
   | return_truck(Place)
   | set_retired(Place, Bool)
@@ -128,18 +152,30 @@ data Model {
   hour: Int = 0,
   vessels: List<Vessel> = Place.all.map(_ => Vessel {}),
   loads: List<Load> = [],
-  collected: Int = 0,
-  drained: Int = 0,
-  lost: Lot = Lot {},
+  entries: List<Entry> = [],
 }
+
+fn Model.live_entries(self) -> List<Entry> { @entries.filter(entry => not entry.is_voided) }
+fn Model.records(self) -> List<Record> { @entries.filter_map(entry => entry.record) }
+
+fn back_from_end<T: Copy>(items: [T], recent: Recent) -> T? { items.get(items.size - 1 - recent) }
 
 // Returns none if the step is about something that hasn't happened yet.
 fn Model.request_for(self, step: Step, ticket: Int) -> Request? {
   match step {
     :record(sender, place, act) =>
       :record(Record { by: sender.instead_of(place.crew else :bodo), place, ticket, act })
+    :repeat(sender, recent) => {
+      record = try back_from_end(@records(), recent)
+      :record(Record { ..record, by: sender.instead_of(record.by) })
+    }
+    :reuse_ticket(recent, act) => :record(Record { ..try back_from_end(@records(), recent), act })
+    :void(sender, recent) => {
+      entry = try back_from_end(@live_entries(), recent)
+      :void(sender.instead_of(entry.by), entry.id)
+    }
     :confirm(sender, recent, liters) => {
-      load = try @loads.get(@loads.size - 1 - recent)
+      load = try back_from_end(@loads, recent)
       :confirm(sender.instead_of(load.site), load.id, liters)
     }
     :return_truck(place) => :return_truck(place)
@@ -161,7 +197,6 @@ fn Model.handle(edit self, place: Place, act: Act) -> Bool {
     :collect(liters, shares) => {
       if @room_in(place) < liters { return false }
       lot.add(lot_of(liters, shares else Shares { low: 0, high: 100 }))
-      @collected += liters
     }
     :transfer(to, liters) => {
       if to == place or @room_in(to) < liters or lot.liters < liters { return false }
@@ -171,11 +206,10 @@ fn Model.handle(edit self, place: Place, act: Act) -> Bool {
       if (lot.liters - liters) * 10_000 < lot.low { return false }
       lot.liters -= liters
       lot.high = min(lot.high, lot.liters * 10_000)
-      @drained += liters
     }
     :lose(liters) => {
       if lot.liters < liters { return false }
-      @lost.add(lot.pour_out(liters))
+      _ = lot.pour_out(liters)
     }
     :sample(shares) => {
       if lot.liters == 0 { return false }
@@ -187,10 +221,14 @@ fn Model.handle(edit self, place: Place, act: Act) -> Bool {
         lot.high = min(lot.high, measured.high)
       }
     }
+    :reassess(shares) => {
+      if lot.liters == 0 { return false }
+      lot = lot_of(lot.liters, shares)
+    }
     :dispatch(site) => {
       if place.crew is not none or lot.liters == 0 { return false }
       id = @loads.size + 1
-      @loads.push(Load { id, truck: place, site, lot, due_hour: @hour + 6 })
+      @loads.push(Load { id, site, lot, due_hour: @hour + 6 })
       @vessels[Int(place)].away_with = id
       lot = Lot {}
     }
@@ -201,9 +239,52 @@ fn Model.handle(edit self, place: Place, act: Act) -> Bool {
 }
 
 fn Model.record(edit self, record: Record) -> Outcome {
-  Record { by, place, act, .. } = record
-  if by != :admin and by != (place.crew else by) { return :refused }
-  if @handle(place, act) { :accepted } else { :refused }
+  Record { by, place, ticket, act } = record
+  if by != :admin and (act is :reassess(_) or by != (place.crew else by)) { return :refused }
+
+  for entry in @entries {
+    if entry.record is some(earlier) and earlier.place == place and earlier.ticket == ticket {
+      would_be_new_load =
+        act is :dispatch(_) and (entry.is_voided or @vessels[Int(place)].lot.liters > 0)
+      return if earlier.act == act and not would_be_new_load {
+        :already_recorded
+      } else {
+        :ticket_taken
+      }
+    }
+  }
+
+  var before: List<(Place, Lot)> = [(place, @vessels[Int(place)].lot)]
+  if act is :transfer(to, _) { before.push((to, @vessels[Int(to)].lot)) }
+  if not @handle(place, act) { return :refused }
+
+  load_id = @vessels[Int(place)].away_with
+  @entries.push(Entry { id: @entries.size + 1, by, record, load_id, before })
+  :accepted
+}
+
+fn Model.may_void(self, by: Person, entry: Entry) -> Bool {
+  if entry.record is none { return by == entry.by }
+  for (place, _) in entry.before {
+    if @vessels[Int(place)].is_retired { return false }
+    if @live_entries().any(later => later.id > entry.id and later.touches(place)) { return false }
+  }
+
+  load = @loads[(entry.load_id else return by == :admin or by == entry.by) - 1]
+  by == :admin and load.received is none and @hour < load.due_hour
+}
+
+fn Model.void(edit self, entry: Entry) {
+  @entries[entry.id - 1].is_voided = true
+  for (place, lot) in entry.before { @vessels[Int(place)].lot = lot }
+
+  id = entry.load_id else return
+  if entry.record is none {
+    @loads[id - 1].received = none
+  } else {
+    @loads[id - 1].is_canceled = true
+    @end_trip(id)
+  }
 }
 
 fn Model.end_trip(edit self, load_id: Int) {
@@ -215,12 +296,17 @@ fn Model.end_trip(edit self, load_id: Int) {
 fn Model.apply(edit self, request: Request) -> Outcome {
   match request {
     :record(record) => return @record(record)
+    :void(by, id) => {
+      if not @may_void(by, @entries[id - 1]) { return :refused }
+      @void(@entries[id - 1])
+    }
     :confirm(by, id, liters) => {
       load = @loads[id - 1]
-      if by != load.site { return :refused }
+      if by != load.site or load.is_canceled { return :refused }
       if load.received == liters { return :already_recorded }
       if load.received is not none { return :refused }
       @loads[id - 1].received = liters
+      @entries.push(Entry { id: @entries.size + 1, by, record: none, load_id: id })
       @end_trip(id)
     }
     :return_truck(place) => {
@@ -264,6 +350,7 @@ fn send_record(client: TestClient, record: Record) -> Reply {
     :drain(liters) => ("drains", body.put("liters", liters))
     :lose(liters) => ("losses", body.put("liters", liters))
     :sample(shares) => ("samples", with_shares(body, shares))
+    :reassess(shares) => ("reassessments", with_shares(body, shares))
     :dispatch(site) => ("dispatches", body.put("site_id", site.party_id))
   }
 
@@ -277,6 +364,7 @@ fn with_shares(take body: json.Writer, shares: Shares) -> json.Writer {
 fn send(clients: [TestClient], request: Request) -> Outcome {
   reply = match request {
     :record(record) => send_record(clients[Int(record.by)], record)
+    :void(by, id) => scene.void(clients[Int(by)], id)
     :confirm(by, id, liters) =>
       clients[Int(by)].post("/loads/{id}/receipt", json.object().put("liters", liters).finish())
     :return_truck(place) => admin().post("/containers/{place.id()}/return", "")
@@ -295,6 +383,26 @@ fn send(clients: [TestClient], request: Request) -> Outcome {
 
 // ## Comparing them
 
+fn Model.expect_same_flows(self, totals: Reply) {
+  var collected = 0, drained = 0, lost = Lot {}
+  for entry in @live_entries() {
+    match (entry.record else continue).act {
+      :collect(liters, _) => collected += liters
+      :drain(liters) => drained += liters
+      :lose(liters) => {
+        var held = copy entry.before[0].1
+        lost.add(held.pour_out(liters))
+      }
+      :transfer(_, _) | :sample(_) | :reassess(_) | :dispatch(_) => {}
+    }
+  }
+
+  expect totals.int_at("balance.collected_liters") == collected
+  expect totals.int_at("balance.drained_liters") == drained
+  expect amount_at(totals, "balance.lost") == lost.describe()
+  expect totals.int_at("canceled_loads") == @loads.count(load => load.is_canceled)
+}
+
 fn Model.expect_same_balance(self) {
   var stored = Lot {}, on_the_road = Lot {}, delivered = Lot {}, missing = Lot {}, surplus = 0
   containers = admin().get("/containers")
@@ -305,6 +413,7 @@ fn Model.expect_same_balance(self) {
 
   var missing_loads = List<Text>()
   for _, load in reverse @loads {
+    if load.is_canceled { continue }
     if load.received is none and @hour < load.due_hour {
       on_the_road.add(load.lot)
       continue
@@ -320,14 +429,12 @@ fn Model.expect_same_balance(self) {
   }
 
   totals = scene.totals()
-  expect totals.int_at("balance.collected_liters") == @collected
-  expect totals.int_at("balance.drained_liters") == @drained
+  @expect_same_flows(totals)
   expect totals.int_at("balance.surplus_liters") == surplus
   expect amount_at(totals, "balance.in_storage") == stored.describe()
   expect amount_at(totals, "balance.on_the_road") == on_the_road.describe()
   expect amount_at(totals, "balance.delivered") == delivered.describe()
   expect amount_at(totals, "balance.missing") == missing.describe()
-  expect amount_at(totals, "balance.lost") == @lost.describe()
 
   var recovered = copy stored
   for lot in [on_the_road, delivered] { recovered.add(lot) }
@@ -359,16 +466,25 @@ fn run_on_both(steps: [Step]) -> Set<Text> {
     outcome = send(clients, request)
     expect outcome == model.apply(request)
     model.expect_same_balance()
-    seen.add("{kind_of(request)} {outcome.name}")
+    seen.add("{model.kind_of(request)} {outcome.name}")
+    scenarios.wait(1s)  // An observer may only make two requests a second.
   }
 
   seen
 }
 
-fn kind_of(request: Request) -> Text {
-  printed = if request is :record(record) { "{record.act}" } else { "{request}" }
-  printed.trim_prefix(":").cut('(').0
+fn Model.kind_of(self, request: Request) -> Text {
+  match request {
+    :record(record) => case_name("{record.act}")
+    :void(_, id) => {
+      record = @entries[id - 1].record else return "void_receipt"
+      "void_{case_name("{record.act}")}"
+    }
+    else => case_name("{request}")
+  }
 }
+
+fn case_name(printed: Str) -> Text { printed.trim_prefix(":").cut('(').0 }
 
 test "the server agrees with a plain model, and balances after every step" (steps: Steps) {
   set_time_limit(10m)
@@ -384,13 +500,14 @@ fn draw_act(edit rng: random.Rng) -> Act {
   liters = 1 + rng.below(320)
   (a, b) = (rng.below(101), rng.below(101))
   shares = Shares { low: min(a, b), high: max(a, b) }
-  match rng.below(12) {
+  match rng.below(14) {
     0..=1 => :collect(liters, shares)
     2 => :collect(liters, none)
     3..=5 => :transfer(pick(edit rng, Place.all), liters)
     6 => :drain(liters)
     7 => :lose(liters)
     8 => :sample(shares)
+    9..=10 => :reassess(shares)
     else => :dispatch(pick(edit rng, [Person.onne, :eleme]))
   }
 }
@@ -398,11 +515,15 @@ fn draw_act(edit rng: random.Rng) -> Act {
 fn draw_step(edit rng: random.Rng) -> Step {
   sender = if rng.below(2) == 0 { Sender.owner } else { pick(edit rng, Sender.all) }
   (place, recent) = (pick(edit rng, Place.all), rng.below(3))
-  match rng.below(20) {
+  match rng.below(30) {
     0..=2 => :confirm(sender, recent, pick(edit rng, [Measured(0), 90, 90, 400]))
     3 => :return_truck(pick(edit rng, [Place.truck, :tanker]))
     4 => :set_retired(place, rng.below(3) == 0)
     5..=6 => :wait(1 + rng.below(12))
+    7..=9 => :repeat(sender, recent)
+    10..=11 => :reuse_ticket(recent, draw_act(edit rng))
+    12..=14 => :void(sender, recent)
+    15..=17 => :void(:coordinator, 0)  // A dispatch has to be voided soon, and by a coordinator.
     else => :record(sender, place, draw_act(edit rng))
   }
 }
@@ -410,14 +531,20 @@ fn draw_step(edit rng: random.Rng) -> Step {
 test "the server agrees with the model over a long run, which takes every kind of step" {
   set_time_limit(10m)
   var rng = random.new(1)
-  steps = List.filled_by(400, _ => draw_step(edit rng))
+  steps = List.filled_by(1000, _ => draw_step(edit rng))
   with_server(() => {
     seen = run_on_both(steps)
-    kinds = "collect transfer drain lose sample dispatch confirm return_truck set_retired"
-    for kind in kinds.words() {
-      expect seen.has("{kind} accepted") and seen.has("{kind} refused")
+    var wanted = List<Text>()
+    for act in "collect transfer drain lose sample reassess dispatch".words() {
+      for outcome in Outcome.all { wanted.push("{act} {outcome.name}") }
+      wanted.push("void_{act} accepted")
     }
 
-    expect seen.has("confirm already_recorded")
+    for kind in "confirm void_receipt void_dispatch void_transfer return_truck set_retired".words() {
+      wanted += ["{kind} accepted", "{kind} refused"]
+    }
+
+    wanted.push("confirm already_recorded")
+    expect wanted.filter(kind => not seen.has(kind)) == []
   })
 }
