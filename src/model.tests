@@ -113,7 +113,7 @@ data Load {
   id: Int,
   site: Site,
   lot: Lot,
-  due_hour: Int,
+  due_at: Moment,
   received: Int? = none,
   is_canceled: Bool = false,
 }
@@ -130,6 +130,7 @@ data Record { by: Person, place: Place, ticket: Int, act: Act }
 // The server voids an entry by subtracting it. The model puts back what its containers held before.
 data Entry {
   id: Int,
+  at: Moment,
   by: Person,
   record: Record?,  // A receipt has none.
   load_id: Int?,
@@ -149,7 +150,7 @@ type Request =
   | wait(Hours)
 
 data Model {
-  hour: Int = 0,
+  now: Moment,
   vessels: List<Vessel> = Place.all.map(_ => Vessel {}),
   loads: List<Load> = [],
   entries: List<Entry> = [],
@@ -228,7 +229,7 @@ fn Model.handle(edit self, place: Place, act: Act) -> Bool {
     :dispatch(site) => {
       if place.crew is not none or lot.liters == 0 { return false }
       id = @loads.size + 1
-      @loads.push(Load { id, site, lot, due_hour: @hour + 6 })
+      @loads.push(Load { id, site, lot, due_at: @now + 6h })
       @vessels[Int(place)].away_with = id
       lot = Lot {}
     }
@@ -259,7 +260,7 @@ fn Model.record(edit self, record: Record) -> Outcome {
   if not @handle(place, act) { return :refused }
 
   load_id = @vessels[Int(place)].away_with
-  @entries.push(Entry { id: @entries.size + 1, by, record, load_id, before })
+  @entries.push(Entry { id: @entries.size + 1, at: @now, by, record, load_id, before })
   :accepted
 }
 
@@ -271,7 +272,7 @@ fn Model.may_void(self, by: Person, entry: Entry) -> Bool {
   }
 
   load = @loads[(entry.load_id else return by == :admin or by == entry.by) - 1]
-  by == :admin and load.received is none and @hour < load.due_hour
+  by == :admin and load.received is none and @now < load.due_at
 }
 
 fn Model.void(edit self, entry: Entry) {
@@ -306,19 +307,19 @@ fn Model.apply(edit self, request: Request) -> Outcome {
       if load.received == liters { return :already_recorded }
       if load.received is not none { return :refused }
       @loads[id - 1].received = liters
-      @entries.push(Entry { id: @entries.size + 1, by, record: none, load_id: id })
+      @entries.push(Entry { id: @entries.size + 1, at: @now, by, record: none, load_id: id })
       @end_trip(id)
     }
     :return_truck(place) => {
       id = @vessels[Int(place)].away_with else return :refused
-      if @hour < @loads[id - 1].due_hour { return :refused }
+      if @now < @loads[id - 1].due_at { return :refused }
       @end_trip(id)
     }
     :set_retired(place, is_retired) => {
       if is_retired and @vessels[Int(place)].lot.liters > 0 { return :refused }
       @vessels[Int(place)].is_retired = is_retired
     }
-    :wait(hours) => @hour += hours
+    :wait(_) => {}  // The model is told the time at each step.
   }
 
   :accepted
@@ -414,7 +415,7 @@ fn Model.expect_same_balance(self) {
   var missing_loads = List<Text>()
   for _, load in reverse @loads {
     if load.is_canceled { continue }
-    if load.received is none and @hour < load.due_hour {
+    if load.received is none and @now < load.due_at {
       on_the_road.add(load.lot)
       continue
     }
@@ -447,6 +448,72 @@ fn Model.expect_same_balance(self) {
   })
 }
 
+data Storage { stored: Int = 0, room: Int = 0, inflow: Int = 0, since: Moment }
+
+fn Model.storage_of(self, crew: Person) -> Storage? {
+  places = Place.all.filter(place => place.crew == crew and not @vessels[Int(place)].is_retired)
+  if places.is_empty() { return none }
+
+  var storage = Storage { since: @now }
+  for place in places {
+    storage.stored += @vessels[Int(place)].lot.liters
+    storage.room += @room_in(place)
+  }
+
+  for entry in @live_entries().filter(entry => @now - entry.at < 24h) {
+    Record { place, act, .. } = entry.record else continue
+    storage.inflow += match act {
+      :collect(liters, _) if place.crew == crew => liters
+      :transfer(to, liters) if to.crew == crew and place.crew != crew => liters
+      else => continue
+    }
+
+    storage.since = min(storage.since, entry.at)
+  }
+
+  storage
+}
+
+// Requests take a moment, so the server's idea of the pace's period may be a second off ours.
+fn Storage.can_fill_in(self, seconds: Int, now: Moment) -> Bool {
+  if @room == 0 { return seconds == 0 }
+  period = (now - @since).seconds()
+  [period - 1, period, period + 1].any(near => seconds == @room * max(near, 3600) / @inflow)
+}
+
+fn Model.expect_same_recommendations(self) {
+  filling = [Person.bodo, :goi].filter(crew => {
+    @storage_of(crew) is some(storage) and (storage.room == 0 or storage.inflow > 0)
+  })
+
+  reply = admin().get("/truck-recommendations")
+  expect reply.int_at("items.size") == filling.size
+
+  var free = [Place.truck, :tanker].filter(truck => @room_in(truck) > 0), last = (0, 0)
+  for at in 0..filling.size {
+    outlook = "items.{at}.outlook"
+    crew = Person.from_name(reply.text_at("{outlook}.crew")) else panic("it's one of ours")
+    storage = @storage_of(crew) else panic("a crew with no storage isn't listed")
+    seconds = reply.int_at("{outlook}.seconds_until_full")
+    expect filling.has(crew) and storage.can_fill_in(seconds, @now)
+    expect reply.int_at("{outlook}.stored_liters") == storage.stored
+    expect reply.int_at("{outlook}.room_liters") == storage.room
+    expect last < (seconds, crew.party_id)
+    last = (seconds, crew.party_id)
+
+    if free.is_empty() {
+      expect not reply.json_at("items.{at}").contains(`"truck"`)
+      continue
+    }
+
+    rooms = free.map(truck => @room_in(truck))
+    best = rooms.filter(room => room >= storage.stored).min() else rooms.max()
+    truck = Place.all[reply.int_at("items.{at}.truck.id") - 1]
+    expect free.has(truck) and @room_in(truck) == best
+    free.retain(other => other != truck)
+  }
+}
+
 // Without something in each container and a load on its way, most steps would be refused.
 const opening: List<Step> = [
   :record(:owner, :tanker, :collect(211, Shares { low: 9, high: 30 })),
@@ -460,12 +527,15 @@ const opening: List<Step> = [
 // Returns each kind of step with each way that it ended, as in "drain refused".
 fn run_on_both(steps: [Step]) -> Set<Text> {
   clients = set_up_server()
-  var model = Model {}, seen = Set<Text>()
+  var model = Model { now: Clock.now() }, seen = Set<Text>()
   for at, step in opening + steps {
     request = model.request_for(step, ticket: at) else continue
+    model.now = Clock.now()
     outcome = send(clients, request)
     expect outcome == model.apply(request)
+    model.now = Clock.now()
     model.expect_same_balance()
+    model.expect_same_recommendations()
     seen.add("{model.kind_of(request)} {outcome.name}")
     scenarios.wait(1s)  // An observer may only make two requests a second.
   }
