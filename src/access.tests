@@ -1,6 +1,7 @@
 import server/access_test { Customer }
 import server/scenarios
 import server/test_db
+import server/two_worlds
 import ./scene { admin, with_server }
 
 with scenarios
@@ -64,4 +65,42 @@ test "no route lets a role do another's work" {
     :shared_reply("GET /public/missing-loads"),
   ]
   access_test.run(with_server, set_up_crew_and_site, exceptions, read_rows: test_db.rows)
+}
+
+// The totals are public, so they do show how much is on the road.
+test "neither an observer nor another site can tell where a load is going, or in which truck" {
+  set_time_limit(10m)
+  two_worlds.run(with_server, worlds => {
+    (camp, eleme) = (scene.set_up_camp(), scene.add_site("Eleme"))
+    (onne, bonny) = (scene.add_site("Onne"), scene.add_site("Bonny"))
+    _ = scene.confirm(eleme, camp.haul(100, eleme), 90)
+    spare = scene.add_truck("Spare", 800)
+    for truck in [camp.truck, spare] { _ = scene.transfer(camp.crew, camp.tank, truck, 100) }
+
+    _ = worlds.secretly_either(
+      owner: admin(),
+      outsiders: [eleme.client, scenarios.anonymous()],
+      () => scene.dispatch(camp.crew, camp.truck, onne),
+      () => scene.dispatch(camp.crew, spare, bonny),
+    )
+    for outsider in [eleme.client, scenarios.anonymous()] {
+      _ = outsider.post("/containers/{spare}/return", "")
+    }
+
+    worlds.also_get(["/entries?container_id={spare}", "/loads?is_received=false"])
+  })
+}
+
+test "an observer can't tell who confirmed a short load" {
+  set_time_limit(10m)
+  two_worlds.run(with_server, worlds => {
+    (camp, onne) = (scene.set_up_camp(), scene.add_site("Onne"))
+    load = camp.haul(100, onne)
+    _ = worlds.secretly_either(
+      owner: admin(),
+      outsiders: [scenarios.anonymous()],
+      () => scene.confirm(scene.add_clerk("Adaeze", onne.id), load, 90),
+      () => scene.confirm(scene.add_clerk("Barine", onne.id), load, 90),
+    )
+  })
 }

@@ -45,9 +45,12 @@ pub fn add_crew(name: Str) -> Party {
 // Its loads are due six hours after they leave.
 pub fn add_site(name: Str) -> Party {
   site = json.object().put("name", name).put("travel_hours", 6).finish()
-  id = admin().post("/sites", site).int_at("id")
-  account = json.object().put("name", name).put("role", "site").put("site_id", id).finish()
-  Party { id, client: add_account(name, account) }
+  add_clerk(name, admin().post("/sites", site).int_at("id"))
+}
+
+pub fn add_clerk(name: Str, site_id: Int) -> Party {
+  account = json.object().put("name", name).put("role", "site").put("site_id", site_id).finish()
+  Party { id: site_id, client: add_account(name, account) }
 }
 
 pub fn add_tank(name: Str, crew: Party, capacity: Int) -> Int {
