@@ -109,3 +109,26 @@ test "only its own site takes a receipt back" {
     expect recovered() == "50 to 100"
   })
 }
+
+test "a collection isn't both voided and passed on" {
+  set_time_limit(10m)
+  with_server(() => {
+    Camp { crew, tank, truck } = set_up_camp()
+    id = scene.collect(crew, tank, 1000, (45, 90)).int_at("id")
+    statuses = simulate(only: [], () => tasks.map_index(2, i => {
+      if i == 0 {
+        void(admin(), id).status()
+      } else {
+        scene.transfer(crew, tank, truck, 500).status()
+      }
+    }))
+
+    // The transfer's share of the oil says which came first.
+    expect (statuses, contents(truck), recovered())
+      == if statuses[0] == 200 {
+        ([200, 201], "500 L, 25 to 50 oil", "50 to 100")
+      } else {
+        ([409, 201], "500 L, 125 to 250 oil", "500 to 1000")
+      }
+  })
+}

@@ -115,3 +115,38 @@ test "a canceled dispatch isn't reported as recorded" {
     expect dispatch_as_d1(camp, onne).text_at("code") == "ticket_taken"
   })
 }
+
+test "liquid that's poured into a truck as it leaves is either in the load or still in the tank" {
+  set_time_limit(10m)
+  with_server(() => {
+    (camp, onne) = (set_up_camp(), scene.add_site("Onne"))
+    _ = transfer(camp.crew, camp.tank, camp.truck, 500)
+    statuses = simulate(only: [], () => tasks.map_index(2, i => {
+      if i == 0 {
+        dispatch(camp.crew, camp.truck, onne).status()
+      } else {
+        transfer(camp.crew, camp.tank, camp.truck, 100).status()
+      }
+    }))
+
+    loads = admin().get("/loads")
+    expect loads.int_at("items.size") == 1
+    sent = loads.int_at("items.0.sent.liters")
+    expect (statuses, sent) == ([201, 201], 600) or (statuses, sent) == ([201, 409], 500)
+    expect contents(camp.truck) == "0 L, 0 to 0 oil" and scene.recovered() == "50 to 100"
+  })
+}
+
+test "whatever fails during a dispatch, sending it again makes one load" {
+  set_time_limit(10m)
+  with_server(() => {
+    (camp, onne) = (set_up_camp(), scene.add_site("Onne"))
+    _ = transfer(camp.crew, camp.tank, camp.truck, 500)
+    _ = simulate(() => dispatch_as_d1(camp, onne))
+
+    retry = dispatch_as_d1(camp, onne)
+    expect retry.status() == 201 or retry.text_at("code") == "already_recorded"
+    expect admin().get("/loads").int_at("items.size") == 1
+    expect scene.amount_at(scene.totals(), "balance.on_the_road") == "500 L, 25 to 50 oil"
+  })
+}
