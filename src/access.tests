@@ -10,6 +10,7 @@ with Keys, keys.KeyChecks = scene.fake_keys()
 // Sends each route that records something a request that works, for the test to copy.
 fn set_up_crew_and_site(name: Str) -> Customer {
   (crew, site) = (scene.add_crew(name), scene.add_site("{name}-site"))
+  _ = scene.add_coordinator("{name}-coordinator")
   tank = scene.add_tank("{name} tank", crew, 9000)
   camp = scene.Camp { crew, tank, truck: scene.add_truck("{name} truck", 900) }
   _ = scene.collect(crew, tank, 1000, (5, 10))

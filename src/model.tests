@@ -409,6 +409,7 @@ fn Model.expect_same_balance(self) {
   containers = admin().get("/containers")
   for at, vessel in @vessels {
     expect amount_at(containers, "items.{at}.contents") == vessel.lot.describe()
+    expect json.parse(containers.json_at("items.{at}")).at("load_id").opt_int() == vessel.away_with
     stored.add(vessel.lot)
   }
 
@@ -598,10 +599,19 @@ fn draw_step(edit rng: random.Rng) -> Step {
   }
 }
 
+// The opening's load is confirmed while its truck is away with the next, which draws seldom reach.
+const late_receipt: List<Step> = [
+  :wait(6),
+  :return_truck(:tanker),
+  :record(:owner, :tank, :transfer(:tanker, 50)),
+  :record(:owner, :tanker, :dispatch(:eleme)),
+  :confirm(:owner, 1, 200),
+]
+
 test "the server agrees with the model over a long run, which takes every kind of step" {
   set_time_limit(10m)
   var rng = random.new(1)
-  steps = List.filled_by(1000, _ => draw_step(edit rng))
+  steps = late_receipt + List.filled_by(1000, _ => draw_step(edit rng))
   with_server(() => {
     seen = run_on_both(steps)
     var wanted = List<Text>()
