@@ -56,18 +56,31 @@ An account's role is `coordinator`, `crew` or `site`. A coordinator can do whate
 | `GET`, `POST /accounts` | coordinator | `name`, `role`, `crew_id?`, `site_id?` |
 | `POST`, `DELETE /accounts/:id/token` | coordinator | |
 
-A `ticket` is your own number for a record. If you get no reply, send the record again: a 409 whose `code` is `already_recorded` means that the first try was saved. A list that has more pages has a `next`, which you pass as `after`. A reply leaves out any field that has no value.
+A `ticket` is your own number for a record. If you get no reply, send the record again: a 409 whose `code` is `already_recorded` means that the first try was saved. `ticket_taken` means that the journal already has an entry under that ticket, which may not be yours, so look at it before you use another. A list that has more pages has a `next`, which you pass as `after`. A reply leaves out any field that has no value.
 
 ## What's proved, and what's tested
-Proved, for every input:
+**Proved, for every input.** These are about the arithmetic and the choices. No proof sees what a SQL statement reads or saves.
 - An oil estimate is between zero and the liquid that it's in, and its low is never above its high.
 - In the contents that a transfer is given to save, one container gains exactly the liters and the oil that the other loses. No drain, loss or sample raises a container's high estimate.
 - The arithmetic refuses a pour just when the liquid isn't there or doesn't fit, and a drain just when it would take more than could be water.
-- A sample that overlaps the estimate leaves exactly the overlap.
-- Dividing a load by its receipt makes no oil and drops none.
-- The time until a crew is full is right to the second, for the room and the pace that were found. Finding those is only tested.
-- No crew goes without a truck while one that fills later gets one, and no truck is given out twice. Finding the available trucks is only tested.
+- A drain keeps every amount of oil that the estimate allowed and that still fits in what's left.
+- A sample that overlaps the estimate leaves exactly the overlap. One that doesn't leaves the high alone, and the low becomes the lower of the two lows.
+- Dividing a load by its receipt makes no oil and drops none. A short load's oil is divided in proportion to its liters, and what's rounded off counts as missing.
+- The time until a crew is full is right to the second, for the room and the inflow that were found. Finding those is only tested.
+- No crew goes without a truck while one that fills later gets one, crews that tie keep their order, and no truck is given out twice. Of the trucks that are left, each crew gets the one with the least room that takes all it has, or else the one with the most. Finding the available trucks and their room is only tested.
 
-Checked by the database on each write: a container's estimate is within its contents, its contents fit, a ticket is used once on it, a receipt adds no oil, and no entry or load is deleted.
+**Checked by the database on each write,** whichever route or program sends it:
+- A container's estimate is within its contents, its contents fit, and a ticket is used once on it.
+- A container's liters and oil are what its entries add up to. A trigger keeps that sum in the table `journal_total`, so a write that forges both gets past this.
+- An entry has the containers and the sort of amount that its kind calls for.
+- A load has one dispatch, for the same truck, liters and oil. It has arrived just as its one unvoided receipt says, and that adds no oil.
+- A receipt is saved or voided only in the name of someone at the load's site.
+- A load is canceled just if its dispatch is voided, and never while it's overdue or has a receipt.
+- No entry or load is deleted. An entry is changed only by being voided, once.
 
-Only tested: saving and reading the rows, the public totals and their balance to the liter, the list of missing loads, voiding, who may do what, and retries, crashes and races. The tests include a plain model of the liquid, and two real servers on one database. Each reply from `/public/totals` also works out `unaccounted_liters`, which should be 0.
+**Worked out for each reply from `/public/totals`:** `unaccounted_liters` and `unaccounted_oil_liters` compare the journal's entries with the containers and the loads, and should be 0. Oil that's counted twice makes the second negative.
+
+**Only tested:** that a route saves what it was sent, the public totals, the list of missing loads, telling a repeat from a different record, which entries can be voided, who may do what, and retries, crashes and races. So is what's kept from observers and from other sites. The tests include:
+- A plain model with two crews, two trucks and two sites. After each drawn step, including voids, reassessments, repeats and truck returns, it checks the containers, the totals, the missing loads and the recommendations.
+- Pairs of runs that differ only in a load's truck and site, or in who confirmed it, where outsiders have to get the same replies.
+- Two real servers racing on one database.
