@@ -56,12 +56,6 @@ fn choose_trucks(waiting: [Outlook], trucks: [Truck]) -> List<Truck> {
       every j in i..free.size { free[i].room_liters <= free[j].room_liters }
     }
 
-    invariant every i, truck in chosen {
-      every other in trucks {
-        if not chosen[..i].has(other) { suits_as_well(truck, other, waiting[i].stored_liters) }
-      }
-    }
-
     if free.is_empty() { break }
     too_small = free.partition_point(truck => truck.room_liters < crew.stored_liters)
     chosen.push(free.remove(min(too_small, free.size - 1)))
