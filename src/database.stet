@@ -176,15 +176,44 @@ pub Migrations is db.Schema {
         group by side.id
         """,
     ),
-    db_rules.always(
-      "container_matches_journal",
-      "container",
+    // This rule and the loads' are plain triggers, which run at the commit. As steps from db_rules,
+    // they slowed all writes twice as much. Writes to one container or load lock its row, so they
+    // already take turns. A scan of a small table would conflict with every write to it, so scans
+    // are off. Each step's last statement checks the rows that are already stored.
+    db.step(
+      "add_container_matches_journal",
       """
-        coalesce(
-          (select total.liters = container.liters and total.oil_low = container.oil_low
-              and total.oil_high = container.oil_high
-            from journal_total total where total.container_id = container.id),
-          liters = 0)
+        create function check_container(checked bigint) returns void language plpgsql
+        set enable_seqscan = off as $$
+        begin
+          if exists (
+            select 1 from container
+            left join journal_total total on total.container_id = container.id
+            where container.id = checked
+              and (container.liters, container.oil_low, container.oil_high) <> (
+                coalesce(total.liters, 0), coalesce(total.oil_low, 0), coalesce(total.oil_high, 0)))
+          then
+            raise check_violation using constraint = 'container_matches_journal';
+          end if;
+        end $$;
+
+        create function check_changed_container() returns trigger language plpgsql as $$
+        begin
+          if tg_table_name = 'container' then
+            perform check_container(new.id);
+          else
+            perform check_container(coalesce(old.container_id, new.container_id));
+          end if;
+          return null;
+        end $$;
+
+        create constraint trigger container_matches_journal after insert or update on container
+        initially deferred for each row execute function check_changed_container();
+        create constraint trigger container_matches_journal
+        after insert or update or delete on journal_total
+        initially deferred for each row execute function check_changed_container();
+
+        select count(check_container(id)) from container
         """,
     ),
     // The totals go by an entry's kind, so a transfer with one end would make or lose oil unseen.
@@ -217,27 +246,51 @@ pub Migrations is db.Schema {
         where load_id is not null
         """,
     ),
-    db_rules.always(
-      "load_matches_dispatch",
-      "load",
+    db.step(
+      "add_load_matches_journal",
       """
-        (select count(*) = 1 and bool_and(
-            entry.from_id = load.truck_id and entry.liters = load.liters
-            and entry.oil_low = load.oil_low and entry.oil_high = load.oil_high
-            and (entry.voided_at is not null) = load.is_canceled)
-          from entry where entry.load_id = load.id and entry.kind = 'dispatch')
-        """,
-    ),
-    db_rules.always(
-      "load_matches_receipt",
-      "load",
-      """
-        (select case when load.received_liters is null then count(*) = 0
-            else count(*) = 1 and bool_and(
-              entry.liters = load.received_liters and entry.oil_low = load.received_oil_low
-              and entry.oil_high = load.received_oil_high) end
-          from entry
-          where entry.load_id = load.id and entry.kind = 'receipt' and entry.voided_at is null)
+        create function check_load(checked bigint) returns void language plpgsql
+        set enable_seqscan = off as $$
+        declare
+          sent load := (select load from load where id = checked);
+        begin
+          if not (
+            select count(*) = 1 and bool_and(
+              (from_id, liters, oil_low, oil_high, voided_at is not null)
+              = (sent.truck_id, sent.liters, sent.oil_low, sent.oil_high, sent.is_canceled))
+            from entry where load_id = checked and kind = 'dispatch')
+          then
+            raise check_violation using constraint = 'load_matches_dispatch';
+          end if;
+
+          if not (
+            select case when sent.received_liters is null then count(*) = 0
+              else count(*) = 1 and bool_and(
+                (liters, oil_low, oil_high)
+                = (sent.received_liters, sent.received_oil_low, sent.received_oil_high)) end
+            from entry where load_id = checked and kind = 'receipt' and voided_at is null)
+          then
+            raise check_violation using constraint = 'load_matches_receipt';
+          end if;
+        end $$;
+
+        create function check_changed_load() returns trigger language plpgsql as $$
+        begin
+          if tg_table_name = 'load' then
+            perform check_load(new.id);
+          else
+            perform check_load(new.load_id);
+          end if;
+          return null;
+        end $$;
+
+        create constraint trigger load_matches_journal after insert or update on load
+        initially deferred for each row execute function check_changed_load();
+        create constraint trigger load_matches_journal after insert or update on entry
+        initially deferred for each row when (new.load_id is not null)
+        execute function check_changed_load();
+
+        select count(check_load(id)) from load
         """,
     ),
     db.step(

@@ -45,6 +45,8 @@ test "a container holds just what its entries add up to" {
     expect_stopped_by(rule, "update container set oil_low = oil_low + 0.0001 where id = 1")
     expect_stopped_by(rule, "update container set oil_high = oil_high - 0.0001 where id = 1")
     expect_stopped_by(rule, "update container set liters = 1 where id = 2")  // It has no entries.
+    expect_stopped_by(rule, "update journal_total set oil_high = 0")
+    expect_stopped_by(rule, "delete from journal_total")
     expect_stopped_by(rule, """
       insert into container (name, kind, capacity_liters, liters) values ('Full', 'truck', 9, 9)
       """)
