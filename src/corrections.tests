@@ -46,6 +46,23 @@ test "an entry is voided once, and a late retry doesn't bring it back" {
   })
 }
 
+test "a slip that was voided to reach an earlier mistake isn't called recorded when it's sent again" {
+  with_server(() => {
+    crew = scene.add_crew("Bodo")
+    tank = scene.add_tank("Tank", crew, 2000)
+    (path, slip) = ("/containers/{tank}/collections", `{"ticket":"A2","liters":500}`)
+    mistake = scene.collect(crew, tank, 100).int_at("id")
+    for id in [crew.client.post(path, slip).int_at("id"), mistake] {
+      expect void(crew.client, id).status() == 200
+    }
+
+    _ = scene.collect(crew, tank, 1000)
+    expect crew.client.post(path, slip).text_at("code") == "ticket_taken"
+    expect crew.client.post(path, slip.replace("A2", "A2-again")).status() == 201
+    expect contents(tank) == "1500 L, 0 to 1500 oil"
+  })
+}
+
 test "liquid isn't put back in a retired container" {
   with_server(() => {
     Camp { crew, tank, .. } = set_up_camp()
