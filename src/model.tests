@@ -515,6 +515,17 @@ fn Model.expect_same_recommendations(self) {
   }
 }
 
+// Whatever the rules for tickets are, a record that's sent again mustn't count twice, and its
+// sender mustn't be told that it's safe unless it counts.
+fn Model.expect_safe_to_resend(self, clients: [TestClient]) {
+  for entry in @entries {
+    record = entry.record else continue
+    outcome = send(clients, :record(record))
+    expect outcome != :accepted
+    if outcome == :already_recorded { expect not entry.is_voided }
+  }
+}
+
 // Without something in each container and a load on its way, most steps would be refused.
 const opening: List<Step> = [
   :record(:owner, :tanker, :collect(211, Shares { low: 9, high: 30 })),
@@ -541,6 +552,7 @@ fn run_on_both(steps: [Step]) -> Set<Text> {
     scenarios.wait(1s)  // An observer may only make two requests a second.
   }
 
+  model.expect_safe_to_resend(clients)
   seen
 }
 
