@@ -56,7 +56,7 @@ An account's role is `coordinator`, `crew` or `site`. A coordinator can do whate
 | `GET`, `POST /accounts` | coordinator | `name`, `role`, `crew_id?`, `site_id?` |
 | `POST`, `DELETE /accounts/:id/token` | coordinator | |
 
-A `ticket` is your own number for a record. If you get no reply, send the record again: a 409 whose `code` is `already_recorded` means that the first try was saved. `ticket_taken` means that the journal already has an entry under that ticket, which may not be yours, so look at it before you use another. A list that has more pages has a `next`, which you pass as `after`. A reply leaves out any field that has no value.
+A `ticket` is your own number for a record. If you get no reply, send the record again: a 409 whose `code` is `already_recorded` means that the first try was saved. `ticket_taken` means that the journal already has an entry under that ticket, which may not be yours or may have been voided, so look at it before you use another. A list that has more pages has a `next`, which you pass as `after`. A reply leaves out any field that has no value.
 
 ## What's proved, and what's tested
 **Proved, for every input.** These are about the arithmetic and the choices. No proof sees what a SQL statement reads or saves.

@@ -41,7 +41,7 @@ test "an entry is voided once, and a late retry doesn't bring it back" {
     id = crew.client.post(path, body).int_at("id")
     expect void(scene.add_crew("Goi").client, id).status() == 403
     expect tasks.map_index(2, _ => void(admin(), id).status()).sorted() == [200, 409]
-    expect crew.client.post(path, body).text_at("code") == "already_recorded"
+    expect crew.client.post(path, body).text_at("code") == "ticket_taken"
     expect recovered() == "50 to 100"
   })
 }

@@ -200,12 +200,16 @@ pub fn void(edit tx: Tx, by: Account, entry: Entry, reason: Str) -> Entry {
     """))
 }
 
-// A client takes this to mean that its record is safe, so it's only for a true repeat.
+// A client takes this to mean that its record is safe, so it's only for one that still counts.
 pub fn already_recorded() -> error.Error {
   error.conflict("That has been recorded.", code: "already_recorded")
 }
 
-pub fn ticket_used(is_repeat: Bool) -> error.Error {
+pub fn ticket_used(earlier: Entry, is_repeat: Bool) -> error.Error {
+  if earlier.voided_at is not none {
+    return error.conflict("That ticket's entry was voided.", code: "ticket_taken")
+  }
+
   if is_repeat { return already_recorded() }
   error.conflict("That ticket was used for something else.", code: "ticket_taken")
 }
@@ -235,7 +239,7 @@ pub fn container_for(
 
   // This comes before any look at the contents, which the first try has changed.
   if entry_under(edit tx, by, container, ticket) is some(earlier) {
-    fail ticket_used(is_repeat_of(earlier))
+    fail ticket_used(earlier, is_repeat_of(earlier))
   }
 
   container.check_in_use()

@@ -245,9 +245,8 @@ fn Model.record(edit self, record: Record) -> Outcome {
 
   for entry in @entries {
     if entry.record is some(earlier) and earlier.place == place and earlier.ticket == ticket {
-      would_be_new_load =
-        act is :dispatch(_) and (entry.is_voided or @vessels[Int(place)].lot.liters > 0)
-      return if earlier.act == act and not would_be_new_load {
+      would_be_new_load = act is :dispatch(_) and @vessels[Int(place)].lot.liters > 0
+      return if earlier.act == act and not entry.is_voided and not would_be_new_load {
         :already_recorded
       } else {
         :ticket_taken
@@ -517,12 +516,14 @@ fn Model.expect_same_recommendations(self) {
 
 // Whatever the rules for tickets are, a record that's sent again mustn't count twice, and its
 // sender mustn't be told that it's safe unless it counts.
-fn Model.expect_safe_to_resend(self, clients: [TestClient]) {
-  for entry in @entries {
-    record = entry.record else continue
-    outcome = send(clients, :record(record))
+fn Model.expect_safe_to_resend(edit self, clients: [TestClient], edit seen: Set<Text>) {
+  for entry in copy @entries {
+    request = Request.record(entry.record else continue)
+    outcome = send(clients, request)
     expect outcome != :accepted
     if outcome == :already_recorded { expect not entry.is_voided }
+    expect outcome == @apply(request)
+    seen.add("{@kind_of(request)} {outcome.name}")
   }
 }
 
@@ -552,7 +553,7 @@ fn run_on_both(steps: [Step]) -> Set<Text> {
     scenarios.wait(1s)  // An observer may only make two requests a second.
   }
 
-  model.expect_safe_to_resend(clients)
+  model.expect_safe_to_resend(clients, edit seen)
   seen
 }
 
