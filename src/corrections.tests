@@ -127,6 +127,18 @@ test "only its own site takes a receipt back" {
   })
 }
 
+test "a late retry doesn't bring back a receipt that its site has voided" {
+  with_server(() => {
+    (camp, onne) = (set_up_camp(), scene.add_site("Onne"))
+    load = camp.haul(500, onne)
+    expect void(onne.client, confirm(onne, load, 500).int_at("id")).status() == 200
+    scene.skip(6h)
+
+    expect confirm(onne, load, 500).status() == 409
+    expect scene.missing_list().int_at("items.size") == 1 and recovered() == "25 to 50"
+  })
+}
+
 test "a collection isn't both voided and passed on" {
   set_time_limit(10m)
   with_server(() => {
