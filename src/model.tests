@@ -126,13 +126,15 @@ fn Load.divided(self, received: Int) -> (Lot, Lot) {
 }
 
 data Record { by: Person, place: Place, ticket: Int, act: Act }
+data Receipt { by: Person, load_id: Int, liters: Measured }
 
 // The server voids an entry by subtracting it. The model puts back what its containers held before.
 data Entry {
   id: Int,
   at: Moment,
   by: Person,
-  record: Record?,  // A receipt has none.
+  record: Record? = none,  // It has either this or a receipt.
+  receipt: Receipt? = none,
   load_id: Int?,
   before: List<(Place, Lot)> = [],
   is_voided: Bool = false,
@@ -144,7 +146,7 @@ fn Entry.touches(self, place: Place) -> Bool { @before.any(((touched, _)) => tou
 type Request =
   | record(Record)
   | void(Person, Int)
-  | confirm(Person, Int, Measured)
+  | confirm(Receipt)
   | return_truck(Place)
   | set_retired(Place, Bool)
   | wait(Hours)
@@ -177,7 +179,7 @@ fn Model.request_for(self, step: Step, ticket: Int) -> Request? {
     }
     :confirm(sender, recent, liters) => {
       load = try back_from_end(@loads, recent)
-      :confirm(sender.instead_of(load.site), load.id, liters)
+      :confirm(Receipt { by: sender.instead_of(load.site), load_id: load.id, liters })
     }
     :return_truck(place) => :return_truck(place)
     :set_retired(place, is_retired) => :set_retired(place, is_retired)
@@ -263,6 +265,19 @@ fn Model.record(edit self, record: Record) -> Outcome {
   :accepted
 }
 
+fn Model.confirm(edit self, receipt: Receipt) -> Outcome {
+  Receipt { by, load_id, liters } = receipt
+  load = @loads[load_id - 1]
+  if by != load.site or load.is_canceled { return :refused }
+  if load.received == liters { return :already_recorded }
+  if load.received is not none { return :refused }
+
+  @loads[load_id - 1].received = liters
+  @entries.push(Entry { id: @entries.size + 1, at: @now, by, receipt, load_id })
+  @end_trip(load_id)
+  :accepted
+}
+
 fn Model.may_void(self, by: Person, entry: Entry) -> Bool {
   if entry.record is none { return by == entry.by }
   for (place, _) in entry.before {
@@ -300,15 +315,7 @@ fn Model.apply(edit self, request: Request) -> Outcome {
       if not @may_void(by, @entries[id - 1]) { return :refused }
       @void(@entries[id - 1])
     }
-    :confirm(by, id, liters) => {
-      load = @loads[id - 1]
-      if by != load.site or load.is_canceled { return :refused }
-      if load.received == liters { return :already_recorded }
-      if load.received is not none { return :refused }
-      @loads[id - 1].received = liters
-      @entries.push(Entry { id: @entries.size + 1, at: @now, by, record: none, load_id: id })
-      @end_trip(id)
-    }
+    :confirm(receipt) => return @confirm(receipt)
     :return_truck(place) => {
       id = @vessels[Int(place)].away_with else return :refused
       if @now < @loads[id - 1].due_at { return :refused }
@@ -361,12 +368,16 @@ fn with_shares(take body: json.Writer, shares: Shares) -> json.Writer {
   body.object("oil_percent", json.object().put("low", shares.low).put("high", shares.high))
 }
 
+fn send_receipt(client: TestClient, receipt: Receipt) -> Reply {
+  body = json.object().put("liters", receipt.liters)
+  client.post("/loads/{receipt.load_id}/receipt", body.finish())
+}
+
 fn send(clients: [TestClient], request: Request) -> Outcome {
   reply = match request {
     :record(record) => send_record(clients[Int(record.by)], record)
     :void(by, id) => scene.void(clients[Int(by)], id)
-    :confirm(by, id, liters) =>
-      clients[Int(by)].post("/loads/{id}/receipt", json.object().put("liters", liters).finish())
+    :confirm(receipt) => send_receipt(clients[Int(receipt.by)], receipt)
     :return_truck(place) => admin().post("/containers/{place.id()}/return", "")
     :set_retired(place, is_retired) => scene.set_retired(place.id(), is_retired)
     :wait(hours) => {
@@ -514,17 +525,20 @@ fn Model.expect_same_recommendations(self) {
   }
 }
 
-// Whatever the rules for tickets are, a record that's sent again mustn't count twice, and its
-// sender mustn't be told that it's safe unless it counts.
-fn Model.expect_safe_to_resend(edit self, clients: [TestClient], edit seen: Set<Text>) {
-  for entry in copy @entries {
-    request = Request.record(entry.record else continue)
-    outcome = send(clients, request)
-    expect outcome != :accepted
-    if outcome == :already_recorded { expect not entry.is_voided }
-    expect outcome == @apply(request)
-    seen.add("{@kind_of(request)} {outcome.name}")
+// Whatever the rules for repeats are, an entry that's sent again mustn't count twice or come back
+// from being voided, and its sender mustn't be told that it's safe unless it counts.
+fn Model.expect_safe_to_resend(edit self, clients: [TestClient], id: Int, edit seen: Set<Text>) {
+  entry = @entries[id - 1]
+  request: Request = match entry.record {
+    some(record) => :record(record)
+    none => :confirm(entry.receipt else panic("it has one or the other"))
   }
+
+  outcome = send(clients, request)
+  expect outcome != :accepted
+  if outcome == :already_recorded { expect not entry.is_voided }
+  expect outcome == @apply(request)
+  seen.add("{@kind_of(request)} {outcome.name}")
 }
 
 // Without something in each container and a load on its way, most steps would be refused.
@@ -546,6 +560,7 @@ fn run_on_both(steps: [Step]) -> Set<Text> {
     model.now = Clock.now()
     outcome = send(clients, request)
     expect outcome == model.apply(request)
+    if request is :void(_, id) { model.expect_safe_to_resend(clients, id, edit seen) }
     model.now = Clock.now()
     model.expect_same_balance()
     model.expect_same_recommendations()
@@ -553,7 +568,7 @@ fn run_on_both(steps: [Step]) -> Set<Text> {
     scenarios.wait(1s)  // An observer may only make two requests a second.
   }
 
-  model.expect_safe_to_resend(clients, edit seen)
+  for id in 1..=model.entries.size { model.expect_safe_to_resend(clients, id, edit seen) }
   seen
 }
 
