@@ -42,7 +42,7 @@ An account's role is `coordinator`, `crew` or `site`. A coordinator can do whate
 | `GET /forecast` | crew | `hours?` to look ahead, or else 24 |
 | `GET /truck-recommendations` | crew | |
 | `GET /containers`, `/containers/:id` | crew | `crew_id?` |
-| `POST /loads/:id/receipt` | site | `liters` |
+| `POST /loads/:id/receipt` | site | `liters`, `replaces_id?` |
 | `GET /loads`, `/loads/:id` | any account | `is_received?` |
 | `GET /entries` (the journal) | any account | `container_id?`, `kind?` such as `disputed_sample` |
 | `POST /entries/:id/void` | see NOTES.md | `reason` |
@@ -56,7 +56,9 @@ An account's role is `coordinator`, `crew` or `site`. A coordinator can do whate
 | `GET`, `POST /accounts` | coordinator | `name`, `role`, `crew_id?`, `site_id?` |
 | `POST`, `DELETE /accounts/:id/token` | coordinator | |
 
-A `ticket` is your own number for a record. If you get no reply, send the record again: a 409 whose `code` is `already_recorded` means that the first try was saved. `ticket_taken` means that the journal already has an entry under that ticket, which may not be yours or may have been voided, so look at it before you use another. A list that has more pages has a `next`, which you pass as `after`. A reply leaves out any field that has no value.
+A `ticket` is your own number for a record. If you get no reply, send the record again: a 409 whose `code` is `already_recorded` means that the first try was saved. `ticket_taken` means that the journal already has an entry under that ticket, which may not be yours or may have been voided, so look at it before you use another. A receipt has no ticket, so one that repeats a voided receipt's liters gets `receipt_voided`. If you do mean it, send the id of the load's last voided receipt as `replaces_id`.
+
+A list that has more pages has a `next`, which you pass as `after`. A reply leaves out any field that has no value.
 
 ## What's proved, and what's tested
 **Proved, for every input.** These are about the arithmetic and the choices. No proof sees what a SQL statement reads or saves.

@@ -139,6 +139,22 @@ test "a late retry doesn't bring back a receipt that its site has voided" {
   })
 }
 
+test "a site can say the same again, by naming the receipt that it voided last" {
+  with_server(() => {
+    (camp, onne) = (set_up_camp(), scene.add_site("Onne"))
+    load = camp.haul(500, onne)
+    first = confirm(onne, load, 500).int_at("id")
+    _ = void(onne.client, first)
+
+    path = "/loads/{load}/receipt"
+    again = json.object().put("liters", 500).put("replaces_id", first).finish()
+    second = onne.client.post(path, again).int_at("id")
+    expect onne.client.post(path, again).text_at("code") == "already_recorded"
+    _ = void(onne.client, second)
+    expect onne.client.post(path, again).text_at("code") == "receipt_voided"
+  })
+}
+
 test "a collection isn't both voided and passed on" {
   set_time_limit(10m)
   with_server(() => {

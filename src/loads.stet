@@ -8,7 +8,9 @@ import server/http { Created }
 import server/row
 import server/row_ids { Id }
 import server/verbs { Verbs }
-import ./access { Account, Containers, Coordinator, Loads, Member, Responder, SiteClerk, Sites }
+import ./access {
+  Account, Containers, Coordinator, Entries, Loads, Member, Responder, SiteClerk, Sites,
+}
 import ./containers { Container }
 import ./inputs { Paging }
 import ./journal { Details, Entry, Movement, Ticket }
@@ -105,13 +107,30 @@ fn record_dispatch(
   Created(journal.record(edit tx, by.account, details, Movement.out_of(truck, mixture.empty)))
 }
 
-data Receipt is Json { liters: Liters }
+data Receipt is Json { liters: Liters, replaces_id: Id<Entries>? }
+
+// A receipt has no ticket, so one that matches a voided receipt may be a late copy of it. A site
+// that means it names the load's last voided receipt, which no copy can have known of.
+fn check_not_late_copy(edit tx: Tx, by: SiteClerk, load: Load, receipt: Receipt) {
+  voided = tx.all<Entry>("""
+    select * from {access.entries_for(by.account)}
+    where load_id = {load.id} and kind = 'receipt' and voided_at is not null order by id
+    """)
+  if voided.any(entry => entry.amount.liters == receipt.liters)
+      and receipt.replaces_id != voided.last()?.id {
+    fail error.conflict(
+      "That receipt was voided. To record it again, send the last voided one's id as replaces_id.",
+      code: "receipt_voided",
+    )
+  }
+}
 
 fn record_receipt(by: SiteClerk, edit tx: Tx, id: Id<Loads>, receipt: Receipt) -> Created<Entry> {
   rows = access.loads_for(by.account)
   load = error.found(tx.find<Load>(rows, id))
   if load.received_liters == receipt.liters { fail journal.already_recorded() }
   load.check_not_received()
+  check_not_late_copy(edit tx, by, load, receipt)
 
   delivered = load.sent.arriving_as(receipt.liters).delivered
   tx.save(rows, load, Load {

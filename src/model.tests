@@ -126,7 +126,7 @@ fn Load.divided(self, received: Int) -> (Lot, Lot) {
 }
 
 data Record { by: Person, place: Place, ticket: Int, act: Act }
-data Receipt { by: Person, load_id: Int, liters: Measured }
+data Receipt { by: Person, load_id: Int, liters: Measured, replaces_id: Int? }
 
 // The server voids an entry by subtracting it. The model puts back what its containers held before.
 data Entry {
@@ -161,6 +161,10 @@ data Model {
 fn Model.live_entries(self) -> List<Entry> { @entries.filter(entry => not entry.is_voided) }
 fn Model.records(self) -> List<Record> { @entries.filter_map(entry => entry.record) }
 
+fn Model.receipts_of(self, load_id: Int) -> List<Entry> {
+  @entries.filter(entry => entry.receipt?.load_id == load_id)
+}
+
 fn back_from_end<T: Copy>(items: [T], recent: Recent) -> T? { items.get(items.size - 1 - recent) }
 
 // Returns none if the step is about something that hasn't happened yet.
@@ -179,7 +183,8 @@ fn Model.request_for(self, step: Step, ticket: Int) -> Request? {
     }
     :confirm(sender, recent, liters) => {
       load = try back_from_end(@loads, recent)
-      :confirm(Receipt { by: sender.instead_of(load.site), load_id: load.id, liters })
+      replaces_id = @receipts_of(load.id).last()?.id
+      :confirm(Receipt { by: sender.instead_of(load.site), load_id: load.id, liters, replaces_id })
     }
     :return_truck(place) => :return_truck(place)
     :set_retired(place, is_retired) => :set_retired(place, is_retired)
@@ -266,11 +271,12 @@ fn Model.record(edit self, record: Record) -> Outcome {
 }
 
 fn Model.confirm(edit self, receipt: Receipt) -> Outcome {
-  Receipt { by, load_id, liters } = receipt
+  Receipt { by, load_id, liters, replaces_id: _ } = receipt
   load = @loads[load_id - 1]
   if by != load.site or load.is_canceled { return :refused }
   if load.received == liters { return :already_recorded }
   if load.received is not none { return :refused }
+  if @entries.any(entry => entry.receipt == receipt) { return :refused }
 
   @loads[load_id - 1].received = liters
   @entries.push(Entry { id: @entries.size + 1, at: @now, by, receipt, load_id })
@@ -369,7 +375,8 @@ fn with_shares(take body: json.Writer, shares: Shares) -> json.Writer {
 }
 
 fn send_receipt(client: TestClient, receipt: Receipt) -> Reply {
-  body = json.object().put("liters", receipt.liters)
+  var body = json.object().put("liters", receipt.liters)
+  if receipt.replaces_id is some(id) { body = body.put("replaces_id", id) }
   client.post("/loads/{receipt.load_id}/receipt", body.finish())
 }
 
@@ -525,6 +532,12 @@ fn Model.expect_same_recommendations(self) {
   }
 }
 
+// What a voided receipt says still counts if its site has said the same again.
+fn Model.counts(self, entry: Entry) -> Bool {
+  receipt = entry.receipt else return not entry.is_voided
+  @loads[receipt.load_id - 1].received == receipt.liters
+}
+
 // Whatever the rules for repeats are, an entry that's sent again mustn't count twice or come back
 // from being voided, and its sender mustn't be told that it's safe unless it counts.
 fn Model.expect_safe_to_resend(edit self, clients: [TestClient], id: Int, edit seen: Set<Text>) {
@@ -536,7 +549,7 @@ fn Model.expect_safe_to_resend(edit self, clients: [TestClient], id: Int, edit s
 
   outcome = send(clients, request)
   expect outcome != :accepted
-  if outcome == :already_recorded { expect not entry.is_voided }
+  if outcome == :already_recorded { expect @counts(entry) }
   expect outcome == @apply(request)
   seen.add("{@kind_of(request)} {outcome.name}")
 }
