@@ -63,6 +63,16 @@ test "a slip that was voided to reach an earlier mistake isn't called recorded w
   })
 }
 
+test "a voided slip isn't called recorded when it's sent again with its idempotency key" {
+  with_server(() => {
+    Camp { crew, tank, .. } = set_up_camp()
+    client = crew.client.with_header("idempotency-key", "A2")
+    (path, slip) = ("/containers/{tank}/collections", `{"ticket":"A2","liters":500}`)
+    expect void(crew.client, client.post(path, slip).int_at("id")).status() == 200
+    expect client.post(path, slip).status() == 409
+  })
+}
+
 test "liquid isn't put back in a retired container" {
   with_server(() => {
     Camp { crew, tank, .. } = set_up_camp()
