@@ -1,4 +1,5 @@
 // Runs generated steps on the server and on a plain model, which shares no code with it.
+import codec
 import json
 import keys
 import random
@@ -353,6 +354,11 @@ fn set_up_server() -> List<TestClient> {
   [admin(), crews[0].client, crews[1].client, sites[0].client, sites[1].client]
 }
 
+// Many clients give a write and its retries one idempotency key, which mustn't change any answer.
+fn post_with_key(client: TestClient, path: Str, body: Str) -> Reply {
+  client.with_header("idempotency-key", codec.base64("{path}{body}")).post(path, body)
+}
+
 fn send_record(client: TestClient, record: Record) -> Reply {
   body = json.object().put("ticket", "T{record.ticket}")
   (route, filled) = match record.act {
@@ -367,7 +373,7 @@ fn send_record(client: TestClient, record: Record) -> Reply {
     :dispatch(site) => ("dispatches", body.put("site_id", site.party_id))
   }
 
-  client.post("/containers/{record.place.id()}/{route}", filled.finish())
+  post_with_key(client, "/containers/{record.place.id()}/{route}", filled.finish())
 }
 
 fn with_shares(take body: json.Writer, shares: Shares) -> json.Writer {
@@ -377,7 +383,7 @@ fn with_shares(take body: json.Writer, shares: Shares) -> json.Writer {
 fn send_receipt(client: TestClient, receipt: Receipt) -> Reply {
   var body = json.object().put("liters", receipt.liters)
   if receipt.replaces_id is some(id) { body = body.put("replaces_id", id) }
-  client.post("/loads/{receipt.load_id}/receipt", body.finish())
+  post_with_key(client, "/loads/{receipt.load_id}/receipt", body.finish())
 }
 
 fn send(clients: [TestClient], request: Request) -> Outcome {
