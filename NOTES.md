@@ -29,6 +29,7 @@ Containers and tickets
 - Only an empty container can be retired. It then takes no entries, and isn't storage.
 - A ticket is used once on a container, whatever its case, even if its entry is voided. A different record under it gets `ticket_taken`, and so does the same one once it's voided. Crews share trucks, so each should give its tickets its own prefix.
 - A dispatch that's sent again gets `already_recorded` only if it names the same site and the truck is empty.
+- Routes that add an entry ignore the `idempotency-key` header.
 - An entry's time is when the server got it.
 
 Loads

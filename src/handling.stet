@@ -11,10 +11,11 @@ import ./journal { Details, Entry, Movement, Ticket, Update }
 import ./mixture { Mixture, OilContent, SomeLiters }
 
 pub fn add_routes(edit router: http.Router<Text>) {
-  router.change("POST /containers/:id/collections", record_collection)
-  router.change("POST /containers/:id/transfers", record_transfer)
-  router.change("POST /containers/:id/drains", record_drain)
-  router.change("POST /containers/:id/losses", record_loss)
+  // The ticket tells a repeat. A reply that's stored under a key wouldn't know of a later void.
+  router.change("POST /containers/:id/collections", record_collection, key: :ignored)
+  router.change("POST /containers/:id/transfers", record_transfer, key: :ignored)
+  router.change("POST /containers/:id/drains", record_drain, key: :ignored)
+  router.change("POST /containers/:id/losses", record_loss, key: :ignored)
 }
 
 data Collection is Json { ticket: Ticket, liters: SomeLiters, oil_percent: OilContent? }

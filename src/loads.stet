@@ -18,11 +18,11 @@ import ./mixture { Liters, Mixture, Oil }
 import ./parties
 
 pub fn add_routes(edit router: http.Router<Text>) {
-  router.change("POST /containers/:id/dispatches", record_dispatch)
+  router.change("POST /containers/:id/dispatches", record_dispatch, key: :ignored)
   router.change("POST /containers/:id/return", return_truck)
   router.query("GET /loads", list_loads)
   router.query("GET /loads/:id", show_load)
-  router.change("POST /loads/:id/receipt", record_receipt)
+  router.change("POST /loads/:id/receipt", record_receipt, key: :ignored)
 }
 
 pub data Load is Json, Row {

@@ -9,8 +9,8 @@ import ./journal { Details, Entry, Movement, Ticket }
 import ./mixture { Mixture, OilContent }
 
 pub fn add_routes(edit router: http.Router<Text>) {
-  router.change("POST /containers/:id/samples", record_sample)
-  router.change("POST /containers/:id/reassessments", reassess)
+  router.change("POST /containers/:id/samples", record_sample, key: :ignored)
+  router.change("POST /containers/:id/reassessments", reassess, key: :ignored)
 }
 
 data Sample is Json { ticket: Ticket, oil_percent: OilContent }
