@@ -21,11 +21,11 @@ tickets = itertools.count()
 opener = urllib.request.build_opener(urllib.request.ProxyHandler({}))
 
 
-def call(path, body=None, port=PORTS[0]):
+def call(path, body=None, port=PORTS[0], token=TOKEN):
     request = urllib.request.Request(
         f"http://127.0.0.1:{port}{path}",
         data=None if body is None else json.dumps(body).encode(),
-        headers={"authorization": f"Bearer {TOKEN}", "content-type": "application/json"},
+        headers={"authorization": f"Bearer {token}", "content-type": "application/json"},
     )
     try:
         reply = opener.open(request, timeout=60)
@@ -57,6 +57,18 @@ def add_container(name, capacity, crew=None):
     kind = "truck" if crew is None else "tank"
     body = {"name": name, "kind": kind, "crew_id": crew, "capacity_liters": capacity}
     return ok("/containers", body)["id"]
+
+
+def add_site(name):
+    """Returns the site's id, and its clerk's token."""
+    site = ok("/sites", {"name": name, "travel_hours": 6})["id"]
+    clerk = ok("/accounts", {"name": name, "role": "site", "site_id": site})["id"]
+    return site, ok(f"/accounts/{clerk}/token", {})["token"]
+
+
+def at_once(sends):
+    with ThreadPoolExecutor(8) as pool:
+        return list(pool.map(lambda send: call(*send), sends))
 
 
 def recovered():
@@ -100,10 +112,7 @@ def racing_transfers():
         expected[target] += body["liters"]
         sends += [(f"/containers/{source}/transfers", body, port) for port in PORTS]
 
-    with ThreadPoolExecutor(8) as pool:
-        replies = list(pool.map(lambda send: call(*send), sends))
-
-    outcomes = Counter((status, reply.get("code")) for status, reply in replies)
+    outcomes = Counter((status, reply.get("code")) for status, reply in at_once(sends))
     assert outcomes == {(201, None): 200, (409, "already_recorded"): 200}, outcomes
     assert {tank: ok(f"/containers/{tank}")["contents"]["liters"] for tank in tanks} == expected
     assert recovered() == before
@@ -126,6 +135,18 @@ def opposite_transfers():
     assert [ok(f"/containers/{boat}")["contents"]["liters"] for boat in pair] == [500, 500]
 
 
+def receipts_against_cancellations():
+    (site, clerk), truck = add_site("Onne"), add_container("Tanker", 1000)
+    for _ in range(50):
+        ok(f"/containers/{truck}/collections", ticketed(liters=5))
+        dispatch = ok(f"/containers/{truck}/dispatches", ticketed(site_id=site))
+        replies = at_once([
+            (f"/entries/{dispatch['id']}/void", {"reason": "It never left."}),
+            (f"/loads/{dispatch['load_id']}/receipt", {"liters": 5}, PORTS[1], clerk),
+        ])
+        assert [status for status, _ in replies] in ([200, 404], [409, 201]), replies
+
+
 log = tempfile.TemporaryFile("a+")
 servers = []
 try:
@@ -137,6 +158,7 @@ try:
     largest_inputs()
     racing_transfers()
     opposite_transfers()
+    receipts_against_cancellations()
 finally:
     for server in servers:
         server.terminate()
