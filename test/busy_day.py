@@ -147,6 +147,41 @@ def receipts_against_cancellations():
         assert [status for status, _ in replies] in ([200, 404], [409, 201]), replies
 
 
+def every_pair_of_writes():
+    """Races each two writes that touch a truck, its load or its tank, at each stage of a trip."""
+    crew, (site, clerk) = ok("/crews", {"name": "Kpor"})["id"], add_site("Eleme")
+
+    def writes_at(stage):
+        tank = add_container(f"Pit {next(tickets)}", 1000, crew)
+        truck = add_container(f"Lorry {next(tickets)}", 1000)
+        ok(f"/containers/{tank}/collections", ticketed(liters=500))
+        entries = [ok(f"/containers/{tank}/transfers", ticketed(liters=100, to_id=truck))]
+        writes = [
+            (f"/containers/{tank}/transfers", ticketed(liters=1, to_id=truck), TOKEN),
+            (f"/containers/{truck}/transfers", ticketed(liters=1, to_id=tank), TOKEN),
+            (f"/containers/{truck}/samples", ticketed(oil_percent={"low": 0, "high": 100}), TOKEN),
+            (f"/containers/{truck}/dispatches", ticketed(site_id=site), TOKEN),
+        ]
+        if stage != "filled":
+            entries.append(ok(f"/containers/{truck}/dispatches", ticketed(site_id=site)))
+            receipt = f"/loads/{entries[-1]['load_id']}/receipt"
+            writes.append((receipt, {"liters": 90}, clerk))
+        if stage == "received":
+            entries.append(call(receipt, {"liters": 100}, token=clerk)[1])
+        for entry in entries:
+            token = clerk if entry["kind"] == "receipt" else TOKEN
+            writes.append((f"/entries/{entry['id']}/void", {"reason": "A mistake."}, token))
+        return writes
+
+    for stage in ["filled", "away", "received"] * 3:
+        for pair in itertools.permutations(range(len(writes_at(stage))), 2):
+            writes = writes_at(stage)
+            racing = zip([writes[at] for at in pair], PORTS)
+            replies = at_once([(path, body, port, token) for (path, body, token), port in racing])
+            assert all(status < 500 for status, _ in replies), replies
+    recovered()
+
+
 log = tempfile.TemporaryFile("a+")
 servers = []
 try:
@@ -159,6 +194,7 @@ try:
     racing_transfers()
     opposite_transfers()
     receipts_against_cancellations()
+    every_pair_of_writes()
 finally:
     for server in servers:
         server.terminate()
