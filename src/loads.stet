@@ -132,6 +132,8 @@ fn record_receipt(by: SiteClerk, edit tx: Tx, id: Id<Loads>, receipt: Receipt) -
   load.check_not_received()
   check_not_late_copy(edit tx, by, load, receipt)
 
+  // A void locks the truck and then the load, so the other order could deadlock.
+  end_trip(edit tx, load)
   delivered = load.sent.arriving_as(receipt.liters).delivered
   tx.save(rows, load, Load {
     ..load,
@@ -140,7 +142,6 @@ fn record_receipt(by: SiteClerk, edit tx: Tx, id: Id<Loads>, receipt: Receipt) -
     received_oil_high: delivered.oil_high,
   })
 
-  end_trip(edit tx, load)
   details = Details { kind: :receipt, ticket: none, load_id: load.id }
   Created(journal.record(edit tx, by.account, details, Movement { amount: delivered.amount() }))
 }
