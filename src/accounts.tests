@@ -23,6 +23,13 @@ test "a token stops working once it's replaced or revoked" {
   })
 }
 
+test "the admin's token is a setting, so no route says that it has replaced or revoked it" {
+  method = each("POST", "DELETE")
+  with_server(() => {
+    expect scene.add_coordinator("ngozi").call(method, "/accounts/1/token", "").status() == 409
+  })
+}
+
 test "an account belongs to the crew or the site that its role needs" {
   with_server(() => {
     _ = scene.add_crew("Bodo")
