@@ -23,6 +23,22 @@ test "a token stops working once it's replaced or revoked" {
   })
 }
 
+test "whoever it belongs to, a token stops working just if a route says that it has ended" {
+  (method, at) = (each("POST", "DELETE"), each(0..4))
+  with_server(() => {
+    people = [
+      admin(),
+      scene.add_coordinator("ngozi"),
+      scene.add_crew("Bodo").client,
+      scene.add_site("Onne").client,
+    ]
+    has_ended = admin().call(method, "/accounts/{at + 1}/token", "").status() < 300
+    for other, person in people {
+      expect person.get("/crews").status() == if has_ended and other == at { 401 } else { 200 }
+    }
+  })
+}
+
 test "the admin's token is a setting, so no route says that it has replaced or revoked it" {
   method = each("POST", "DELETE")
   with_server(() => {
