@@ -8,7 +8,7 @@ An HTTP service on Postgres that follows oily water and waste through a spill cl
     export ADMIN_TOKEN=$(openssl rand -hex 16)
     tmp/main &
 
-ADMIN_TOKEN signs in as the first coordinator. Once the server is up, this follows one load:
+ADMIN_TOKEN signs in as the first coordinator. No route can revoke or replace it, so change the setting and restart. Once the server is up, this follows one load:
 
     post() { curl -s "127.0.0.1:8080$1" --json "$2" -H "Authorization: Bearer ${3:-$ADMIN_TOKEN}"; }
     post /crews '{"name": "Bodo Creek"}'

@@ -54,8 +54,15 @@ fn add_account(by: Coordinator, edit tx: Tx, new: NewAccount) -> Created<Account
     """)))
 }
 
+fn check_token_is_stored(id: Id<Accounts>) {
+  if id == Id<Accounts>(access.admin_id) {
+    fail error.conflict("Change ADMIN_TOKEN to end that account's token.", code: "admin_token")
+  }
+}
+
 // The account's last token stops working.
 fn replace_token(by: Coordinator, edit tx: Tx, id: Id<Accounts>) -> http.Response {
+  check_token_is_stored(id)
   token = auth.new_token()
   tx.must_change(
     "update {access.manage_accounts(by)} set token_hash = {token.hash} where id = {id}"
@@ -64,5 +71,6 @@ fn replace_token(by: Coordinator, edit tx: Tx, id: Id<Accounts>) -> http.Respons
 }
 
 fn revoke_token(by: Coordinator, edit tx: Tx, id: Id<Accounts>) {
+  check_token_is_stored(id)
   tx.must_change("update {access.manage_accounts(by)} set token_hash = null where id = {id}")
 }

@@ -339,5 +339,14 @@ pub Migrations is db.Schema {
         for each row when (new.kind = 'receipt') execute function receipt_is_its_sites()
         """,
     ),
+    // The admin's token is a setting, and no route could revoke a second one.
+    db.step(
+      "add_admin_has_no_stored_token",
+      """
+        update account set token_hash = null where id = 1;
+        alter table account add constraint admin_has_no_stored_token
+          check (id <> 1 or token_hash is null)
+        """,
+    ),
   ]
 }

@@ -301,3 +301,11 @@ test "the first release's rows meet the later rules, and can still be built on" 
     expect scene.contents(1) == "500 L, 25 to 50 oil" and scene.recovered() == "40 to 80"
   })
 }
+
+test "a token that an earlier release stored for the admin is removed" {
+  old_steps = Migrations.steps[..first_release_steps]
+  test_db.run(main.main, old_steps, inserts: ["update account set token_hash = 'hash'"], () => {
+    expect test_db.rows("select id from account where token_hash is not null").is_empty()
+    expect_stopped_by("admin_has_no_stored_token", "update account set token_hash = 'hash'")
+  })
+}
