@@ -75,3 +75,18 @@ test "a crew's truck is chosen for all that its containers hold together" {
     expect recommended() == ["Bodo: 600 L"]
   })
 }
+
+test "a crew doesn't jump the queue by trucking its liquid from its boat to its tank" {
+  with_server(() => {
+    add_crew_holding("Goi", 1000, capacity: 3000)
+    bodo = scene.add_crew("Bodo")
+    (boat, tank) = (scene.add_tank("Boat", bodo, 1000), scene.add_tank("Tank", bodo, 3000))
+    truck = add_truck("Truck", 1000)
+    _ = collect(bodo, boat, 1000)
+    expect recommended() == ["Goi: Truck", "Bodo: waits"]
+
+    expect scene.transfer(bodo, boat, truck, 1000).status() == 201
+    expect scene.transfer(bodo, truck, tank, 1000).status() == 201
+    expect recommended() == ["Goi: Truck", "Bodo: waits"]
+  })
+}
