@@ -137,3 +137,44 @@ test "the forecast looks 24 hours ahead unless it's told otherwise" {
     expect reply.int_at("running_out.size") == 1 and reply.text_at("others.0.crew") == "Just after"
   })
 }
+
+type Stop = Int where 0 <= it <= 4
+type Poured = Int where 1 <= it <= 100
+type Hops = List<(Stop, Poured)> where it.size <= 12
+
+test "however liquid is passed around, each liter counts once toward a crew's pace" (hops: Hops) {
+  set_time_limit(10m)
+  with_server(() => {
+    (bodo, goi) = (scene.add_crew("Bodo"), scene.add_crew("Goi"))
+    stops = [
+      scene.add_tank("Boat", bodo, 100),
+      scene.add_truck("Truck", 100),
+      scene.add_tank("Barge", goi, 100),
+      scene.add_truck("Tanker", 100),
+      scene.add_tank("Tank", bodo, 100),
+    ]
+    _ = collect(bodo, stops[0], 100)
+
+    // Each hop pours from all of the other containers, and the last brings everything home.
+    coordinator = scene.Party { ..bodo, client: admin() }
+    var held = [100, 0, 0, 0, 0], most_with_goi = 0
+    for (to, wanted) in hops + [(0, 100)] {
+      for from in 0..stops.size {
+        liters = min(wanted, held[from])
+        if from == to or liters == 0 { continue }
+        expect scene.transfer(coordinator, stops[from], stops[to], liters).status() == 201
+        held[from] -= liters
+        held[to] += liters
+      }
+
+      most_with_goi = max(most_with_goi, held[2])
+    }
+
+    crews = json.decode<Forecast>(admin().get("/forecast?hours=0").body).others
+    expect crews.size == 2
+    for outlook in crews {
+      least = if outlook.crew == "Bodo" { 100 } else { most_with_goi }
+      expect least <= outlook.liters_per_hour <= 100
+    }
+  })
+}
