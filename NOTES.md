@@ -48,5 +48,6 @@ Voiding
 Forecasts and trucks
 - A crew's storage is all of its boats and tanks together. A crew with none isn't listed.
 - Its pace is what came into them from outside in the last 24 hours, over the time since the first of those entries, or an hour if that's longer.
+- In those 24 hours a liter counts once for a crew, even if it leaves and comes back. From a truck or another crew's container, a crew is taken to get its own liters back first.
 - A crew that's full fills now. One that has room and no pace isn't filling, and gets no truck. In a tie, the crew that was added first goes first.
 - Each crew in turn gets one truck: the one with the least room that takes all it has stored, or else the one with the most. A recommendation reserves nothing.

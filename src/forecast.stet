@@ -6,6 +6,7 @@ import server/http
 import server/row_ids { Id }
 import server/verbs { Verbs }
 import ./access { Crews, Responder }
+import ./inflow { Inflow }
 
 pub fn add_routes(edit router: http.Router<Text>) { router.query("GET /forecast", show_forecast) }
 
@@ -31,35 +32,18 @@ fn seconds_until_full(room: Size, pace: Pace) -> Int? {
   room * pace.seconds / pace.liters
 }
 
-// All of a crew's boats and tanks, and what has lately come into them from outside.
-data Storage is Row {
-  crew_id: Id<Crews>,
-  crew: Text,
-  stored_liters: Size,
-  room_liters: Size,
-  inflow_liters: Size,
-  inflow_since: Moment?,
-}
+// All of a crew's boats and tanks.
+data Storage is Row { crew_id: Id<Crews>, crew: Text, stored_liters: Size, room_liters: Size }
 
-fn read_storage(edit tx: Tx, now: Moment) -> List<Storage> {
+fn read_storage(edit tx: Tx) -> List<Storage> {
   tx.all<Storage>("""
-    select crew.id as crew_id, crew.name as crew, stored_liters, room_liters,
-      coalesce(inflow.liters, 0) as inflow_liters, inflow.since as inflow_since
+    select crew.id as crew_id, crew.name as crew, stored_liters, room_liters
     from {access.crews()}
     join (
       select crew_id, sum(liters)::bigint as stored_liters,
         sum(capacity_liters - liters)::bigint as room_liters
       from {access.containers()} where not is_retired group by crew_id
     ) storage on storage.crew_id = crew.id
-    left join (
-      select container.crew_id, sum(entry.liters)::bigint as liters, min(recorded_at) as since
-      from {access.entries()}
-      join {access.containers()} on container.id = entry.to_id
-      left join (select id, crew_id from {access.containers()}) source on source.id = entry.from_id
-      where recorded_at > {now - longest_period} and entry.liters > 0
-        and source.crew_id is distinct from container.crew_id
-      group by container.crew_id
-    ) inflow on inflow.crew_id = crew.id
     order by crew.id
     """)
 }
@@ -76,20 +60,20 @@ pub data Outlook is Json {
 // Sorts those that fill soonest first, and those that aren't filling last.
 pub fn Outlook.urgency_key(self) -> Int { @seconds_until_full else Int.max_value() }
 
-fn Storage.outlook(self, now: Moment) -> Outlook {
+fn Storage.outlook(self, recent: Inflow, now: Moment) -> Outlook {
   claim result.crew_id == @crew_id and result.crew == @crew
   claim result.stored_liters == @stored_liters and result.room_liters == @room_liters
 
   // The pace is over the time since the first inflow, or an hour if that's longer.
-  spec seconds = max((now - (@inflow_since else now)).seconds(), 3600)
-  claim (result.seconds_until_full is none) == (@room_liters > 0 and @inflow_liters == 0)
+  spec seconds = max((now - recent.since).seconds(), 3600)
+  claim (result.seconds_until_full is none) == (@room_liters > 0 and recent.liters == 0)
   claim if @room_liters == 0 { result.seconds_until_full == 0 }
   claim if result.seconds_until_full is some(left) {
-    left * @inflow_liters <= @room_liters * seconds <= (left + 1) * @inflow_liters
+    left * recent.liters <= @room_liters * seconds <= (left + 1) * recent.liters
   }
 
-  period = max(now - (@inflow_since else now), shortest_period)
-  pace = Pace { liters: @inflow_liters, seconds: period.seconds() }
+  period = max(now - recent.since, shortest_period)
+  pace = Pace { liters: recent.liters, seconds: period.seconds() }
   Outlook {
     crew_id: @crew_id,
     crew: @crew,
@@ -103,7 +87,10 @@ fn Storage.outlook(self, now: Moment) -> Outlook {
 // Has each crew that has any storage, in the order that they were added.
 pub fn outlooks(edit tx: Tx) -> List<Outlook> {
   now = Clock.now()
-  read_storage(edit tx, now).map(storage => storage.outlook(now))
+  inflows = inflow.after(edit tx, now - longest_period)
+  read_storage(edit tx).map(storage => {
+    storage.outlook(inflows.get(storage.crew_id) else Inflow { liters: 0, since: now }, now)
+  })
 }
 
 type Hours = Int where 0 <= it <= 365 * 24

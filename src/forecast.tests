@@ -1,5 +1,9 @@
 import keys
+import server/db { Schema }
 import server/scenarios
+import server/test_db
+import ./database
+import ./main
 import ./scene { Camp, admin, collect, set_up_camp, with_server }
 
 with scenarios
@@ -8,16 +12,9 @@ with Keys, keys.KeyChecks = scene.fake_keys()
 // The seconds until 1,000 L of room is gone, if 500 L has come in since this long ago.
 fn fills_in(since: Duration) -> Int? {
   now = Moment.from_seconds(1_800_000_000)
-  storage = Storage {
-    crew_id: Id<Crews>(1),
-    crew: "Bodo",
-    stored_liters: 500,
-    room_liters: 1000,
-    inflow_liters: 500,
-    inflow_since: now - since,
-  }
+  storage = Storage { crew_id: Id<Crews>(1), crew: "Bodo", stored_liters: 500, room_liters: 1000 }
 
-  storage.outlook(now).seconds_until_full
+  storage.outlook(Inflow { liters: 500, since: now - since }, now).seconds_until_full
 }
 
 expect fills_in(5h) == 10 * 3600
@@ -105,6 +102,26 @@ test "liquid from another crew's tank counts toward the pace of the crew that ge
   })
 }
 
+test "a truck that has hauled a crew's liquid away can bring it more" {
+  with_server(() => {
+    (camp, onne) = (set_up_camp(), scene.add_site("Onne"))
+    _ = scene.confirm(onne, camp.haul(800, onne), 800)
+    _ = collect(camp.crew, camp.truck, 200)
+    _ = scene.transfer(camp.crew, camp.truck, camp.tank, 200)
+    expect paces() == ["Bodo: 1200 L/h"]
+  })
+}
+
+test "a crew that only shifts yesterday's liquid isn't filling" {
+  with_server(() => {
+    Camp { crew, tank, truck } = set_up_camp()
+    scene.skip(25h)
+    expect scene.transfer(crew, tank, truck, 800).status() == 201
+    expect scene.transfer(crew, truck, tank, 800).status() == 201
+    expect paces() == []
+  })
+}
+
 test "a sample doesn't start the time that the pace is taken over" {
   with_server(() => {
     Camp { crew, tank, .. } = set_up_camp()
@@ -176,5 +193,22 @@ test "however liquid is passed around, each liter counts once toward a crew's pa
       least = if outlook.crew == "Bodo" { 100 } else { most_with_goi }
       expect least <= outlook.liters_per_hour <= 100
     }
+  })
+}
+
+// More entries than the forecast reads at a time.
+const busy_day: Sql = """
+  insert into crew (name) values ('Bodo');
+  with tank as (
+    insert into container (name, kind, crew_id, capacity_liters, liters)
+    values ('Tank', 'tank', 1, 9000, 5001))
+  insert into entry (kind, ticket, to_id, liters, oil_low, oil_high, recorded_by, recorded_at)
+  select 'collection', n, 1, 1, 0, 0, 1, now() + interval '1 hour' from generate_series(1, 5001) n
+  """
+
+test "each entry of a busy day counts once toward the pace" {
+  set_time_limit(2m)
+  test_db.run(main.main, database.Migrations.steps, inserts: [busy_day], () => {
+    expect paces() == ["Bodo: 5001 L/h"]
   })
 }

@@ -472,6 +472,18 @@ fn Model.expect_same_balance(self) {
   })
 }
 
+// The model follows each liter, and marks it with the crews that have stored it.
+data Liter { bodo: Bool = false, goi: Bool = false }
+
+fn Liter.was_with(self, crew: Person?) -> Bool {
+  (crew == :bodo and @bodo) or (crew == :goi and @goi)
+}
+
+fn Liter.mark(edit self, crew: Person?) {
+  if crew == :bodo { @bodo = true }
+  if crew == :goi { @goi = true }
+}
+
 data Storage { stored: Int = 0, room: Int = 0, inflow: Int = 0, since: Moment }
 
 fn Model.storage_of(self, crew: Person) -> Storage? {
@@ -484,15 +496,31 @@ fn Model.storage_of(self, crew: Person) -> Storage? {
     storage.room += @room_in(place)
   }
 
+  var held = Place.all.map(_ => List<Liter>())
   for entry in @live_entries().filter(entry => @now - entry.at < 24h) {
     Record { place, act, .. } = entry.record else continue
-    storage.inflow += match act {
-      :collect(liters, _) if place.crew == crew => liters
-      :transfer(to, liters) if to.crew == crew and place.crew != crew => liters
-      else => continue
+    (from, to, liters): (Place?, Place?, Int) = match act {
+      :collect(liters, _) => (none, place, liters)
+      :transfer(to, liters) => (place, to, liters)
+      :drain(liters) | :lose(liters) => (place, none, liters)
+      :dispatch(_) => (place, none, entry.before[0].1.liters)
+      :sample(_) | :reassess(_) => continue
     }
 
-    storage.since = min(storage.since, entry.at)
+    held[Int(place)].sort_by(
+      liter => (liter.was_with(to?.crew), liter.goi, liter.goi != liter.bodo)
+    )
+    for _ in 0..liters {
+      var liter = if from is none { Liter {} } else { held[Int(place)].pop() else Liter {} }
+      liter.mark(from?.crew)
+      if to?.crew == crew and not liter.was_with(crew) {
+        storage.inflow += 1
+        storage.since = min(storage.since, entry.at)
+      }
+
+      liter.mark(to?.crew)
+      if to is some(target) { held[Int(target)].push(liter) }
+    }
   }
 
   storage
