@@ -17,6 +17,14 @@ fn may_void(account: Account, entry: Entry) -> Bool {
   // The team can't take back what a site said, and a site can't touch the team's records.
   claim if result { (account.role == :site) == (entry.kind == :receipt) }
 
+  // A crew's member can't undo someone else's work, or call back a load that a site is waiting for.
+  claim if result and account.role == :crew {
+    entry.recorded_by == account.id and entry.kind != :dispatch
+  }
+
+  // No mistake of the team's is left with nobody who may void it.
+  claim if account.role == :coordinator and entry.kind != :receipt { result }
+
   match account.role {
     :site => entry.kind == :receipt
     :crew => entry.recorded_by == account.id and entry.kind is not :dispatch | :receipt

@@ -58,7 +58,15 @@ pub data Outlook is Json {
 }
 
 // Sorts those that fill soonest first, and those that aren't filling last.
-pub fn Outlook.urgency_key(self) -> Int { @seconds_until_full else Int.max_value() }
+pub fn Outlook.urgency_key(self) -> Int {
+  claim if @seconds_until_full is some(seconds) {
+    result == seconds
+  } else {
+    every key: Int { key <= result }
+  }
+
+  @seconds_until_full else Int.max_value()
+}
 
 fn Storage.outlook(self, recent: Inflow, now: Moment) -> Outlook {
   claim result.crew_id == @crew_id and result.crew == @crew
