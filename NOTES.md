@@ -1,11 +1,17 @@
 # Notes
 
 ## Open questions
+- **Are coordinators trusted with the sites' tokens?** Taken as yes, since they issue them. So one can take a clerk's token and confirm a load that never arrived, in that clerk's name. The alternative is that someone outside the team issues those tokens.
+- **May a reassessment raise the total?** Taken as yes, since it's the only way to mend an estimate that was too low. But it changes one container, so oil that was skimmed into a truck and reassessed there counts twice until the tank is reassessed too. The alternative is that it names the container that the oil came from.
+- **How is a mistake mended once its liquid has been delivered?** It isn't. Later entries are voided first, which takes the site's help, and can't be done once a load is past due. Liters that never existed then stay collected, and can leave only as a drain or a loss. The alternative is a correcting entry that observers see.
+- **Can a crew write oil off without a coordinator?** Taken as yes. A sample below the estimate is disputed but lowers the low, so a second like it agrees, and lowers the high too. The alternative is that a disputed container waits for a coordinator.
+- **If two crews send the same record under the same ticket on a truck, is it one slip?** Taken as yes, so that nothing counts twice. If they were two, the second is told `already_recorded` and is lost. The alternative is `ticket_taken` for another crew.
+- **Should an entry say when it happened?** Taken as no, so that nobody can backdate one. A crew that uploads a day's slips at once then seems to have collected them in an hour, and moves up the queue for trucks. The alternative is an optional time that only the forecast uses.
 - **Is oil that never arrived still "recovered"?** Taken as no. It's reported as missing, and counts as recovered again only if the site confirms it late.
 - **Is a container mixed when it's pumped?** Taken as yes: a transfer carries oil in proportion to its liters. Skimming the top of a settled tank breaks that, so drain the water first, and then transfer.
 - **What if a sample shows more oil than the estimate allows?** That oil may already be counted in another container, so the sample is kept as disputed and raises nothing. A coordinator can then reassess the container.
 - **Do observers sign in?** Taken as no, so that the team can't choose who watches it. They see no people's names, and of the loads that are still on their way, only the total.
-- **Should the forecast count on future draining?** Taken as no. It says when storage fills if nothing more is drained or hauled away, so it warns early.
+- **Should the forecast count on future draining?** Taken as no. It says when storage fills if nothing more is drained or hauled away, so it warns early. But its pace is an average over up to a day, rests included, so it warns late of a sudden surge.
 - **Is a dispatch a repeat if its truck has been filled again since?** Taken as no, even to the same site, since it can't be told from the truck's next load. It gets `ticket_taken`, so look in the journal before sending it under a new ticket.
 
 ## Rules that must always hold
@@ -14,7 +20,7 @@
 3. A container's oil estimate stays between zero and its contents, and its contents fit in it.
 4. Nothing is counted twice, even if it's sent twice, or by two people at once.
 5. Trucks are recommended first for the crews whose storage will fill soonest.
-6. Only the disposal site can say that a load arrived, and observers see an overdue load until it does.
+6. Only an account at the disposal site can say that a load arrived, and observers see an overdue load until it does.
 
 ## Other rules
 Amounts

@@ -3,7 +3,7 @@
 An HTTP service on Postgres that follows oily water and waste through a spill cleanup. It carries a low and a high oil estimate from boat to tank to truck to disposal site, predicts which crews will run out of storage, and shows anyone the recovered total and the loads that never arrived. NOTES.md has the finer rules.
 
 ## Running it
-`stet build` writes the server to tmp/main. Set DATABASE_URL to a database on Postgres 14 or later, where it creates its own tables. It listens on HOST and PORT, which are 127.0.0.1 and 8080 unless you set them.
+`stet build` writes the server to tmp/main. Set DATABASE_URL to a database on Postgres 14 or later, where it creates its own tables. It listens on HOST and PORT, which are 127.0.0.1 and 8080 unless you set them. Behind a proxy, set STET_BEHIND_PROXY=1, or all observers share one rate limit.
 
     export ADMIN_TOKEN=$(openssl rand -hex 16)
     tmp/main &
@@ -29,7 +29,7 @@ ADMIN_TOKEN signs in as the first coordinator. No route can revoke or replace it
 That reports 180 to 288 liters of oil as recovered, and 100 liters of liquid as missing, with 20 to 32 liters of oil in it.
 
 ## Routes
-An account's role is `coordinator`, `crew` or `site`. A coordinator can do whatever a crew can, but can't speak for a site. A `?` marks an optional field.
+An account's role is `coordinator`, `crew` or `site`. A coordinator can do whatever a crew can, but can't confirm a load from their own account. They do issue the sites' tokens, so they have to be trusted with those. A `?` marks an optional field.
 
 | Route | Who | Input |
 |-|-|-|
@@ -83,6 +83,7 @@ A list that has more pages has a `next`, which you pass as `after`. A reply leav
 **Worked out for each reply from `/public/totals`:** `unaccounted_liters` and `unaccounted_oil_liters` compare the journal's entries with the containers and the loads, and should be 0. Oil that's counted twice makes the second negative.
 
 **Only tested:** that a route saves what it was sent, the public totals, the list of missing loads, telling a repeat from a different record, which entries can be voided, who may do what, and retries, crashes and races. So is what's kept from observers and from other sites. The tests include:
-- A plain model with two crews, two trucks and two sites. After each drawn step, including voids, reassessments, repeats and truck returns, it checks the containers, the totals, the missing loads and the recommendations.
+- A plain model with two crews, two trucks and two sites. After each drawn step, including voids, reassessments, repeats and truck returns, it checks the containers, the totals, the missing loads and the recommendations. Every entry is then sent again, and none may count twice or come back from a void.
+- Drawn journeys of one crew's liquid, where no liter may count twice toward a pace.
 - Pairs of runs that differ only in a load's truck and site, or in who confirmed it, where outsiders have to get the same replies.
-- Two real servers racing on one database.
+- Two real servers racing on one database, where no two writes may deadlock.
