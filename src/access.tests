@@ -68,6 +68,28 @@ test "no route lets a role do another's work" {
   access_test.run(with_server, set_up_crew_and_site, exceptions, read_rows: test_db.rows)
 }
 
+// The test above can't repeat these requests, since each works only once.
+test "no transfer, dispatch or truck's return changes an account or what a site has said" {
+  with_server(() => {
+    (camp, onne) = (scene.set_up_camp(), scene.add_site("Onne"))
+    _ = scene.confirm(onne, camp.haul(100, onne), 90)
+    before = accounts_and_receipts()
+
+    _ = camp.haul(100, onne)
+    scene.skip(6h)
+    expect admin().post("/containers/{camp.truck}/return", "").status() == 200
+    expect accounts_and_receipts() == before
+  })
+}
+
+fn accounts_and_receipts() -> Text {
+  rows = test_db.rows("""
+    select account::text from account
+    union all select load::text from load where received_liters is not null order by 1
+    """)
+  "{rows}"
+}
+
 // The totals are public, so they do show how much is on the road.
 test "neither an observer nor another site can tell where a load is going, or in which truck" {
   set_time_limit(10m)
