@@ -3,7 +3,7 @@
 An HTTP service on Postgres that follows oily water and waste through a spill cleanup. It carries a low and a high oil estimate from boat to tank to truck to disposal site, predicts which crews will run out of storage, and shows anyone the recovered total and the loads that never arrived. NOTES.md has the finer rules.
 
 ## Running it
-`stet build` writes the server to tmp/main. Set DATABASE_URL to a database on Postgres 14 or later, where it creates its own tables. It listens on HOST and PORT, which are 127.0.0.1 and 8080 unless you set them. Behind a proxy, set STET_BEHIND_PROXY=1, or all observers share one rate limit.
+`stet build` writes the server to tmp/main. Set DATABASE_URL to a database on Postgres 14 or later, where it creates its own tables. It listens on HOST and PORT, which are 127.0.0.1 and 8080 unless you set them. Behind a proxy, set STET_BEHIND_PROXY to `https` or `http`, or all observers share one rate limit.
 
     export ADMIN_TOKEN=$(openssl rand -hex 16)
     tmp/main &
