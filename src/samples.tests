@@ -36,3 +36,40 @@ test "only a coordinator replaces an estimate" {
     expect contents(tank) == "1000 L, 200 to 250 oil"
   })
 }
+
+// The tank holds 10,000 L with 800 to 1,000 L of oil, and the truck is empty.
+fn set_up_full_tank() -> Camp {
+  crew = scene.add_crew("Bodo")
+  tank = scene.add_tank("Tank", crew, 10_000)
+  expect scene.collect(crew, tank, 10_000, (8, 10)).status() == 201
+  Camp { crew, tank, truck: scene.add_truck("Truck", 1000) }
+}
+
+test "a crew can't sample oil away, or drain it off as water" {
+  with_server(() => {
+    Camp { crew, tank, .. } = set_up_full_tank()
+    for _ in 0..2 {
+      expect sample(crew, tank, 0, 0).text_at("kind") == "disputed_sample"
+    }
+
+    expect scene.recovered() == "800 to 1000"
+
+    expect scene.drain(crew, tank, 9201).text_at("code") == "not_enough_water"
+    expect scene.drain(crew, tank, 9200).status() == 201
+    expect contents(tank) == "800 L, 800 to 800 oil" and scene.recovered() == "800 to 800"
+  })
+}
+
+test "a disputed sample doesn't come to agree in another tank" {
+  with_server(() => {
+    Camp { crew, tank, .. } = set_up_full_tank()
+    second = scene.add_tank("Second", crew, 10_000)
+    _ = sample(crew, tank, 0, 0)
+    _ = scene.transfer(crew, tank, second, 10_000)
+    expect sample(crew, second, 0, 0).text_at("kind") == "disputed_sample"
+    expect scene.recovered() == "800 to 1000"
+
+    expect sample(crew, second, 9, 12).text_at("kind") == "sample"
+    expect scene.recovered() == "900 to 1000"
+  })
+}
