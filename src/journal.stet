@@ -133,6 +133,21 @@ spec fn is_outflow(movement: Movement) -> Bool {
   movement.from is not none and movement.to is none and movement.amount.liters > 0
 }
 
+// What a container gains by an update, which is negative if it loses.
+spec fn gain(update: Update?) -> Amount {
+  match update {
+    some(made) => made.contents.minus(made.container.contents)
+    none => mixture.empty.amount()
+  }
+}
+
+// Oil that's known to be there leaves storage only in ways that observers see.
+spec fn hides_no_oil(kind: Kind, movement: Movement) -> Bool {
+  if gain(movement.from).oil_low + gain(movement.to).oil_low < 0 {
+    kind is :loss | :dispatch | :reassessment
+  }
+}
+
 // What an entry says besides its movement.
 pub data Details {
   kind: Kind,
@@ -144,6 +159,7 @@ pub data Details {
 pub fn record(edit tx: Tx, by: Account, details: Details, movement: Movement) -> Entry {
   proved require is_balanced(movement)
   proved require is_allowed(details.kind, movement)
+  proved require hides_no_oil(details.kind, movement)
 
   apply(edit tx, movement)
   Movement { amount, from, to } = movement

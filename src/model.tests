@@ -427,7 +427,7 @@ fn Model.expect_same_flows(self, totals: Reply) {
   expect totals.int_at("canceled_loads") == @loads.count(load => load.is_canceled)
 }
 
-fn Model.expect_same_balance(self) {
+fn Model.expect_same_balance(self, totals: Reply) {
   var stored = Lot {}, on_the_road = Lot {}, delivered = Lot {}, missing = Lot {}, surplus = 0
   containers = admin().get("/containers")
   for at, vessel in @vessels {
@@ -453,7 +453,6 @@ fn Model.expect_same_balance(self) {
     }
   }
 
-  totals = scene.totals()
   @expect_same_flows(totals)
   expect totals.int_at("balance.surplus_liters") == surplus
   expect amount_at(totals, "balance.in_storage") == stored.describe()
@@ -588,6 +587,20 @@ fn Model.expect_safe_to_resend(edit self, clients: [TestClient], id: Int, edit s
   seen.add("{@kind_of(request)} {outcome.name}")
 }
 
+// One end of the estimate of all the oil that observers are shown, whether it's recovered or not.
+fn all_oil(totals: Reply, end: Str) -> OilLiters {
+  ["recovered_oil_liters.{end}", "balance.lost.oil_{end}", "balance.missing.oil_{end}"].sum(
+    path => json.decode<OilLiters>(totals.json_at(path))
+  )
+}
+
+// This goes by the public totals alone, since the model's rules could share the server's mistakes.
+fn expect_no_harm(request: Request, before: Reply, after: Reply) {
+  may_lower =
+    request is :void(_, _) or request is :record(Record { by: :admin, act: :reassess(_), .. })
+  if not may_lower { expect all_oil(after, "low") >= all_oil(before, "low") }
+}
+
 // Without something in each container and a load on its way, most steps would be refused.
 const opening: List<Step> = [
   :record(:owner, :tanker, :collect(211, Shares { low: 9, high: 30 })),
@@ -601,7 +614,7 @@ const opening: List<Step> = [
 // Returns each kind of step with each way that it ended, as in "drain refused".
 fn run_on_both(steps: [Step]) -> Set<Text> {
   clients = set_up_server()
-  var model = Model { now: Clock.now() }, seen = Set<Text>()
+  var model = Model { now: Clock.now() }, seen = Set<Text>(), totals = scene.totals()
   for at, step in opening + steps {
     request = model.request_for(step, ticket: at) else continue
     model.now = Clock.now()
@@ -609,7 +622,9 @@ fn run_on_both(steps: [Step]) -> Set<Text> {
     expect outcome == model.apply(request)
     if request is :void(_, id) { model.expect_safe_to_resend(clients, id, edit seen) }
     model.now = Clock.now()
-    model.expect_same_balance()
+    before = replace(edit totals, scene.totals())
+    expect_no_harm(request, before, totals)
+    model.expect_same_balance(totals)
     model.expect_same_recommendations()
     seen.add("{model.kind_of(request)} {outcome.name}")
     scenarios.wait(1s)  // An observer may only make two requests a second.
