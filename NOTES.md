@@ -4,12 +4,10 @@
 - **Are coordinators trusted with the sites' tokens?** Taken as yes, since they issue them. So one can take a clerk's token and confirm a load that never arrived, in that clerk's name. The alternative is that someone outside the team issues those tokens.
 - **May a reassessment raise the total?** Taken as yes, since it's the only way to mend an estimate that was too low. But it changes one container, so oil that was skimmed into a truck and reassessed there counts twice until the tank is reassessed too. The alternative is that it names the container that the oil came from.
 - **How is a mistake mended once its liquid has been delivered?** It isn't. Later entries are voided first, which takes the site's help, and can't be done once a load is past due. Liters that never existed then stay collected, and can leave only as a drain or a loss. The alternative is a correcting entry that observers see.
-- **Can a crew write oil off without a coordinator?** Taken as yes. A sample below the estimate is disputed but lowers the low, so a second like it agrees, and lowers the high too. The alternative is that a disputed container waits for a coordinator.
 - **If two crews send the same record under the same ticket on a truck, is it one slip?** Taken as yes, so that nothing counts twice. If they were two, the second is told `already_recorded` and is lost. The alternative is `ticket_taken` for another crew.
 - **Should an entry say when it happened?** Taken as no, so that nobody can backdate one. A crew that uploads a day's slips at once then seems to have collected them in an hour, and moves up the queue for trucks. The alternative is an optional time that only the forecast uses.
 - **Is oil that never arrived still "recovered"?** Taken as no. It's reported as missing, and counts as recovered again only if the site confirms it late.
 - **Is a container mixed when it's pumped?** Taken as yes: a transfer carries oil in proportion to its liters. Skimming the top of a settled tank breaks that, so drain the water first, and then transfer.
-- **What if a sample shows more oil than the estimate allows?** That oil may already be counted in another container, so the sample is kept as disputed and raises nothing. A coordinator can then reassess the container.
 - **Do observers sign in?** Taken as no, so that the team can't choose who watches it. They see no people's names, and of the loads that are still on their way, only the total.
 - **Should the forecast count on future draining?** Taken as no. It says when storage fills if nothing more is drained or hauled away, so it warns early. But its pace is an average over up to a day, rests included, so it warns late of a sudden surge.
 - **Is a dispatch a repeat if its truck has been filled again since?** Taken as no, even to the same site, since it can't be told from the truck's next load. It gets `ticket_taken`, so look in the journal before sending it under a new ticket.
@@ -21,6 +19,7 @@
 4. Nothing is counted twice, even if it's sent twice, or by two people at once.
 5. Trucks are recommended first for the crews whose storage will fill soonest.
 6. Only an account at the disposal site can say that a load arrived, and observers see an overdue load until it does.
+7. Short of voiding an entry, nothing that a crew records lowers the low estimate of recovered oil, unless that oil shows as lost or missing.
 
 ## Other rules
 Amounts
@@ -28,7 +27,8 @@ Amounts
 - A percentage has up to two decimal places, and oil has four. A transfer's share is rounded down, and the rest stays behind.
 - A collection with no `oil_percent` is taken as 0 to 100% oil.
 - A drain lowers the high estimate only if what's left is too little to hold it.
-- A sample that's wholly below the estimate is disputed too. It lowers the low estimate to its own.
+- A sample that's wholly above or below the estimate is disputed. It stays in the journal and changes neither estimate, and only a coordinator's reassessment settles it.
+- A disputed sample that an earlier release saved may have lowered the low estimate. It keeps that effect until it's voided.
 
 Containers and tickets
 - A boat or a tank belongs to one crew, and trucks to none. A crew records on its own containers and on any truck, and may transfer into anyone's.

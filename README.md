@@ -66,7 +66,8 @@ A list that has more pages has a `next`, which you pass as `after`. A reply leav
 - In the contents that a transfer is given to save, one container gains exactly the liters and the oil that the other loses. No drain, loss or sample raises a container's high estimate.
 - The arithmetic refuses a pour just when the liquid isn't there or doesn't fit, and a drain just when it would take more than could be water.
 - A drain keeps every amount of oil that the estimate allowed and that still fits in what's left.
-- A sample that overlaps the estimate leaves exactly the overlap. One that doesn't leaves the high alone, and the low becomes the lower of the two lows.
+- A sample that overlaps the estimate leaves exactly the overlap. One that doesn't is disputed, and changes nothing.
+- In the contents that a new entry is given to save, the containers' low estimates add up to no less than before, unless it's a loss, a dispatch or a reassessment.
 - Dividing a load by its receipt makes no oil and drops none. A short load's oil is divided in proportion to its liters, and what's rounded off counts as missing.
 - The time until a crew is full is right to the second, for the room and the inflow that were found. Finding those is only tested.
 - No crew goes without a truck while one that fills later gets one, crews that tie keep their order, and no truck is given out twice. Of the trucks that are left, each crew gets the one with the least room that takes all it has, or else the one with the most. Finding the available trucks and their room is only tested.
@@ -74,7 +75,7 @@ A list that has more pages has a `next`, which you pass as `after`. A reply leav
 **Checked by the database on each write,** whichever route or program sends it:
 - A container's estimate is within its contents, its contents fit, and a ticket is used once on it.
 - A container's liters and oil are what its entries add up to. A trigger keeps that sum in the table `journal_total`, so a write that forges both gets past this.
-- An entry has the containers and the sort of amount that its kind calls for.
+- An entry has the containers and the sort of amount that its kind calls for. A new disputed sample changes neither estimate.
 - A load has one dispatch, for the same truck, liters and oil. It has arrived just as its one unvoided receipt says, and that adds no oil.
 - A receipt is saved or voided only in the name of someone at the load's site.
 - A load is canceled just if its dispatch is voided, and never while it's overdue or has a receipt.

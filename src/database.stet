@@ -348,5 +348,21 @@ pub Migrations is db.Schema {
           check (id <> 1 or token_hash is null)
         """,
     ),
+    // Earlier releases saved disputed samples that lowered the low estimate, and a constraint would
+    // stop those from being voided. This is a plain trigger so that no valid entry sets it off.
+    db.step(
+      "add_dispute_changes_nothing",
+      """
+        create function dispute_changes_nothing() returns trigger language plpgsql as $$
+        begin
+          raise check_violation using constraint = 'dispute_changes_nothing',
+            message = 'the write breaks the rule dispute_changes_nothing';
+        end $$;
+
+        create trigger dispute_changes_nothing after insert on entry
+        for each row when (new.kind = 'disputed_sample' and (new.oil_low, new.oil_high) <> (0, 0))
+        execute function dispute_changes_nothing()
+        """,
+    ),
   ]
 }

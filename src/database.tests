@@ -94,6 +94,21 @@ test "an entry has the containers and the amount that its kind calls for" {
   })
 }
 
+// Lowers the low estimate of a tank of 10,000 L from 800 L to 100, as earlier releases did.
+const lowering_dispute: Sql = """
+  with lowered as (update container set oil_low = 100 where id = 1)
+  insert into entry (
+    kind, ticket, to_id, liters, oil_low, oil_high, percent_low, percent_high, recorded_by)
+  values ('disputed_sample', 'A2', 1, 0, -700, 0, 1, 2, 1)
+  """
+
+test "a disputed sample can't be saved with a change to the estimate" {
+  with_server(() => {
+    _ = scene.set_up_full_tank()
+    expect_stopped_by("dispute_changes_nothing", "{lowering_dispute}")
+  })
+}
+
 // Dispatches all 500 L in container 2, which has 25 to 50 L of oil, and saves this as its load.
 fn dispatch_saving(truck: Int, liters: Int, low: Int, high: Int) -> sql.Statement {
   """
@@ -307,5 +322,23 @@ test "a token that an earlier release stored for the admin is removed" {
   test_db.run(main.main, old_steps, inserts: ["update account set token_hash = 'hash'"], () => {
     expect test_db.rows("select id from account where token_hash is not null").is_empty()
     expect_stopped_by("admin_has_no_stored_token", "update account set token_hash = 'hash'")
+  })
+}
+
+const full_tank: Sql = """
+  insert into crew (name) values ('Bodo');
+  with tank as (
+    insert into container (name, kind, crew_id, capacity_liters, liters, oil_low, oil_high)
+    values ('Tank', 'tank', 1, 10000, 10000, 800, 1000))
+  insert into entry (kind, ticket, to_id, liters, oil_low, oil_high, recorded_by)
+  values ('collection', 'A1', 1, 10000, 800, 1000, 1)
+  """
+
+test "a disputed sample that an earlier release saved keeps its effect until it's voided" {
+  old_steps = Migrations.steps[..first_release_steps]
+  test_db.run(main.main, old_steps, inserts: [full_tank, lowering_dispute], () => {
+    expect scene.recovered() == "100 to 1000"
+    expect scene.void(scene.admin(), 2).status() == 200
+    expect scene.recovered() == "800 to 1000"
   })
 }

@@ -111,7 +111,7 @@ spec fn is_allowed(kind: Kind, movement: Movement) -> Bool {
   match kind {
     :collection => from is none and to is not none and is_liquid(amount)
     :sample => is_estimate(movement) and amount.oil_low >= 0 and amount.oil_high <= 0
-    :disputed_sample => is_estimate(movement) and amount.oil_low <= 0 and amount.oil_high == 0
+    :disputed_sample => is_estimate(movement) and amount.oil_low == 0 and amount.oil_high == 0
     :reassessment => is_estimate(movement)
     :transfer => from is not none and to is not none and is_liquid(amount)
     :drain => is_outflow(movement) and amount.oil_low == 0 and amount.oil_high >= 0

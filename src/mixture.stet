@@ -180,8 +180,8 @@ pub fn Mixture.agrees_with(self, sample: OilContent) -> Bool {
   measured.oil_low <= @oil_high and @oil_low <= measured.oil_high
 }
 
-// A sample narrows the estimate to what both allow. If they disagree, it can only lower the low
-// estimate, since any extra oil that it shows may already be counted in another container.
+// A sample narrows the estimate to what both allow. If they disagree it changes nothing, since more
+// oil may already be counted in another container, and less may hide a theft.
 pub fn Mixture.sampled(self, sample: OilContent) -> Mixture {
   claim result.liters == @liters and result.oil_high <= @oil_high
   claim if @agrees_with(sample) {
@@ -189,22 +189,15 @@ pub fn Mixture.sampled(self, sample: OilContent) -> Mixture {
       result.allows(oil) == (@allows(oil) and Mixture(@liters, sample).allows(oil))
     }
   } else {
-    // It stretches down just far enough to take in the sample.
-    result.oil_low == min(@oil_low, Mixture(@liters, sample).oil_low)
-      and result.oil_high == @oil_high
+    result == self
   }
 
-  // Oil that both the estimate and the sample vouch for is never written off.
-  claim result.oil_low >= min(@oil_low, Mixture(@liters, sample).oil_low)
+  // No sample writes off oil that's known to be there.
+  claim result.oil_low >= @oil_low
 
-  // We never go on vouching for oil that the sample says isn't there.
-  claim result.oil_low <= Mixture(@liters, sample).oil_high
+  if not @agrees_with(sample) { return self }
 
   measured = Mixture(@liters, sample)
-  if not @agrees_with(sample) {
-    return Mixture { ..self, oil_low: min(@oil_low, measured.oil_low) }
-  }
-
   Mixture {
     liters: @liters,
     oil_low: max(@oil_low, measured.oil_low),

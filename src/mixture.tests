@@ -43,7 +43,7 @@ expect after_sample(0, 100) == (50, 125)
 expect after_sample(12.5, 20) == (125, 125)
 expect after_sample(1, 5) == (50, 50)
 expect after_sample(12.51, 20) == (50, 125)
-expect after_sample(1, 4.99) == (10, 125)
+expect after_sample(1, 4.99) == (50, 125)
 
 expect oily_water.arriving_as(0) == Arrival { delivered: empty, missing: oily_water }
 expect oily_water.arriving_as(800).missing == Mixture { liters: 200, oil_low: 10, oil_high: 25 }

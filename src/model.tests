@@ -223,9 +223,8 @@ fn Model.handle(edit self, place: Place, act: Act) -> Bool {
     :sample(shares) => {
       if lot.liters == 0 { return false }
       measured = lot_of(lot.liters, shares)
-      if measured.high < lot.low {
-        lot.low = measured.low
-      } else if measured.low <= lot.high {
+      is_disputed = measured.high < lot.low or measured.low > lot.high
+      if not is_disputed {
         lot.low = max(lot.low, measured.low)
         lot.high = min(lot.high, measured.high)
       }

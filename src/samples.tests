@@ -1,6 +1,6 @@
 import keys
 import server/scenarios
-import ./scene { Camp, admin, contents, sample, set_up_camp, with_server }
+import ./scene { Camp, admin, contents, sample, set_up_camp, set_up_full_tank, with_server }
 
 with scenarios
 with Keys, keys.KeyChecks = scene.fake_keys()
@@ -35,14 +35,6 @@ test "only a coordinator replaces an estimate" {
     expect scene.amount_at(admin().post(path, body), "amount") == "0 L, 150 to 150 oil"
     expect contents(tank) == "1000 L, 200 to 250 oil"
   })
-}
-
-// The tank holds 10,000 L with 800 to 1,000 L of oil, and the truck is empty.
-fn set_up_full_tank() -> Camp {
-  crew = scene.add_crew("Bodo")
-  tank = scene.add_tank("Tank", crew, 10_000)
-  expect scene.collect(crew, tank, 10_000, (8, 10)).status() == 201
-  Camp { crew, tank, truck: scene.add_truck("Truck", 1000) }
 }
 
 test "a crew can't sample oil away, or drain it off as water" {

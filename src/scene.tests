@@ -115,6 +115,14 @@ pub fn set_up_camp() -> Camp {
   Camp { crew, tank, truck: add_truck("Truck", 800) }
 }
 
+// A crew whose tank holds 10,000 L with 800 to 1,000 L of oil, and an empty 1,000 L truck.
+pub fn set_up_full_tank() -> Camp {
+  crew = add_crew("Bodo")
+  tank = add_tank("Tank", crew, 10_000)
+  expect collect(crew, tank, 10_000, (8, 10)).status() == 201
+  Camp { crew, tank, truck: add_truck("Truck", 1000) }
+}
+
 pub fn sample_body(low: Percent, high: Percent) -> Text {
   with_ticket().put("oil_percent", OilContent { low, high }).finish()
 }
