@@ -1,5 +1,6 @@
 import keys
-import server/scenarios
+import server/scenarios { Reply }
+import ./mixture { Percent }
 import ./scene { Camp, admin, contents, sample, set_up_camp, set_up_full_tank, with_server }
 
 with scenarios
@@ -63,5 +64,22 @@ test "a disputed sample doesn't come to agree in another tank" {
 
     expect sample(crew, second, 9, 12).text_at("kind") == "sample"
     expect scene.recovered() == "900 to 1000"
+  })
+}
+
+// Always uses the same ticket.
+fn reassess_as_r1(container: Int, low: Percent, high: Percent, is_new_oil: Bool? = none) -> Reply {
+  var body = json.object().put("ticket", "R1").put("oil_percent", OilContent { low, high })
+  if is_new_oil is some(is_declared) { body = body.put("is_new_oil", is_declared) }
+  admin().post("/containers/{container}/reassessments", body.finish())
+}
+
+test "oil that's skimmed off and reassessed isn't counted in both containers" {
+  with_server(() => {
+    Camp { crew, tank, truck } = set_up_full_tank()
+    _ = scene.transfer(crew, tank, truck, 1000)
+    refusal = reassess_as_r1(truck, 85, 90)
+    expect scene.recovered() == "800 to 1000"
+    expect refusal.status() == 409 and refusal.text_at("code") == "raises_total"
   })
 }
