@@ -148,18 +148,27 @@ spec fn hides_no_oil(kind: Kind, movement: Movement) -> Bool {
   }
 }
 
+// Any other oil that appears in one container may still be counted in another.
+spec fn invents_no_oil(details: Details, movement: Movement) -> Bool {
+  if gain(movement.from).oil_high + gain(movement.to).oil_high > 0 {
+    details.kind == :collection or (details.kind == :reassessment and details.is_new_oil)
+  }
+}
+
 // What an entry says besides its movement.
 pub data Details {
   kind: Kind,
   ticket: Text?,
   oil_percent: OilContent? = none,
   load_id: Id<Loads>? = none,
+  is_new_oil: Bool = false,  // A coordinator has declared that no other container counts its oil.
 }
 
 pub fn record(edit tx: Tx, by: Account, details: Details, movement: Movement) -> Entry {
   proved require is_balanced(movement)
   proved require is_allowed(details.kind, movement)
   proved require hides_no_oil(details.kind, movement)
+  proved require invents_no_oil(details, movement)
 
   apply(edit tx, movement)
   Movement { amount, from, to } = movement
