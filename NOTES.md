@@ -2,7 +2,6 @@
 
 ## Open questions
 - **Are coordinators trusted with the sites' tokens?** Taken as yes, since they issue them. So one can take a clerk's token and confirm a load that never arrived, in that clerk's name. The alternative is that someone outside the team issues those tokens.
-- **May a reassessment raise the total?** Taken as yes, since it's the only way to mend an estimate that was too low. But it changes one container, so oil that was skimmed into a truck and reassessed there counts twice until the tank is reassessed too. The alternative is that it names the container that the oil came from.
 - **How is a mistake mended once its liquid has been delivered?** It isn't. Later entries are voided first, which takes the site's help, and can't be done once a load is past due. Liters that never existed then stay collected, and can leave only as a drain or a loss. The alternative is a correcting entry that observers see.
 - **If two crews send the same record under the same ticket on a truck, is it one slip?** Taken as yes, so that nothing counts twice. If they were two, the second is told `already_recorded` and is lost. The alternative is `ticket_taken` for another crew.
 - **Should an entry say when it happened?** Taken as no, so that nobody can backdate one. A crew that uploads a day's slips at once then seems to have collected them in an hour, and moves up the queue for trucks. The alternative is an optional time that only the forecast uses.
@@ -20,6 +19,7 @@
 5. Trucks are recommended first for the crews whose storage will fill soonest.
 6. Only an account at the disposal site can say that a load arrived, and observers see an overdue load until it does.
 7. Short of voiding an entry, nothing that a crew records lowers the low estimate of recovered oil, unless that oil shows as lost or missing.
+8. The high estimate of all oil, with what's lost and missing, rises only by a collection, a void or a coordinator's declaring new oil.
 
 ## Other rules
 Amounts
@@ -29,6 +29,7 @@ Amounts
 - A drain lowers the high estimate only if what's left is too little to hold it.
 - A sample that's wholly above or below the estimate is disputed. It stays in the journal and changes neither estimate, and only a coordinator's reassessment settles it.
 - A disputed sample that an earlier release saved may have lowered the low estimate. It keeps that effect until it's voided.
+- Any other refusal of a reassessment comes before `raises_total`, and `is_new_oil` plays no part in telling a repeat.
 
 Containers and tickets
 - A boat or a tank belongs to one crew, and trucks to none. A crew records on its own containers and on any truck, and may transfer into anyone's.

@@ -51,12 +51,14 @@ An account's role is `coordinator`, `crew` or `site`. A coordinator can do whate
 | `POST /sites` | coordinator | `name`, `travel_hours` |
 | `POST /containers` | coordinator | `name`, `kind` (`boat`, `tank` or `truck`), `capacity_liters`, `crew_id?` |
 | `PATCH /containers/:id` | coordinator | `is_retired` |
-| `POST /containers/:id/reassessments` (replaces the estimate) | coordinator | `ticket`, `oil_percent` |
+| `POST /containers/:id/reassessments` (replaces the estimate) | coordinator | `ticket`, `oil_percent`, `is_new_oil?` |
 | `POST /containers/:id/return` (frees a truck whose load is overdue) | coordinator | |
 | `GET`, `POST /accounts` | coordinator | `name`, `role`, `crew_id?`, `site_id?` |
 | `POST`, `DELETE /accounts/:id/token` | coordinator | |
 
 A `ticket` is your own number for a record. If you get no reply, send the record again: a 409 whose `code` is `already_recorded` means that the first try was saved. `ticket_taken` means that the journal already has an entry under that ticket, which may not be yours or may have been voided, so look at it before you use another. A receipt has no ticket, so one that repeats a voided receipt's liters gets `receipt_voided`. If you do mean it, send the id of the load's last voided receipt as `replaces_id`.
+
+A reassessment that would raise its container's high estimate gets 409 `raises_total`, and saves nothing, unless it has `"is_new_oil": true`. The service can't know whether the extra oil is counted elsewhere, so it takes the coordinator's word. If oil that was skimmed from a tank is declared as new, it counts twice until the tank is reassessed too.
 
 A list that has more pages has a `next`, which you pass as `after`. A reply leaves out any field that has no value.
 
@@ -67,7 +69,7 @@ A list that has more pages has a `next`, which you pass as `after`. A reply leav
 - The arithmetic refuses a pour just when the liquid isn't there or doesn't fit, and a drain just when it would take more than could be water.
 - A drain keeps every amount of oil that the estimate allowed and that still fits in what's left.
 - A sample that overlaps the estimate leaves exactly the overlap. One that doesn't is disputed, and changes nothing.
-- In the contents that a new entry is given to save, the containers' low estimates add up to no less than before, unless it's a loss, a dispatch or a reassessment.
+- In the contents that a new entry is given to save, the containers' low estimates add up to no less than before, unless it's a loss, a dispatch or a reassessment. Their highs add up to no more, unless it's a collection, or a reassessment that declares new oil.
 - Dividing a load by its receipt makes no oil and drops none. A short load's oil is divided in proportion to its liters, and what's rounded off counts as missing.
 - The time until a crew is full is right to the second, for the room and the inflow that were found. Finding those is only tested.
 - No crew goes without a truck while one that fills later gets one, crews that tie keep their order, and no truck is given out twice. Of the trucks that are left, each crew gets the one with the least room that takes all it has, or else the one with the most. Finding the available trucks and their room is only tested.
@@ -85,6 +87,7 @@ A list that has more pages has a `next`, which you pass as `after`. A reply leav
 
 **Only tested:** that a route saves what it was sent, the public totals, the list of missing loads, telling a repeat from a different record, which entries can be voided, who may do what, and retries, crashes and races. So is what's kept from observers and from other sites. The tests include:
 - A plain model with two crews, two trucks and two sites. After each drawn step, including voids, reassessments, repeats and truck returns, it checks the containers, the totals, the missing loads and the recommendations. Every entry is then sent again, and none may count twice or come back from a void.
+- In those runs, a check of the public totals alone, with what's lost and missing. The low falls only by a void or a reassessment, and the high rises only by a collection, a void or oil that's declared as new.
 - Drawn journeys of one crew's liquid, where no liter may count twice toward a pace.
 - Pairs of runs that differ only in a load's truck and site, or in who confirmed it, where outsiders have to get the same replies.
 - Two real servers racing on one database, where no two writes may deadlock.

@@ -24,7 +24,10 @@ fn set_up_crew_and_site(name: Str) -> Customer {
   scenarios.move_clock(6h)
   _ = admin().post("/containers/{camp.truck}/return", "")
   _ = camp.haul(100, site)
-  _ = scene.transfer(crew, tank, scene.add_truck("{name} spare", 900), 1)
+  spare = scene.add_truck("{name} spare", 900)
+  _ = scene.transfer(crew, tank, spare, 1)
+  _ = scene.reassess(spare, "R1", 20, 25, is_new_oil: true)
+  _ = scene.reassess(spare, "R2", 0, 0, is_new_oil: false)
 
   for list in ["/containers", "/entries", "/loads", "/sites"] {
     _ = crew.client.get("{list}?after={crew.client.get("{list}?limit=1").text_at("next")}")
@@ -69,12 +72,13 @@ test "no route lets a role do another's work" {
 }
 
 // The test above can't repeat these requests, since each works only once.
-test "no transfer, dispatch or truck's return changes an account or what a site has said" {
+test "no sample, transfer, dispatch or truck's return changes an account or what a site has said" {
   with_server(() => {
     (camp, onne) = (scene.set_up_camp(), scene.add_site("Onne"))
     _ = scene.confirm(onne, camp.haul(100, onne), 90)
     before = accounts_and_receipts()
 
+    expect scene.sample(camp.crew, camp.tank, 6, 9).status() == 201
     _ = camp.haul(100, onne)
     scene.skip(6h)
     expect admin().post("/containers/{camp.truck}/return", "").status() == 200

@@ -49,8 +49,15 @@ type Act =
   | drain(Volume)
   | lose(Volume)
   | sample(Shares)
-  | reassess(Shares)
+  | reassess(shares: Shares, is_new_oil: Bool?)
   | dispatch(Site)
+
+fn Act.repeats(self, earlier: Act) -> Bool {
+  match (self, earlier) {
+    (:reassess(shares, _), :reassess(earlier_shares, _)) => shares == earlier_shares
+    else => self == earlier
+  }
+}
 
 type Step =
   | record(Sender, Place, Act)
@@ -229,8 +236,9 @@ fn Model.handle(edit self, place: Place, act: Act) -> Bool {
         lot.high = min(lot.high, measured.high)
       }
     }
-    :reassess(shares) => {
+    :reassess(shares, is_new_oil) => {
       if lot.liters == 0 { return false }
+      if lot_of(lot.liters, shares).high > lot.high and is_new_oil != true { return false }
       lot = lot_of(lot.liters, shares)
     }
     :dispatch(site) => {
@@ -248,12 +256,12 @@ fn Model.handle(edit self, place: Place, act: Act) -> Bool {
 
 fn Model.record(edit self, record: Record) -> Outcome {
   Record { by, place, ticket, act } = record
-  if by != :admin and (act is :reassess(_) or by != (place.crew else by)) { return :refused }
+  if by != :admin and (act is :reassess(_, _) or by != (place.crew else by)) { return :refused }
 
   for entry in @entries {
     if entry.record is some(earlier) and earlier.place == place and earlier.ticket == ticket {
       would_be_new_load = act is :dispatch(_) and @vessels[Int(place)].lot.liters > 0
-      return if earlier.act == act and not entry.is_voided and not would_be_new_load {
+      return if act.repeats(earlier.act) and not entry.is_voided and not would_be_new_load {
         :already_recorded
       } else {
         :ticket_taken
@@ -368,7 +376,9 @@ fn send_record(client: TestClient, record: Record) -> Reply {
     :drain(liters) => ("drains", body.put("liters", liters))
     :lose(liters) => ("losses", body.put("liters", liters))
     :sample(shares) => ("samples", with_shares(body, shares))
-    :reassess(shares) => ("reassessments", with_shares(body, shares))
+    :reassess(shares, none) => ("reassessments", with_shares(body, shares))
+    :reassess(shares, some(is_new_oil)) =>
+      ("reassessments", with_shares(body, shares).put("is_new_oil", is_new_oil))
     :dispatch(site) => ("dispatches", body.put("site_id", site.party_id))
   }
 
@@ -416,7 +426,7 @@ fn Model.expect_same_flows(self, totals: Reply) {
         var held = copy entry.before[0].1
         lost.add(held.pour_out(liters))
       }
-      :transfer(_, _) | :sample(_) | :reassess(_) | :dispatch(_) => {}
+      :transfer(_, _) | :sample(_) | :reassess(_, _) | :dispatch(_) => {}
     }
   }
 
@@ -502,7 +512,7 @@ fn Model.storage_of(self, crew: Person) -> Storage? {
       :transfer(to, liters) => (place, to, liters)
       :drain(liters) | :lose(liters) => (place, none, liters)
       :dispatch(_) => (place, none, entry.before[0].1.liters)
-      :sample(_) | :reassess(_) => continue
+      :sample(_) | :reassess(_, _) => continue
     }
 
     held[Int(place)].sort_by(
@@ -596,8 +606,13 @@ fn all_oil(totals: Reply, end: Str) -> OilLiters {
 // This goes by the public totals alone, since the model's rules could share the server's mistakes.
 fn expect_no_harm(request: Request, before: Reply, after: Reply) {
   may_lower =
-    request is :void(_, _) or request is :record(Record { by: :admin, act: :reassess(_), .. })
+    request is :void(_, _) or request is :record(Record { by: :admin, act: :reassess(_, _), .. })
   if not may_lower { expect all_oil(after, "low") >= all_oil(before, "low") }
+
+  may_raise = request is :void(_, _)
+    or request is :record(Record { act: :collect(_, _), .. })
+    or request is :record(Record { by: :admin, act: :reassess(_, some(true)), .. })
+  if not may_raise { expect all_oil(after, "high") <= all_oil(before, "high") }
 }
 
 // Without something in each container and a load on its way, most steps would be refused.
@@ -667,7 +682,7 @@ fn draw_act(edit rng: random.Rng) -> Act {
     6 => :drain(liters)
     7 => :lose(liters)
     8 => :sample(shares)
-    9..=10 => :reassess(shares)
+    9..=10 => :reassess(shares, pick(edit rng, [some(true), false, none]))
     else => :dispatch(pick(edit rng, [Person.onne, :eleme]))
   }
 }

@@ -1,4 +1,5 @@
 // Measurements of how much of a container's liquid is oil.
+import error
 import json { Json }
 import server/db { Tx }
 import server/http { Created }
@@ -32,12 +33,14 @@ fn record_sample(by: Responder, edit tx: Tx, id: Id<Containers>, new: Sample) ->
   Created(journal.record(edit tx, by.account, details, Movement.into(container, contents)))
 }
 
+data Reassessment is Json { ticket: Ticket, oil_percent: OilContent, is_new_oil: Bool = false }
+
 // Settles a dispute by replacing the estimate. That can raise it, so it's for coordinators alone.
 fn reassess(
   coordinator: Coordinator,
   edit tx: Tx,
   id: Id<Containers>,
-  new: Sample,
+  new: Reassessment,
 ) -> Created<Entry> {
   by = access.as_responder(edit tx, coordinator)
   container = journal.container_for(edit tx, by, id, new.ticket, earlier => {
@@ -47,6 +50,21 @@ fn reassess(
   container.check_not_empty()
 
   contents = Mixture(container.contents.liters, new.oil_percent)
-  details = Details { kind: :reassessment, ticket: new.ticket, oil_percent: new.oil_percent }
+  if contents.oil_high > container.contents.oil_high and not new.is_new_oil { fail raises_total() }
+
+  details = Details {
+    kind: :reassessment,
+    ticket: new.ticket,
+    oil_percent: new.oil_percent,
+    is_new_oil: new.is_new_oil,
+  }
+
   Created(journal.record(edit tx, by.account, details, Movement.into(container, contents)))
+}
+
+fn raises_total() -> error.Error {
+  error.conflict(
+    "That raises the high estimate, so oil that came from another container would count twice. If the extra oil is counted nowhere else, send is_new_oil as true.",
+    code: "raises_total",
+  )
 }

@@ -1,6 +1,5 @@
 import keys
-import server/scenarios { Reply }
-import ./mixture { Percent }
+import server/scenarios
 import ./scene { Camp, admin, contents, sample, set_up_camp, set_up_full_tank, with_server }
 
 with scenarios
@@ -31,7 +30,8 @@ test "oil that's skimmed off and sampled isn't counted in both containers" {
 test "only a coordinator replaces an estimate" {
   with_server(() => {
     Camp { crew, tank, .. } = set_up_camp()
-    (path, body) = ("/containers/{tank}/reassessments", scene.sample_body(20, 25))
+    path = "/containers/{tank}/reassessments"
+    body = `{"ticket":"R1","oil_percent":{"low":20,"high":25},"is_new_oil":true}`
     expect crew.client.post(path, body).status() == 403
     expect scene.amount_at(admin().post(path, body), "amount") == "0 L, 150 to 150 oil"
     expect contents(tank) == "1000 L, 200 to 250 oil"
@@ -67,19 +67,44 @@ test "a disputed sample doesn't come to agree in another tank" {
   })
 }
 
-// Always uses the same ticket.
-fn reassess_as_r1(container: Int, low: Percent, high: Percent, is_new_oil: Bool? = none) -> Reply {
-  var body = json.object().put("ticket", "R1").put("oil_percent", OilContent { low, high })
-  if is_new_oil is some(is_declared) { body = body.put("is_new_oil", is_declared) }
-  admin().post("/containers/{container}/reassessments", body.finish())
-}
-
 test "oil that's skimmed off and reassessed isn't counted in both containers" {
   with_server(() => {
     Camp { crew, tank, truck } = set_up_full_tank()
     _ = scene.transfer(crew, tank, truck, 1000)
-    refusal = reassess_as_r1(truck, 85, 90)
+    refusal = scene.reassess(truck, "R1", 85, 90)
     expect scene.recovered() == "800 to 1000"
     expect refusal.status() == 409 and refusal.text_at("code") == "raises_total"
+    expect refusal.contains("count twice") and refusal.contains("is_new_oil")
+    expect scene.reassess(truck, "R1", 8, 10.01, is_new_oil: false).text_at("code")
+      == "raises_total"
+    expect scene.recovered() == "800 to 1000"
+
+    expect scene.reassess(truck, "R1", 9, 10).status() == 201
+    expect scene.recovered() == "810 to 1000"
+  })
+}
+
+test "oil that a coordinator declares as new counts once, until that's voided" {
+  with_server(() => {
+    tank = set_up_full_tank().tank
+    id = scene.reassess(tank, "R1", 12, 15, is_new_oil: true).int_at("id")
+    for is_new_oil in [some(true), false, none] {
+      expect scene.reassess(tank, "R1", 12, 15, is_new_oil).text_at("code") == "already_recorded"
+    }
+
+    expect scene.recovered() == "1200 to 1500"
+
+    expect scene.void(admin(), id).status() == 200
+    expect scene.recovered() == "800 to 1000"
+  })
+}
+
+test "a reassessment's ticket is looked at before what it would raise" {
+  with_server(() => {
+    Camp { crew, tank, .. } = set_up_full_tank()
+    expect scene.reassess(tank, "R1", 8, 10).status() == 201
+    expect sample(crew, tank, 8, 9).text_at("kind") == "sample"
+    expect scene.reassess(tank, "R1", 8, 10).text_at("code") == "already_recorded"
+    expect scene.reassess(tank, "R1", 85, 90).text_at("code") == "ticket_taken"
   })
 }

@@ -123,12 +123,21 @@ pub fn set_up_full_tank() -> Camp {
   Camp { crew, tank, truck: add_truck("Truck", 1000) }
 }
 
-pub fn sample_body(low: Percent, high: Percent) -> Text {
-  with_ticket().put("oil_percent", OilContent { low, high }).finish()
+pub fn sample(by: Party, container: Int, low: Percent, high: Percent) -> Reply {
+  body = with_ticket().put("oil_percent", OilContent { low, high }).finish()
+  by.client.post("/containers/{container}/samples", body)
 }
 
-pub fn sample(by: Party, container: Int, low: Percent, high: Percent) -> Reply {
-  by.client.post("/containers/{container}/samples", sample_body(low, high))
+pub fn reassess(
+  container: Int,
+  ticket: Str,
+  low: Percent,
+  high: Percent,
+  is_new_oil: Bool? = none,
+) -> Reply {
+  var body = json.object().put("ticket", ticket).put("oil_percent", OilContent { low, high })
+  if is_new_oil is some(is_declared) { body = body.put("is_new_oil", is_declared) }
+  admin().post("/containers/{container}/reassessments", body.finish())
 }
 
 pub fn dispatch(by: Party, truck: Int, site: Party) -> Reply {
