@@ -19,7 +19,7 @@
 5. Trucks are recommended first for the crews whose storage will fill soonest.
 6. Only an account at the disposal site can say that a load arrived, and observers see an overdue load until it does.
 7. Short of voiding an entry, nothing that a crew records lowers the low estimate of recovered oil, unless that oil shows as lost or missing.
-8. The high estimate of all oil, with what's lost and missing, rises only by a collection, a void or a coordinator's declaring new oil.
+8. The high estimate of all oil, with what's lost and missing, rises only by a collection, a void or a coordinator's declaring new oil. Observers see all that reassessments have changed.
 
 ## Other rules
 Amounts

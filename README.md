@@ -60,6 +60,8 @@ A `ticket` is your own number for a record. If you get no reply, send the record
 
 A reassessment that would raise its container's high estimate gets 409 `raises_total`, and saves nothing, unless it has `"is_new_oil": true`. The service can't know whether the extra oil is counted elsewhere, so it takes the coordinator's word. If oil that was skimmed from a tank is declared as new, it counts twice until the tank is reassessed too.
 
+Observers see every reassessment's effect in `reassessed_oil_liters`, in `/public/totals`. Its `low_raised`, `low_lowered`, `high_raised` and `high_lowered` each add up how far reassessments moved that end of an estimate in that direction. All four are always there and never negative. Rises and falls don't cancel, and voided reassessments don't count.
+
 A list that has more pages has a `next`, which you pass as `after`. A reply leaves out any field that has no value.
 
 ## What's proved, and what's tested
@@ -83,7 +85,7 @@ A list that has more pages has a `next`, which you pass as `after`. A reply leav
 - A load is canceled just if its dispatch is voided, and never while it's overdue or has a receipt.
 - No entry or load is deleted. An entry is changed only by being voided, once.
 
-**Worked out for each reply from `/public/totals`:** `unaccounted_liters` and `unaccounted_oil_liters` compare the journal's entries with the containers and the loads, and should be 0. Oil that's counted twice makes the second negative.
+**Worked out for each reply from `/public/totals`:** `unaccounted_liters` and `unaccounted_oil_liters` compare the journal's entries with the containers and the loads, and should be 0. The second takes what reassessments changed from the four figures that observers see. It's negative if the containers and loads have more oil than the journal put in, which oil that's declared as new doesn't cause.
 
 **Only tested:** that a route saves what it was sent, the public totals, the list of missing loads, telling a repeat from a different record, which entries can be voided, who may do what, and retries, crashes and races. So is what's kept from observers and from other sites. The tests include:
 - A plain model with two crews, two trucks and two sites. After each drawn step, including voids, reassessments, repeats and truck returns, it checks the containers, the totals, the missing loads and the recommendations. Every entry is then sent again, and none may count twice or come back from a void.

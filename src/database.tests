@@ -342,3 +342,18 @@ test "a disputed sample that an earlier release saved keeps its effect until it'
     expect scene.recovered() == "800 to 1000"
   })
 }
+
+const raising_reassessment: Sql = """
+  with raised as (update container set oil_low = 1200, oil_high = 1500 where id = 1)
+  insert into entry (
+    kind, ticket, to_id, liters, oil_low, oil_high, percent_low, percent_high, recorded_by)
+  values ('reassessment', 'A2', 1, 0, 400, 500, 12, 15, 1)
+  """
+
+test "observers see a reassessment that an earlier release saved" {
+  old_steps = Migrations.steps[..first_release_steps]
+  test_db.run(main.main, old_steps, inserts: [full_tank, raising_reassessment], () => {
+    expect scene.recovered() == "1200 to 1500"
+    expect scene.reassessed() == "low +400 -0, high +500 -0"
+  })
+}

@@ -109,9 +109,9 @@ fn Lot.pour_out(edit self, liters: Int) -> Lot {
 
 type OilLiters = Decimal(4)
 
-fn Lot.oil_text(self) -> Text {
-  [@low, @high].map(oil => "{OilLiters.units(oil).text().without_trailing_zeros()}").join(" to ")
-}
+fn in_liters(oil: Int) -> Text { "{OilLiters.units(oil).text().without_trailing_zeros()}" }
+
+fn Lot.oil_text(self) -> Text { "{in_liters(@low)} to {in_liters(@high)}" }
 
 fn Lot.describe(self) -> Text { "{@liters} L, {@oil_text()} oil" }
 
@@ -436,6 +436,24 @@ fn Model.expect_same_flows(self, totals: Reply) {
   expect totals.int_at("canceled_loads") == @loads.count(load => load.is_canceled)
 }
 
+fn rises_and_falls(changes: [Int]) -> Text {
+  (rises, falls) = (changes.sum(change => max(change, 0)), changes.sum(change => max(-change, 0)))
+  "+{in_liters(rises)} -{in_liters(falls)}"
+}
+
+fn Model.expect_same_reassessed(self, totals: Reply) {
+  var lows = List<Int>(), highs = List<Int>()
+  for entry in @live_entries() {
+    :reassess(shares, _) = (entry.record else continue).act else continue
+    before = entry.before[0].1
+    after = lot_of(before.liters, shares)
+    lows.push(after.low - before.low)
+    highs.push(after.high - before.high)
+  }
+
+  expect scene.reassessed_in(totals) == "low {rises_and_falls(lows)}, high {rises_and_falls(highs)}"
+}
+
 fn Model.expect_same_balance(self, totals: Reply) {
   var stored = Lot {}, on_the_road = Lot {}, delivered = Lot {}, missing = Lot {}, surplus = 0
   containers = admin().get("/containers")
@@ -463,6 +481,7 @@ fn Model.expect_same_balance(self, totals: Reply) {
   }
 
   @expect_same_flows(totals)
+  @expect_same_reassessed(totals)
   expect totals.int_at("balance.surplus_liters") == surplus
   expect amount_at(totals, "balance.in_storage") == stored.describe()
   expect amount_at(totals, "balance.on_the_road") == on_the_road.describe()

@@ -69,8 +69,36 @@ const sums: Sql = """
   coalesce(sum(oil_high), 0) as oil_high
   """
 
+// How far reassessments have moved each end of an estimate. Rises and falls don't cancel.
+data Reassessed is Json, Row {
+  low_raised: Oil,
+  low_lowered: Oil,
+  high_raised: Oil,
+  high_lowered: Oil,
+}
+
+fn Reassessed.net(self) -> Amount {
+  Amount { liters: 0, oil_low: @low_raised - @low_lowered, oil_high: @high_raised - @high_lowered }
+}
+
+fn read_reassessed(edit tx: Tx) -> Reassessed {
+  row.required(tx.one<Reassessed>("""
+    select coalesce(sum(oil_low) filter (where oil_low > 0), 0) as low_raised,
+      coalesce(-sum(oil_low) filter (where oil_low < 0), 0) as low_lowered,
+      coalesce(sum(oil_high) filter (where oil_high > 0), 0) as high_raised,
+      coalesce(-sum(oil_high) filter (where oil_high < 0), 0) as high_lowered
+    from {access.entries()} where kind = 'reassessment'
+    """))
+}
+
 // What the journal says has entered the cleanup or left it. Moving liquid changes none of these.
-data Flows { collected: Amount, revised: Amount, drained: Amount, lost: Amount }
+data Flows {
+  collected: Amount,
+  sampled: Amount,
+  reassessed: Reassessed,
+  drained: Amount,
+  lost: Amount,
+}
 
 fn total_of(edit tx: Tx, kinds: [journal.Kind]) -> Amount {
   row.required(tx.one<Amount>("select {sums} from {access.entries()} where kind = any({kinds})"))
@@ -79,7 +107,8 @@ fn total_of(edit tx: Tx, kinds: [journal.Kind]) -> Amount {
 fn read_flows(edit tx: Tx) -> Flows {
   Flows {
     collected: total_of(edit tx, [:collection]),
-    revised: total_of(edit tx, [:sample, :disputed_sample, :reassessment]),
+    sampled: total_of(edit tx, [:sample, :disputed_sample]),
+    reassessed: read_reassessed(edit tx),
     drained: total_of(edit tx, [:drain]),
     lost: total_of(edit tx, [:loss]),
   }
@@ -123,7 +152,7 @@ fn Balance.unaccounted_liters(self) -> Int {
 
 // Oil that's counted twice makes this negative.
 fn Balance.unaccounted_oil(self, flows: Flows) -> OilRange {
-  sources = [flows.collected, flows.revised, flows.drained.negated()]
+  sources = [flows.collected, flows.sampled, flows.reassessed.net(), flows.drained.negated()]
   OilRange {
     low: sources.sum(amount => amount.oil_low) - @places().sum(amount => amount.oil_low),
     high: sources.sum(amount => amount.oil_high) - @places().sum(amount => amount.oil_high),
@@ -133,6 +162,7 @@ fn Balance.unaccounted_oil(self, flows: Flows) -> OilRange {
 data Totals is Json {
   as_of: Moment,
   recovered_oil_liters: OilRange,
+  reassessed_oil_liters: Reassessed,
   balance: Balance,
   // Anything but zero in these two means that the records are damaged.
   unaccounted_liters: Int,
@@ -147,6 +177,7 @@ fn show_totals(_: Anyone<Observers>, edit tx: Tx) -> Totals {
   Totals {
     as_of: now,
     recovered_oil_liters: balance.recovered_oil(),
+    reassessed_oil_liters: flows.reassessed,
     balance,
     unaccounted_liters: balance.unaccounted_liters(),
     unaccounted_oil_liters: balance.unaccounted_oil(flows),

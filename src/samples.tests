@@ -63,7 +63,7 @@ test "a disputed sample doesn't come to agree in another tank" {
     expect scene.recovered() == "800 to 1000"
 
     expect sample(crew, second, 9, 12).text_at("kind") == "sample"
-    expect scene.recovered() == "900 to 1000"
+    expect scene.recovered() == "900 to 1000" and scene.reassessed() == "low +0 -0, high +0 -0"
   })
 }
 
@@ -80,7 +80,7 @@ test "oil that's skimmed off and reassessed isn't counted in both containers" {
     expect scene.recovered() == "800 to 1000"
 
     expect scene.reassess(truck, "R1", 9, 10).status() == 201
-    expect scene.recovered() == "810 to 1000"
+    expect scene.recovered() == "810 to 1000" and scene.reassessed() == "low +10 -0, high +0 -0"
   })
 }
 
@@ -93,9 +93,10 @@ test "oil that a coordinator declares as new counts once, until that's voided" {
     }
 
     expect scene.recovered() == "1200 to 1500"
+    expect scene.reassessed() == "low +400 -0, high +500 -0"
 
     expect scene.void(admin(), id).status() == 200
-    expect scene.recovered() == "800 to 1000"
+    expect scene.recovered() == "800 to 1000" and scene.reassessed() == "low +0 -0, high +0 -0"
   })
 }
 

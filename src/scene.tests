@@ -177,6 +177,19 @@ pub fn range_at(reply: Reply, path: Str) -> Text {
 
 pub fn recovered() -> Text { range_at(totals(), "recovered_oil_liters") }
 
+// Describes what the totals say that reassessments have changed, as in "low +10 -0, high +0 -2.5".
+pub fn reassessed_in(reply: Reply) -> Text {
+  ["low", "high"]
+    .map(end => {
+      raised = reply.json_at("reassessed_oil_liters.{end}_raised").without_trailing_zeros()
+      lowered = reply.json_at("reassessed_oil_liters.{end}_lowered").without_trailing_zeros()
+      "{end} +{raised} -{lowered}"
+    })
+    .join(", ")
+}
+
+pub fn reassessed() -> Text { reassessed_in(totals()) }
+
 pub fn missing_list() -> Reply { anonymous().get("/public/missing-loads") }
 
 pub fn void(by: TestClient, entry: Int) -> Reply {
