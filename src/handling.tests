@@ -173,3 +173,24 @@ test "a different record under a used ticket isn't mistaken for a repeat" {
     }
   })
 }
+
+test "a crew isn't told that its slip is recorded because another crew's was" {
+  with_server(() => {
+    (bodo, goi) = (scene.add_crew("Bodo"), scene.add_crew("Goi"))
+    truck = scene.add_truck("Truck", 9000)
+    (path, slip) = ("/containers/{truck}/collections", `{"ticket":"1","liters":1000}`)
+    expect bodo.client.post(path, slip).status() == 201
+    expect goi.client.post(path, slip).text_at("code") == "ticket_taken"
+    for client in [scene.add_member("Ledum", bodo.id).client, admin()] {
+      expect client.post(path, slip).text_at("code") == "already_recorded"
+    }
+
+    expect goi.client.post(path, `{"ticket":"B-1","liters":1000}`).status() == 201
+    expect contents(truck) == "2000 L, 0 to 2000 oil"
+
+    (drains, drain_slip) = ("/containers/{truck}/drains", `{"ticket":"2","liters":100}`)
+    expect bodo.client.post(drains, drain_slip).status() == 201
+    expect goi.client.post(drains, drain_slip).text_at("code") == "ticket_taken"
+    expect scene.recovered() == "0 to 1900"
+  })
+}

@@ -37,9 +37,12 @@ pub fn add_coordinator(name: Str) -> TestClient {
 pub data Party { id: Int, client: TestClient }
 
 pub fn add_crew(name: Str) -> Party {
-  id = admin().post("/crews", json.object().put("name", name).finish()).int_at("id")
-  account = json.object().put("name", name).put("role", "crew").put("crew_id", id).finish()
-  Party { id, client: add_account(name, account) }
+  add_member(name, admin().post("/crews", json.object().put("name", name).finish()).int_at("id"))
+}
+
+pub fn add_member(name: Str, crew_id: Int) -> Party {
+  account = json.object().put("name", name).put("role", "crew").put("crew_id", crew_id).finish()
+  Party { id: crew_id, client: add_account(name, account) }
 }
 
 // Its loads are due six hours after they leave.
