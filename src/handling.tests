@@ -194,3 +194,45 @@ test "a crew isn't told that its slip is recorded because another crew's was" {
     expect scene.recovered() == "0 to 1900"
   })
 }
+
+test "whatever its kind, a record is a repeat unless its two senders are in different crews" {
+  (route, body) = each(
+    ("collections", `{"ticket":"1","liters":100}`),
+    ("transfers", `{"ticket":"1","liters":100,"to_id":1}`),
+    ("drains", `{"ticket":"1","liters":100}`),
+    ("losses", `{"ticket":"1","liters":100}`),
+    ("samples", `{"ticket":"1","oil_percent":{"low":6,"high":7}}`),
+    ("samples", `{"ticket":"1","oil_percent":{"low":0,"high":0}}`),
+    ("dispatches", `{"ticket":"1","site_id":1}`),
+  )
+  with_server(() => {
+    (bodo, goi, _) = (scene.add_crew("Bodo"), scene.add_crew("Goi"), scene.add_site("Onne"))
+    _ = scene.add_tank("Tank", bodo, 9000)
+    senders: List<(scenarios.TestClient, Int?)> = [
+      (bodo.client, bodo.id),
+      (scene.add_member("Ledum", bodo.id).client, bodo.id),
+      (goi.client, goi.id),
+      (admin(), none),
+    ]
+    for at, (first, first_crew) in senders {
+      truck = scene.add_truck("Truck {at}", 2000)
+      _ = collect(bodo, truck, 1000, (5, 10))
+      path = "/containers/{truck}/{route}"
+      expect first.post(path, body).status() == 201
+      for (second, second_crew) in senders {
+        is_repeat = first_crew == second_crew or first_crew is none or second_crew is none
+        code = second.post(path, body).text_at("code")
+        expect code == if is_repeat { "already_recorded" } else { "ticket_taken" }
+      }
+    }
+
+    // It's the same if the two crews send it at once.
+    tanker = scene.add_truck("Tanker", 2000)
+    _ = collect(bodo, tanker, 1000, (5, 10))
+    crews = [bodo, goi]
+    replies = tasks
+      .map_index(2, i => crews[i].client.post("/containers/{tanker}/{route}", body))
+      .sorted_by(reply => reply.status())
+    expect replies[0].status() == 201 and replies[1].text_at("code") == "ticket_taken"
+  })
+}

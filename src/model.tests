@@ -260,6 +260,7 @@ fn Model.record(edit self, record: Record) -> Outcome {
 
   for entry in @entries {
     if entry.record is some(earlier) and earlier.place == place and earlier.ticket == ticket {
+      if by != earlier.by and by != :admin and earlier.by != :admin { return :ticket_taken }
       would_be_new_load = act is :dispatch(_) and @vessels[Int(place)].lot.liters > 0
       return if act.repeats(earlier.act) and not entry.is_voided and not would_be_new_load {
         :already_recorded
