@@ -3,7 +3,6 @@
 ## Open questions
 - **Are coordinators trusted with the sites' tokens?** Taken as yes, since they issue them. So one can take a clerk's token and confirm a load that never arrived, in that clerk's name. The alternative is that someone outside the team issues those tokens.
 - **How is a mistake mended once its liquid has been delivered?** It isn't. Later entries are voided first, which takes the site's help, and can't be done once a load is past due. Liters that never existed then stay collected, and can leave only as a drain or a loss. The alternative is a correcting entry that observers see.
-- **If two crews send the same record under the same ticket on a truck, is it one slip?** Taken as yes, so that nothing counts twice. If they were two, the second is told `already_recorded` and is lost. The alternative is `ticket_taken` for another crew.
 - **Should an entry say when it happened?** Taken as no, so that nobody can backdate one. A crew that uploads a day's slips at once then seems to have collected them in an hour, and moves up the queue for trucks. The alternative is an optional time that only the forecast uses.
 - **Is oil that never arrived still "recovered"?** Taken as no. It's reported as missing, and counts as recovered again only if the site confirms it late.
 - **Is a container mixed when it's pumped?** Taken as yes: a transfer carries oil in proportion to its liters. Skimming the top of a settled tank breaks that, so drain the water first, and then transfer.
@@ -20,6 +19,7 @@
 6. Only an account at the disposal site can say that a load arrived, and observers see an overdue load until it does.
 7. Short of voiding an entry, nothing that a crew records lowers the low estimate of recovered oil, unless that oil shows as lost or missing.
 8. The high estimate of all oil, with what's lost and missing, rises only by a collection, a void or a coordinator's declaring new oil. Observers see all that reassessments have changed.
+9. No crew is told that its slip is recorded because another crew's was.
 
 ## Other rules
 Amounts
@@ -34,7 +34,8 @@ Amounts
 Containers and tickets
 - A boat or a tank belongs to one crew, and trucks to none. A crew records on its own containers and on any truck, and may transfer into anyone's.
 - Only an empty container can be retired. It then takes no entries, and isn't storage.
-- A ticket is used once on a container, whatever its case, even if its entry is voided. A different record under it gets `ticket_taken`, and so does the same one once it's voided. Crews share trucks, so each should give its tickets its own prefix.
+- A ticket is used once on a container, whatever its case, even if its entry is voided. A different record under it gets `ticket_taken`, and so does the same one once it's voided.
+- The same record also gets `ticket_taken` if its two senders are members of different crews, so each crew should give its tickets its own prefix. It's a repeat within one crew, or if either sender is a coordinator.
 - A dispatch that's sent again gets `already_recorded` only if it names the same site and the truck is empty.
 - Routes that add an entry ignore the `idempotency-key` header.
 - An entry's time is when the server got it.

@@ -73,6 +73,15 @@ pub fn Responder.may_handle(self, owner: Id<Crews>?) -> Bool {
   @account.role == :coordinator or owner is none or owner == @account.crew_id
 }
 
+data Membership is Row { crew_id: Id<Crews>? }
+
+// Whether they and that account are members of two different crews. A coordinator is in none.
+pub fn Responder.is_in_other_crew_than(self, edit tx: Tx, other: Id<Accounts>) -> Bool {
+  ours = @account.crew_id else return false
+  found = row.required(Accounts.whole().any_owner_lookup_in<Membership>(edit tx, "id", other))
+  found.crew_id is some(theirs) and theirs != ours
+}
+
 // The first migration adds this account, which is a coordinator's.
 pub const admin_id = 1
 

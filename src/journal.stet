@@ -230,9 +230,14 @@ pub fn already_recorded() -> error.Error {
   error.conflict("That has been recorded.", code: "already_recorded")
 }
 
-pub fn ticket_used(earlier: Entry, is_repeat: Bool) -> error.Error {
+pub fn ticket_used(edit tx: Tx, by: Responder, earlier: Entry, is_repeat: Bool) -> error.Error {
   if earlier.voided_at is not none {
     return error.conflict("That ticket's entry was voided.", code: "ticket_taken")
+  }
+
+  // Crews share trucks, and two of their slips can say just the same.
+  if by.is_in_other_crew_than(edit tx, earlier.recorded_by) {
+    return error.conflict("Another crew has used that ticket.", code: "ticket_taken")
   }
 
   if is_repeat { return already_recorded() }
@@ -264,7 +269,7 @@ pub fn container_for(
 
   // This comes before any look at the contents, which the first try has changed.
   if entry_under(edit tx, by, container, ticket) is some(earlier) {
-    fail ticket_used(earlier, is_repeat_of(earlier))
+    fail ticket_used(edit tx, by, earlier, is_repeat_of(earlier))
   }
 
   container.check_in_use()

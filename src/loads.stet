@@ -78,7 +78,7 @@ fn record_dispatch(
 ) -> Created<Entry> {
   truck = containers.find(edit tx, id)
   if journal.entry_under(edit tx, by, truck, new.ticket) is some(earlier) {
-    fail journal.ticket_used(earlier, is_repeat(edit tx, new, truck, earlier))
+    fail journal.ticket_used(edit tx, by, earlier, is_repeat(edit tx, new, truck, earlier))
   }
 
   truck.check_in_use()
