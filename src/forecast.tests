@@ -112,6 +112,25 @@ test "a truck that has hauled a crew's liquid away can bring it more" {
   })
 }
 
+test "from a truck that two crews have filled, a crew gets its own liters back first" {
+  with_server(() => {
+    (bodo, goi) = (scene.add_crew("Bodo"), scene.add_crew("Goi"))
+    ours = scene.add_tank("Bodo's tank", bodo, 10_000)
+    theirs = scene.add_tank("Goi's tank", goi, 10_000)
+    truck = scene.add_truck("Truck", 1000)
+    for (crew, tank, liters) in [(bodo, ours, 400), (goi, theirs, 600)] {
+      _ = collect(crew, tank, 1000)
+      _ = scene.transfer(crew, tank, truck, liters)
+    }
+
+    _ = scene.transfer(bodo, truck, ours, 500)
+    expect paces() == ["Bodo: 1100 L/h", "Goi: 1000 L/h"]
+    reply = admin().get("/forecast")
+    expect reply.int_at("running_out.0.seconds_until_full") == 29_127
+    expect reply.int_at("running_out.1.seconds_until_full") == 34_560
+  })
+}
+
 test "a crew that only shifts yesterday's liquid isn't filling" {
   with_server(() => {
     Camp { crew, tank, truck } = set_up_camp()
