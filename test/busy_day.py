@@ -93,6 +93,18 @@ def largest_inputs():
     assert call(f"/entries/{dispatch['id']}/void", {"reason": "ọ" * 1000})[0] == 200
     assert recovered() == {"low": 99_990_000, "high": MAX_LITERS}
 
+    water, oil, held = {"low": 0, "high": 0}, {"low": 100, "high": 100}, MAX_LITERS - 1
+    sample = ok(f"/containers/{truck}/samples", ticketed(oil_percent=water))
+    assert sample["kind"] == "disputed_sample"
+    ok(f"/containers/{truck}/reassessments", ticketed(oil_percent=water))
+    ok(f"/containers/{truck}/reassessments", ticketed(oil_percent=oil, is_new_oil=True))
+    assert ok("/public/totals")["reassessed_oil_liters"] == {
+        "low_raised": held,
+        "low_lowered": held * Decimal("0.9999"),
+        "high_raised": held,
+        "high_lowered": held,
+    }
+
 
 def racing_transfers():
     crew = ok("/crews", {"name": "Bodo"})["id"]
