@@ -1,14 +1,7 @@
 # Notes
 
 ## Open questions
-- **Are coordinators trusted with the sites' tokens?** Taken as yes, since they issue them. So one can take a clerk's token and confirm a load that never arrived, in that clerk's name. The alternative is that someone outside the team issues those tokens.
-- **How is a mistake mended once its liquid has been delivered?** It isn't. Later entries are voided first, which takes the site's help, and can't be done once a load is past due. Liters that never existed then stay collected, and can leave only as a drain or a loss. The alternative is a correcting entry that observers see.
-- **Should an entry say when it happened?** Taken as no, so that nobody can backdate one. A crew that uploads a day's slips at once then seems to have collected them in an hour, and moves up the queue for trucks. The alternative is an optional time that only the forecast uses.
-- **Is oil that never arrived still "recovered"?** Taken as no. It's reported as missing, and counts as recovered again only if the site confirms it late.
-- **Is a container mixed when it's pumped?** Taken as yes: a transfer carries oil in proportion to its liters. Skimming the top of a settled tank breaks that, so drain the water first, and then transfer.
-- **Do observers sign in?** Taken as no, so that the team can't choose who watches it. They see no people's names, and of the loads that are still on their way, only the total.
-- **Should the forecast count on future draining?** Taken as no. It says when storage fills if nothing more is drained or hauled away, so it warns early. But its pace is an average over up to a day, rests included, so it warns late of a sudden surge.
-- **Is a dispatch a repeat if its truck has been filled again since?** Taken as no, even to the same site, since it can't be told from the truck's next load. It gets `ticket_taken`, so look in the journal before sending it under a new ticket.
+None.
 
 ## Rules that must always hold
 1. Moving liquid between containers never increases the oil reported as recovered.
@@ -22,9 +15,15 @@
 9. No crew is told that its slip is recorded because another crew's was.
 
 ## Other rules
+People and names
+- Coordinators are trusted with the sites' tokens, which they issue. So one could confirm a load in a clerk's name.
+- Observers don't sign in. They see no people's names, and of the loads that are still on their way, only the total.
+- Names that differ only in case or spaces count as different.
+
 Amounts
 - Sludge and other waste are recorded like oily water, in whole liters. A container holds up to 100,000,000.
 - A percentage has up to two decimal places, and oil has four. A transfer's share is rounded down, and the rest stays behind.
+- A container is taken as mixed when it's pumped, so a transfer carries oil in proportion to its liters. To skim a settled tank, drain the water first, and then transfer.
 - A collection with no `oil_percent` is taken as 0 to 100% oil.
 - A drain lowers the high estimate only if what's left is too little to hold it.
 - A sample that's wholly above or below the estimate is disputed. It stays in the journal and changes neither estimate, and only a coordinator's reassessment settles it.
@@ -36,14 +35,15 @@ Containers and tickets
 - Only an empty container can be retired. It then takes no entries, and isn't storage.
 - A ticket is used once on a container, whatever its case, even if its entry is voided. A different record under it gets `ticket_taken`, and so does the same one once it's voided.
 - The same record also gets `ticket_taken` if its two senders are members of different crews, so each crew should give its tickets its own prefix. It's a repeat within one crew, or if either sender is a coordinator.
-- A dispatch that's sent again gets `already_recorded` only if it names the same site and the truck is empty.
+- A dispatch that's sent again gets `already_recorded` only if it names the same site and the truck is empty. Once the truck has been filled again, it gets `ticket_taken`.
 - Routes that add an entry ignore the `idempotency-key` header.
-- An entry's time is when the server got it.
+- An entry's time is when the server got it, so nobody can backdate one. A crew that uploads a day's slips at once seems to have collected them in an hour.
 
 Loads
 - A dispatch sends all that a truck holds. The load is due after its site's `travel_hours`, which are at most 720.
 - The truck takes nothing on until the receipt, or until a coordinator returns it once the load is overdue.
 - A load is missing while it's overdue. So is any shortfall in its receipt, with no allowance for meter error.
+- Oil that's missing isn't recovered. It counts as recovered again only if the site confirms it late.
 - Liters that a site measures beyond what was sent are shown as surplus, and have no oil.
 - A site sees only its own loads and their entries.
 - One address may make 120 public requests a minute.
@@ -52,10 +52,16 @@ Voiding
 - Voiding undoes an entry, which stays in the journal. Later entries on its containers have to be voided first.
 - A crew's member voids their own entries, apart from dispatches. A coordinator voids any but a receipt, which only its site can void.
 - A dispatch can't be voided once its load is overdue or has a receipt. Observers see how many were voided.
+- There's no correcting entry. So a mistake whose liquid has been delivered is mended only with the site's help, and not once the load is past due. Liters that never existed then stay collected, and can leave only as a drain or a loss.
 
 Forecasts and trucks
 - A crew's storage is all of its boats and tanks together. A crew with none isn't listed.
 - Its pace is what came into them from outside in the last 24 hours, over the time since the first of those entries, or an hour if that's longer.
 - In those 24 hours a liter counts once for a crew, even if it leaves and comes back. From a truck or another crew's container, a crew is taken to get its own liters back first.
+- The forecast says when storage fills if nothing more is drained or hauled away. The pace includes rests, so it warns late of a sudden surge.
 - A crew that's full fills now. One that has room and no pace isn't filling, and gets no truck. In a tie, the crew that was added first goes first.
 - Each crew in turn gets one truck: the one with the least room that takes all it has stored, or else the one with the most. A recommendation reserves nothing.
+
+Speeds that the owner has accepted
+- The forecast takes 0.04 s at 10,000 entries a day, and 16 s at 1,000,000.
+- The totals are summed on each request. At 2,000,000 entries, a burst of 120 takes 15 s, and delays a write by 0.8 s.

@@ -90,6 +90,8 @@ A list that has more pages has a `next`, which you pass as `after`. A reply leav
 **Only tested:** that a route saves what it was sent, the public totals, the list of missing loads, telling a repeat from a different record, which entries can be voided, who may do what, and retries, crashes and races. So is what's kept from observers and from other sites. The tests include:
 - A plain model with two crews, two trucks and two sites. After each drawn step, including voids, reassessments, repeats and truck returns, it checks the containers, the totals, the missing loads and the recommendations. Every entry is then sent again, and none may count twice or come back from a void.
 - In those runs, a check of the public totals alone, with what's lost and missing. The low falls only by a void or a reassessment, and the high rises only by a collection, a void or oil that's declared as new.
-- Drawn journeys of one crew's liquid, where no liter may count twice toward a pace.
+- Drawn journeys of one crew's liquid, where no liter may count twice toward a pace, and drawn fillings of a truck by three crews, where each gets its own liters back first.
+- Each kind of crew's record, sent twice under one ticket by each pair of senders, and by two crews at once.
+- Disputed samples and reassessments that an earlier release saved.
 - Pairs of runs that differ only in a load's truck and site, or in who confirmed it, where outsiders have to get the same replies.
 - Two real servers racing on one database, where no two writes may deadlock.
