@@ -70,8 +70,8 @@ A list that has more pages has a `next`, which you pass as `after`. A reply leav
 - In the contents that a transfer is given to save, one container gains exactly the liters and the oil that the other loses. No drain, loss or sample raises a container's high estimate.
 - The arithmetic refuses a pour just when the liquid isn't there or doesn't fit, and a drain just when it would take more than could be water.
 - A drain keeps every amount of oil that the estimate allowed and that still fits in what's left.
-- A sample that overlaps the estimate leaves exactly the overlap. One that doesn't is disputed, and changes nothing.
-- In the contents that a new entry is given to save, the containers' low estimates add up to no less than before, unless it's a loss, a dispatch or a reassessment. Their highs add up to no more, unless it's a collection, or a reassessment that declares new oil.
+- A sample that overlaps the estimate leaves exactly the overlap. One that doesn't changes neither estimate. Marking it as disputed is only tested.
+- In the contents that a new entry is given to save, the containers' low estimates add up to no less than before, unless it's a loss, a dispatch or a reassessment. Their highs add up to no more, unless it's a collection, or a reassessment that's marked as new oil. That the mark comes from a coordinator's `is_new_oil` is only tested.
 - Dividing a load by its receipt makes no oil and drops none. A short load's oil is divided in proportion to its liters, and what's rounded off counts as missing.
 - The time until a crew is full is right to the second, for the room and the inflow that were found. Finding those is only tested.
 - No crew goes without a truck while one that fills later gets one, crews that tie keep their order, and no truck is given out twice. Of the trucks that are left, each crew gets the one with the least room that takes all it has, or else the one with the most. Finding the available trucks and their room is only tested.
@@ -85,7 +85,7 @@ A list that has more pages has a `next`, which you pass as `after`. A reply leav
 - A load is canceled just if its dispatch is voided, and never while it's overdue or has a receipt.
 - No entry or load is deleted. An entry is changed only by being voided, once.
 
-**Worked out for each reply from `/public/totals`:** `unaccounted_liters` and `unaccounted_oil_liters` compare the journal's entries with the containers and the loads, and should be 0. The second takes what reassessments changed from the four figures that observers see. It's negative if the containers and loads have more oil than the journal put in, which oil that's declared as new doesn't cause.
+**Worked out for each reply from `/public/totals`:** `unaccounted_liters` and `unaccounted_oil_liters` compare the journal's entries with the containers and the loads, and should be 0. The second takes what reassessments changed from the four figures that observers see. Oil that's counted twice makes it negative, unless a reassessment added that oil.
 
 **Only tested:** that a route saves what it was sent, the public totals, the list of missing loads, telling a repeat from a different record, which entries can be voided, who may do what, and retries, crashes and races. So is what's kept from observers and from other sites. The tests include:
 - A plain model with two crews, two trucks and two sites. After each drawn step, including voids, reassessments, repeats and truck returns, it checks the containers, the totals, the missing loads and the recommendations. Every entry is then sent again, and none may count twice or come back from a void.
