@@ -6,13 +6,15 @@ None.
 ## Rules that must always hold
 1. Moving liquid between containers never increases the oil reported as recovered.
 2. Every liter is accounted for: what came in is in storage, on the road, delivered, missing, lost or drained off. So is all of the oil that collections, samples and reassessments put in the estimate.
-3. A container's oil estimate stays between zero and its contents, and its contents fit in it.
+3. A container's oil estimate stays between zero and its contents, with its low never above its high, and its contents fit in it.
 4. Nothing is counted twice, even if it's sent twice, or by two people at once.
 5. Trucks are recommended first for the crews whose storage will fill soonest.
 6. Only an account at the disposal site can say that a load arrived, and observers see an overdue load until it does.
 7. Short of voiding an entry, nothing that a crew records lowers the low estimate of recovered oil, unless that oil shows as lost or missing.
 8. The high estimate of all oil, with what's lost and missing, rises only by a collection, a void or a coordinator's declaring new oil. Observers see all that reassessments have changed.
 9. No crew is told that its slip is recorded because another crew's was.
+10. A skim or a decant, or voiding one, changes no figure in the public totals, whatever its reading says.
+11. A skim never carries less oil than a plain transfer would, and a decant never more.
 
 ## Other rules
 People and names
@@ -23,12 +25,21 @@ People and names
 Amounts
 - Sludge and other waste are recorded like oily water, in whole liters. A container holds up to 100,000,000.
 - A percentage has up to two decimal places, and oil has four. A transfer's share is rounded down, and the rest stays behind.
-- A container is taken as mixed when it's pumped, so a transfer carries oil in proportion to its liters. To skim a settled tank, drain the water first, and then transfer.
+- A plain transfer takes its container as mixed, so it carries oil in proportion to its liters. To separate a settled tank, skim it, decant it, or drain the water first and then transfer.
 - A collection with no `oil_percent` is taken as 0 to 100% oil.
 - A drain lowers the high estimate only if what's left is too little to hold it.
 - A sample that's wholly above or below the estimate is disputed. It stays in the journal and changes neither estimate, and only a coordinator's reassessment settles it.
 - A disputed sample that an earlier release saved may have lowered the low estimate. It keeps that effect until it's voided.
 - Any other refusal of a reassessment comes before `raises_total`, and `is_new_oil` plays no part in telling a repeat.
+
+Skims and decants
+- The low and the high that are carried each start as the reading's percentage of the liters, and are moved to the nearer bound if they're outside these.
+  - A skim carries at least what a plain transfer would, and at most all that the source has at that end of its estimate.
+  - A decant carries at most what a plain transfer would, and at least what couldn't fit in the liters that stay behind.
+- If the source would then be left with its low above its high, just enough less of the high is carried to make them equal.
+- One is disputed if its reading, as liters of oil, is wholly above or below what was carried. Ranges that touch agree.
+- A repeat has the same route, target, liters and reading, whether or not the first was disputed.
+- In all else they're transfers, so the rules below for transfers are theirs too.
 
 Containers and tickets
 - A boat or a tank belongs to one crew, and trucks to none. A crew records on its own containers and on any truck, and may transfer into anyone's.
