@@ -1,5 +1,5 @@
 // The arithmetic of oily water: how a low and a high estimate of its oil follow it as it's poured,
-// drained and sampled.
+// skimmed, drained and sampled.
 import json { Json }
 import sql { Row }
 
@@ -116,6 +116,21 @@ fn share(oil: Oil, part: Liters, whole: SomeLiters) -> Oil {
 
 pub data Split { taken: Mixture, left: Mixture }
 
+fn Mixture.without(self, taken: Mixture) -> Split {
+  proved require taken.liters <= @liters
+  proved require 0 <= @oil_low - taken.oil_low <= @oil_high - taken.oil_high
+  proved require @oil_high - taken.oil_high <= one_liter * (@liters - taken.liters)
+
+  Split {
+    taken,
+    left: Mixture {
+      liters: @liters - taken.liters,
+      oil_low: @oil_low - taken.oil_low,
+      oil_high: @oil_high - taken.oil_high,
+    },
+  }
+}
+
 // Takes some liters out, with their share of the oil. What's rounded off that share stays behind.
 pub fn Mixture.split(self, liters: Liters) -> Split {
   claim fails == (liters > @liters)
@@ -133,13 +148,32 @@ pub fn Mixture.split(self, liters: Liters) -> Split {
 
   oil_low = share(@oil_low, liters, @liters)
   oil_high = share(@oil_high, liters, @liters)
-  Split {
-    taken: Mixture { liters, oil_low, oil_high },
-    left: Mixture {
-      liters: @liters - liters,
-      oil_low: @oil_low - oil_low,
-      oil_high: @oil_high - oil_high,
-    },
+  @without(Mixture { liters, oil_low, oil_high })
+}
+
+// A settled tank has an oily top, which is skimmed, and a watery bottom, which is decanted.
+pub type Layer = top | bottom
+
+// Takes some liters from one layer, with as near to the oil in the reading as the estimate allows.
+// The reading only says where the oil went, so it can't narrow the total.
+pub fn Mixture.split_layer(self, layer: Layer, liters: Liters, reading: OilContent) -> Split {
+  plain = @split(liters).taken
+  measured = Mixture(liters, reading)
+  liters_left = @liters - liters
+  oil_low = layer.carries(measured.oil_low, plain.oil_low, @oil_low, liters_left)
+  wanted_high = layer.carries(measured.oil_high, plain.oil_high, @oil_high, liters_left)
+
+  // Any more than this would leave a low estimate that's above the high.
+  oil_high = min(wanted_high, @oil_high - (@oil_low - oil_low))
+  @without(Mixture { liters, oil_low, oil_high })
+}
+
+// The oil that's carried at one end of the estimate. The source has `held` at that end, of which a
+// plain transfer would carry `plain`.
+fn Layer.carries(self, measured: Oil, plain: Oil, held: Oil, liters_left: Liters) -> Oil {
+  match self {
+    :top => measured.clamp(plain, held)
+    :bottom => measured.clamp(held - one_liter * liters_left, plain)
   }
 }
 

@@ -33,6 +33,48 @@ test "the largest container splits without overflow" {
   expect parts.left == Mixture { liters: 1, oil_low: 0, oil_high: 1 }
 }
 
+fn carried(layer: Layer, liters: Liters, low: Percent, high: Percent) -> (Oil, Oil) {
+  taken = oily_water.split_layer(layer, liters, OilContent { low, high }).taken
+  (taken.oil_low, taken.oil_high)
+}
+
+expect carried(:top, 100, 40, 50) == (40, 50)
+expect carried(:top, 100, 1, 2) == (5, 12.5)     // What a plain transfer would carry.
+expect carried(:top, 100, 90, 100) == (50, 100)  // The low is all that there is.
+expect carried(:top, 200, 90, 100) == (50, 125)
+expect carried(:top, 1000, 0, 0) == (50, 125)
+expect carried(:top, 1001, 40, 50) fails :not_enough_liquid
+
+expect carried(:bottom, 500, 1, 2) == (5, 10)
+expect carried(:bottom, 500, 40, 50) == (25, 62.5)  // What a plain transfer would carry.
+expect carried(:bottom, 900, 0, 1) == (0, 25)       // Only 100 L of oil could stay behind.
+expect carried(:bottom, 990, 0, 1) == (40, 115)
+expect carried(:bottom, 1000, 0, 0) == (50, 125)
+expect carried(:bottom, 1001, 1, 2) fails :not_enough_liquid
+
+test "a layer never leaves its source with a low that's above the high" {
+  exact = Mixture { liters: 1000, oil_low: 90, oil_high: 90 }
+  expect exact.split_layer(:top, 50, OilContent { low: 80, high: 90 }).left
+    == Mixture { liters: 950, oil_low: 50, oil_high: 50 }
+  expect exact.split_layer(:bottom, 500, OilContent { low: 1, high: 5 }).left
+    == Mixture { liters: 500, oil_low: 85, oil_high: 85 }
+}
+
+test "emptying a tank by layers, a liter at a time, rounds no oil into being, or away" (
+  layer: Layer,
+  reading: OilContent,
+) {
+  start = Mixture { liters: 97, oil_low: 0.0333, oil_high: 96.9999 }
+  var from = start, to = empty
+  while from.liters > 0 {
+    parts = from.split_layer(layer, 1, reading)
+    from = parts.left
+    to = to.mixed_with(parts.taken, 97)
+  }
+
+  expect to == start
+}
+
 fn after_sample(low: Percent, high: Percent) -> (Oil, Oil) {
   sampled = oily_water.sampled(OilContent { low, high })
   (sampled.oil_low, sampled.oil_high)
