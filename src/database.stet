@@ -364,5 +364,32 @@ pub Migrations is db.Schema {
         execute function dispute_changes_nothing()
         """,
     ),
+    // Skims and decants have both ends, as transfers do. The other kinds' rules are as they were.
+    db.step(
+      "add_skims_and_decants",
+      """
+        alter table entry drop constraint entry_fits_its_kind,
+        add constraint entry_fits_its_kind check (
+          (from_id is not null) = (kind in (
+            'transfer', 'skim', 'disputed_skim', 'decant', 'disputed_decant',
+            'drain', 'loss', 'dispatch'))
+          and (to_id is not null) = (kind in (
+            'transfer', 'skim', 'disputed_skim', 'decant', 'disputed_decant',
+            'collection', 'sample', 'disputed_sample', 'reassessment'))
+          and (load_id is not null) = (kind in ('dispatch', 'receipt'))
+          and (ticket is null) = (kind = 'receipt')
+          and case kind
+            when 'sample' then liters = 0 and oil_low >= 0 and oil_high <= 0
+            when 'disputed_sample' then liters = 0 and oil_low <= 0 and oil_high = 0
+            when 'reassessment' then liters = 0
+            when 'drain' then oil_low = 0 and oil_high between 0 and liters
+            else 0 <= oil_low and oil_low <= oil_high and oil_high <= liters
+          end) not valid
+        """,
+    ),
+    db.step(
+      "validate_skims_and_decants",
+      "alter table entry validate constraint entry_fits_its_kind",
+    ),
   ]
 }

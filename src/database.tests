@@ -94,6 +94,33 @@ test "an entry has the containers and the amount that its kind calls for" {
   })
 }
 
+// Saves an entry of 100 L with this much oil, and changes the containers that it names to match.
+fn pumping(kind: Str, from: Int?, to: Int?, low: Int, high: Int) -> sql.Statement {
+  """
+    with poured as (
+      update container
+      set liters = liters - 100, oil_low = oil_low - {low}, oil_high = oil_high - {high}
+      where id = {from}),
+    filled as (
+      update container set liters = 100, oil_low = {low}, oil_high = {high} where id = {to})
+    insert into entry (kind, ticket, from_id, to_id, liters, oil_low, oil_high, recorded_by)
+    values ({kind}, 'A1', {from}, {to}, 100, {low}, {high}, 1)
+    """
+}
+
+test "a skim or a decant has both of its containers, so it can't change the totals" {
+  kind = each("skim", "disputed_skim", "decant", "disputed_decant")
+  with_server(() => {
+    _ = scene.set_up_camp()
+    expect_stopped_by("entry_fits_its_kind", pumping(kind, 1, none, 5, 10))
+    expect_stopped_by("entry_fits_its_kind", pumping(kind, none, 2, 5, 10))
+    expect_stopped_by("entry_fits_its_kind", pumping(kind, 1, 2, 10, 5))
+    expect refusal(pumping(kind, 1, 2, 5, 10)) is none
+    expect scene.recovered() == "50 to 100"
+    expect scene.admin().get("/entries?kind={kind}").int_at("items.size") == 1
+  })
+}
+
 // Lowers the low estimate of a tank of 10,000 L from 800 L to 100, as earlier releases did.
 const lowering_dispute: Sql = """
   with lowered as (update container set oil_low = 100 where id = 1)

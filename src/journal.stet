@@ -18,6 +18,10 @@ pub fn add_routes(edit router: http.Router<Text>) { router.query("GET /entries",
 pub type Kind =
   | collection
   | transfer
+  | skim
+  | disputed_skim
+  | decant
+  | disputed_decant
   | drain
   | loss
   | sample
@@ -113,7 +117,8 @@ spec fn is_allowed(kind: Kind, movement: Movement) -> Bool {
     :sample => is_estimate(movement) and amount.oil_low >= 0 and amount.oil_high <= 0
     :disputed_sample => is_estimate(movement) and amount.oil_low == 0 and amount.oil_high == 0
     :reassessment => is_estimate(movement)
-    :transfer => from is not none and to is not none and is_liquid(amount)
+    :transfer | :skim | :disputed_skim | :decant | :disputed_decant =>
+      from is not none and to is not none and is_liquid(amount)
     :drain => is_outflow(movement) and amount.oil_low == 0 and amount.oil_high >= 0
     :loss => is_outflow(movement) and is_liquid(amount)
     :dispatch => is_outflow(movement) and from?.contents == mixture.empty
