@@ -25,6 +25,8 @@ fn set_up_crew_and_site(name: Str) -> Customer {
   _ = admin().post("/containers/{camp.truck}/return", "")
   _ = camp.haul(100, site)
   spare = scene.add_truck("{name} spare", 900)
+  _ = scene.skim(crew, tank, spare, 1, (85, 90))
+  _ = scene.decant(crew, tank, spare, 1, (0, 1))
   _ = scene.transfer(crew, tank, spare, 1)
   _ = scene.reassess(spare, "R1", 20, 25, is_new_oil: true)
   _ = scene.reassess(spare, "R2", 0, 0, is_new_oil: false)
@@ -71,7 +73,7 @@ test "no route lets a role do another's work" {
   access_test.run(with_server, set_up_crew_and_site, exceptions, read_rows: test_db.rows)
 }
 
-// The test above can't repeat these requests, since each works only once.
+// The test above can't repeat these requests, since each works only once. Nor a skim or a decant.
 test "no sample, transfer, dispatch or truck's return changes an account or what a site has said" {
   with_server(() => {
     (camp, onne) = (scene.set_up_camp(), scene.add_site("Onne"))
@@ -79,6 +81,8 @@ test "no sample, transfer, dispatch or truck's return changes an account or what
     before = accounts_and_receipts()
 
     expect scene.sample(camp.crew, camp.tank, 6, 9).status() == 201
+    expect scene.skim(camp.crew, camp.tank, camp.truck, 10, (85, 90)).status() == 201
+    expect scene.decant(camp.crew, camp.tank, camp.truck, 10, (0, 1)).status() == 201
     _ = camp.haul(100, onne)
     scene.skip(6h)
     expect admin().post("/containers/{camp.truck}/return", "").status() == 200
@@ -112,6 +116,8 @@ test "neither an observer nor another site can tell where a load is going, or in
     )
     for outsider in [eleme.client, scenarios.anonymous()] {
       _ = outsider.post("/containers/{spare}/return", "")
+      slip = `{"ticket":"S1","to_id":1,"liters":1,"oil_percent":{"low":5,"high":10}}`
+      for route in ["skims", "decants"] { _ = outsider.post("/containers/{spare}/{route}", slip) }
     }
 
     worlds.also_get(["/entries?container_id={spare}", "/loads?is_received=false"])

@@ -6,14 +6,16 @@ import server/http { Created }
 import server/row_ids { Id }
 import server/verbs { Verbs }
 import ./access { Containers, Responder }
-import ./containers
+import ./containers { Container }
 import ./journal { Details, Entry, Movement, Ticket, Update }
-import ./mixture { Mixture, OilContent, SomeLiters }
+import ./mixture { Layer, Mixture, OilContent, SomeLiters, Split }
 
 pub fn add_routes(edit router: http.Router<Text>) {
   // The ticket tells a repeat. A reply that's stored under a key wouldn't know of a later void.
   router.change("POST /containers/:id/collections", record_collection, key: :ignored)
   router.change("POST /containers/:id/transfers", record_transfer, key: :ignored)
+  router.change("POST /containers/:id/skims", record_skim, key: :ignored)
+  router.change("POST /containers/:id/decants", record_decant, key: :ignored)
   router.change("POST /containers/:id/drains", record_drain, key: :ignored)
   router.change("POST /containers/:id/losses", record_loss, key: :ignored)
 }
@@ -51,23 +53,93 @@ fn record_transfer(
     earlier.moved(:transfer, new.liters) and earlier.to_id == new.to_id
   })
 
-  target = containers.find(edit tx, new.to_id)
+  target = target_for(edit tx, source, new.to_id)
+  parts = source.contents.split(new.liters) catch e { fail refused(e) }
+  details = Details { kind: :transfer, ticket: new.ticket }
+  Created(journal.record(edit tx, by.account, details, pumped(source, parts, target)))
+}
+
+fn target_for(edit tx: Tx, source: Container, id: Id<Containers>) -> Container {
+  target = containers.find(edit tx, id)
   if source.id == target.id { fail error.bad_request("A transfer needs two containers.") }
   target.check_in_use()
+  target
+}
 
-  parts = source.contents.split(new.liters) catch e { fail refused(e) }
+// `parts` is the source's contents, divided into what's pumped and what stays.
+fn pumped(source: Container, parts: Split, target: Container) -> Movement {
   mixed = target.contents.mixed_with(parts.taken, target.capacity_liters) catch e {
     fail refused(e)
   }
 
-  movement = Movement {
+  Movement {
     amount: parts.taken.amount(),
     from: Update { container: source, contents: parts.left },
     to: Update { container: target, contents: mixed },
   }
+}
 
-  details = Details { kind: :transfer, ticket: new.ticket }
-  Created(journal.record(edit tx, by.account, details, movement))
+type Reading = OilContent
+  where it.high - it.low <= 10, "can't have a high that's more than 10 points above its low"
+
+data LayerTransfer is Json {
+  ticket: Ticket,
+  to_id: Id<Containers>,
+  liters: SomeLiters,
+  oil_percent: Reading,
+}
+
+fn record_skim(
+  by: Responder,
+  edit tx: Tx,
+  id: Id<Containers>,
+  new: LayerTransfer,
+) -> Created<Entry> {
+  Created(record_layer(by, edit tx, id, :top, new))
+}
+
+fn record_decant(
+  by: Responder,
+  edit tx: Tx,
+  id: Id<Containers>,
+  new: LayerTransfer,
+) -> Created<Entry> {
+  Created(record_layer(by, edit tx, id, :bottom, new))
+}
+
+table kind_of(layer: Layer, agrees: Bool) -> journal.Kind {
+  :top    | true  => :skim
+  :top    | false => :disputed_skim
+  :bottom | true  => :decant
+  :bottom | false => :disputed_decant
+}
+
+// One that's disputed is saved like any other, since the pumping did happen.
+fn record_layer(
+  by: Responder,
+  edit tx: Tx,
+  id: Id<Containers>,
+  layer: Layer,
+  new: LayerTransfer,
+) -> Entry {
+  source = journal.container_for(edit tx, by, id, new.ticket, earlier => {
+    [true, false].any(agrees => earlier.moved(kind_of(layer, agrees), new.liters))
+      and earlier.to_id == new.to_id
+      and earlier.measured(new.oil_percent)
+  })
+
+  target = target_for(edit tx, source, new.to_id)
+  parts = source.contents.split_layer(layer, new.liters, new.oil_percent) catch e {
+    fail refused(e)
+  }
+
+  details = Details {
+    kind: kind_of(layer, parts.taken.agrees_with(new.oil_percent)),
+    ticket: new.ticket,
+    oil_percent: new.oil_percent,
+  }
+
+  journal.record(edit tx, by.account, details, pumped(source, parts, target))
 }
 
 data Outflow is Json { ticket: Ticket, liters: SomeLiters }

@@ -100,6 +100,19 @@ pub fn transfer(by: Party, from: Int, to: Int, liters: Int) -> Reply {
   by.client.post("/containers/{from}/transfers", body)
 }
 
+fn layer_body(to: Int, liters: Int, percent: (Percent, Percent)) -> Text {
+  reading = OilContent { low: percent.0, high: percent.1 }
+  with_ticket().put("to_id", to).put("liters", liters).put("oil_percent", reading).finish()
+}
+
+pub fn skim(by: Party, from: Int, to: Int, liters: Int, percent: (Percent, Percent)) -> Reply {
+  by.client.post("/containers/{from}/skims", layer_body(to, liters, percent))
+}
+
+pub fn decant(by: Party, from: Int, to: Int, liters: Int, percent: (Percent, Percent)) -> Reply {
+  by.client.post("/containers/{from}/decants", layer_body(to, liters, percent))
+}
+
 pub fn drain(by: Party, container: Int, liters: Int) -> Reply {
   by.client.post("/containers/{container}/drains", with_ticket().put("liters", liters).finish())
 }
