@@ -384,3 +384,16 @@ test "observers see a reassessment that an earlier release saved" {
     expect scene.reassessed() == "low +400 -0, high +500 -0"
   })
 }
+
+// The last release that had no skims or decants had this many migrations.
+const steps_before_skims = 25
+
+test "a tank that an earlier release filled can be skimmed" {
+  old_steps = Migrations.steps[..steps_before_skims]
+  test_db.run(main.main, old_steps, inserts: [full_tank], () => {
+    truck = scene.add_truck("Truck", 1000)
+    coordinator = scene.Party { id: 1, client: scene.admin() }
+    expect scene.skim(coordinator, 1, truck, 1000, (85, 90)).status() == 201
+    expect scene.contents(truck) == "1000 L, 800 to 900 oil" and scene.recovered() == "800 to 1000"
+  })
+}

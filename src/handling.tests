@@ -154,6 +154,14 @@ test "a different record under a used ticket isn't mistaken for a repeat" {
     ("drains", `{"ticket":"A1","liters":101}`),
     ("losses", `{"ticket":"A1","liters":101}`),
     ("transfers", `{"ticket":"A1","liters":101,"to_id":2}`),
+    ("skims", `{"ticket":"A1","liters":100,"to_id":2,"oil_percent":{"low":6,"high":7}}`),
+    ("skims", `{"ticket":"A1","liters":101,"to_id":2,"oil_percent":{"low":6,"high":7}}`),
+    ("skims", `{"ticket":"A1","liters":100,"to_id":3,"oil_percent":{"low":6,"high":7}}`),
+    ("skims", `{"ticket":"A1","liters":100,"to_id":2,"oil_percent":{"low":6,"high":8}}`),
+    ("skims", `{"ticket":"A1","liters":100,"to_id":2,"oil_percent":{"low":1,"high":2}}`),
+    ("decants", `{"ticket":"A1","liters":100,"to_id":2,"oil_percent":{"low":6,"high":7}}`),
+    ("decants", `{"ticket":"A1","liters":100,"to_id":2,"oil_percent":{"low":5,"high":7}}`),
+    ("decants", `{"ticket":"A1","liters":100,"to_id":2,"oil_percent":{"low":60,"high":70}}`),
     ("dispatches", `{"ticket":"A1","site_id":1}`),
     ("dispatches", `{"ticket":"A1","site_id":2}`),
   ]
@@ -199,6 +207,10 @@ test "whatever its kind, a record is a repeat unless its two senders are in diff
   (route, body) = each(
     ("collections", `{"ticket":"1","liters":100}`),
     ("transfers", `{"ticket":"1","liters":100,"to_id":1}`),
+    ("skims", `{"ticket":"1","liters":100,"to_id":1,"oil_percent":{"low":40,"high":50}}`),
+    ("skims", `{"ticket":"1","liters":100,"to_id":1,"oil_percent":{"low":0,"high":1}}`),
+    ("decants", `{"ticket":"1","liters":100,"to_id":1,"oil_percent":{"low":0,"high":1}}`),
+    ("decants", `{"ticket":"1","liters":100,"to_id":1,"oil_percent":{"low":40,"high":50}}`),
     ("drains", `{"ticket":"1","liters":100}`),
     ("losses", `{"ticket":"1","liters":100}`),
     ("samples", `{"ticket":"1","oil_percent":{"low":6,"high":7}}`),

@@ -1,5 +1,6 @@
 // Skimming the top of a settled tank, and decanting its bottom.
 import keys
+import tasks
 import server/scenarios
 import ./mixture { Percent }
 import ./scene { Camp, admin, contents, decant, recovered, skim, with_server }
@@ -209,5 +210,44 @@ test "skims and decants count toward a crew's pace as transfers do" {
     }
 
     expect reply.int_at("items.0.truck.id") == truck
+  })
+}
+
+test "neither end of a skim or a decant may be retired, or away with a load" {
+  with_camp(camp => {
+    Camp { crew, tank, truck } = camp
+    retired = scene.add_truck("Old", 1000)
+    _ = scene.set_retired(retired, true)
+    _ = camp.haul(100, scene.add_site("Onne"))
+    for (other, code) in [(retired, "retired"), (truck, "away")] {
+      for (from, to) in [(tank, other), (other, tank)] {
+        expect skim(crew, from, to, 1, (85, 90)).text_at("code") == code
+        expect decant(crew, from, to, 1, (0, 1)).text_at("code") == code
+      }
+    }
+  })
+}
+
+test "two skims at once can't both take the same oil" {
+  with_camp(camp => {
+    trucks = [camp.truck, scene.add_truck("Other", 1000)]
+    replies = tasks.map_index(2, i => skim(camp.crew, camp.tank, trucks[i], 1000, (85, 90)))
+    expect replies.map(reply => reply.text_at("kind")).sorted() == ["disputed_skim", "skim"]
+    expect trucks.map(contents).sorted() == ["1000 L, 0 to 100 oil", "1000 L, 800 to 900 oil"]
+    expect contents(camp.tank) == "8000 L, 0 to 0 oil"
+  })
+}
+
+test "whatever fails during a skim, sending it again moves the oil once" {
+  set_time_limit(10m)
+  with_camp(camp => {
+    path = "/containers/{camp.tank}/skims"
+    slip = `{"ticket":"S1","to_id":2,"liters":500,"oil_percent":{"low":80,"high":90}}`
+    _ = simulate(() => camp.crew.client.post(path, slip))
+
+    retry = camp.crew.client.post(path, slip)
+    expect retry.status() == 201 or retry.text_at("code") == "already_recorded"
+    expect contents(camp.truck) == "500 L, 400 to 450 oil"
+    expect contents(camp.tank) == "9500 L, 400 to 550 oil"
   })
 }
