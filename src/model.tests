@@ -34,6 +34,8 @@ type Volume = Int where 1 <= it <= 320
 type Measured = Int where 0 <= it <= 640
 type Share = Int where 0 <= it <= 100
 data Shares { low: Share, high: Share } where low <= high
+data Reading { low: Share, width: Width } where low + width <= 100
+type Width = Int where 0 <= it <= 11  // The last is too wide.
 type Site = Person where it is :onne | :eleme
 type Hours = Int where 1 <= it <= 12
 
@@ -46,6 +48,8 @@ type Sender = owner | coordinator | stranger
 type Act =
   | collect(Volume, Shares?)
   | transfer(Place, Volume)
+  | skim(Place, Volume, Reading)
+  | decant(Place, Volume, Reading)
   | drain(Volume)
   | lose(Volume)
   | sample(Shares)
@@ -56,6 +60,15 @@ fn Act.repeats(self, earlier: Act) -> Bool {
   match (self, earlier) {
     (:reassess(shares, _), :reassess(earlier_shares, _)) => shares == earlier_shares
     else => self == earlier
+  }
+}
+
+fn Reading.shares(self) -> Shares { Shares { low: @low, high: @low + @width } }
+
+fn Act.layer_reading(self) -> Reading? {
+  match self {
+    :skim(_, _, reading) | :decant(_, _, reading) => reading
+    else => none
   }
 }
 
@@ -104,6 +117,31 @@ fn Lot.add(edit self, other: Lot) {
 fn Lot.pour_out(edit self, liters: Int) -> Lot {
   part = Lot { liters, low: @low * liters / @liters, high: @high * liters / @liters }
   @add(Lot { liters: -liters, low: -part.low, high: -part.high })
+  part
+}
+
+fn nearest(wanted: Int, least: Int, most: Int) -> Int {
+  if wanted < least { least } else if wanted > most { most } else { wanted }
+}
+
+fn Lot.pump_layer(edit self, read_as: Lot, is_skim: Bool) -> Lot {
+  var mixed = copy self, part = copy read_as
+  plain = mixed.pour_out(part.liters)
+  if is_skim {
+    part.low = nearest(part.low, plain.low, @low)
+    part.high = nearest(part.high, plain.high, @high)
+  } else {
+    fits_behind = (@liters - part.liters) * 10_000
+    part.low = nearest(part.low, max(@low - fits_behind, 0), plain.low)
+    part.high = nearest(part.high, max(@high - fits_behind, 0), plain.high)
+  }
+
+  @add(Lot { liters: -part.liters, low: -part.low, high: -part.high })
+  if @low > @high {
+    part.high -= @low - @high
+    @high = @low
+  }
+
   part
 }
 
@@ -218,6 +256,11 @@ fn Model.handle(edit self, place: Place, act: Act) -> Bool {
       if to == place or @room_in(to) < liters or lot.liters < liters { return false }
       @vessels[Int(to)].lot.add(lot.pour_out(liters))
     }
+    :skim(to, liters, reading) | :decant(to, liters, reading) => {
+      if to == place or @room_in(to) < liters or lot.liters < liters { return false }
+      part = lot.pump_layer(lot_of(liters, reading.shares()), is_skim: act is :skim(_, _, _))
+      @vessels[Int(to)].lot.add(part)
+    }
     :drain(liters) => {
       if (lot.liters - liters) * 10_000 < lot.low { return false }
       lot.liters -= liters
@@ -257,6 +300,7 @@ fn Model.handle(edit self, place: Place, act: Act) -> Bool {
 fn Model.record(edit self, record: Record) -> Outcome {
   Record { by, place, ticket, act } = record
   if by != :admin and (act is :reassess(_, _) or by != (place.crew else by)) { return :refused }
+  if act.layer_reading() is some(reading) and reading.width > 10 { return :refused }
 
   for entry in @entries {
     if entry.record is some(earlier) and earlier.place == place and earlier.ticket == ticket {
@@ -271,7 +315,10 @@ fn Model.record(edit self, record: Record) -> Outcome {
   }
 
   var before: List<(Place, Lot)> = [(place, @vessels[Int(place)].lot)]
-  if act is :transfer(to, _) { before.push((to, @vessels[Int(to)].lot)) }
+  if act is :transfer(to, _) | :skim(to, _, _) | :decant(to, _, _) {
+    before.push((to, @vessels[Int(to)].lot))
+  }
+
   if not @handle(place, act) { return :refused }
 
   load_id = @vessels[Int(place)].away_with
@@ -374,6 +421,10 @@ fn send_record(client: TestClient, record: Record) -> Reply {
     :collect(liters, some(shares)) =>
       ("collections", with_shares(body, shares).put("liters", liters))
     :transfer(to, liters) => ("transfers", body.put("to_id", to.id()).put("liters", liters))
+    :skim(to, liters, reading) =>
+      ("skims", with_shares(body, reading.shares()).put("to_id", to.id()).put("liters", liters))
+    :decant(to, liters, reading) =>
+      ("decants", with_shares(body, reading.shares()).put("to_id", to.id()).put("liters", liters))
     :drain(liters) => ("drains", body.put("liters", liters))
     :lose(liters) => ("losses", body.put("liters", liters))
     :sample(shares) => ("samples", with_shares(body, shares))
@@ -427,7 +478,8 @@ fn Model.expect_same_flows(self, totals: Reply) {
         var held = copy entry.before[0].1
         lost.add(held.pour_out(liters))
       }
-      :transfer(_, _) | :sample(_) | :reassess(_, _) | :dispatch(_) => {}
+      :transfer(_, _) | :skim(_, _, _) | :decant(_, _, _) => {}
+      :sample(_) | :reassess(_, _) | :dispatch(_) => {}
     }
   }
 
@@ -500,6 +552,24 @@ fn Model.expect_same_balance(self, totals: Reply) {
   })
 }
 
+// If the last entry is a skim or a decant, this returns the kind that the journal shows for it.
+fn Model.expect_same_layer_entry(self) -> Text? {
+  entry = try @entries.last()
+  act = (try entry.record).act
+  :skim(_, liters, reading) | :decant(_, liters, reading) = act else return none
+
+  var source = copy entry.before[0].1
+  read_as = lot_of(liters, reading.shares())
+  part = source.pump_layer(read_as, is_skim: act is :skim(_, _, _))
+  is_disputed = read_as.low > part.high or read_as.high < part.low
+  kind = "{if is_disputed { "disputed_" } else { "" }}{case_name("{act}")}"
+
+  latest = admin().get("/entries?limit=1")
+  expect latest.text_at("items.0.kind") == kind
+  expect amount_at(latest, "items.0.amount") == part.describe()
+  kind
+}
+
 // The model follows each liter, and marks it with the crews that have stored it.
 data Liter { bodo: Bool = false, goi: Bool = false }
 
@@ -529,7 +599,7 @@ fn Model.storage_of(self, crew: Person) -> Storage? {
     Record { place, act, .. } = entry.record else continue
     (from, to, liters): (Place?, Place?, Int) = match act {
       :collect(liters, _) => (none, place, liters)
-      :transfer(to, liters) => (place, to, liters)
+      :transfer(to, liters) | :skim(to, liters, _) | :decant(to, liters, _) => (place, to, liters)
       :drain(liters) | :lose(liters) => (place, none, liters)
       :dispatch(_) => (place, none, entry.before[0].1.liters)
       :sample(_) | :reassess(_, _) => continue
@@ -635,6 +705,18 @@ fn expect_no_harm(request: Request, before: Reply, after: Reply) {
   if not may_raise { expect all_oil(after, "high") <= all_oil(before, "high") }
 }
 
+// Whether it's a skim or a decant, or voids one.
+fn Model.is_about_layer(self, request: Request) -> Bool {
+  match request {
+    :record(record) => record.act.layer_reading() is not none
+    :void(_, id) => @entries[id - 1].record is some(record) and @is_about_layer(:record(record))
+    else => false
+  }
+}
+
+// All of the public totals but their time.
+fn figures(totals: Reply) -> Text { totals.body.replace(totals.json_at("as_of"), "") }
+
 // Without something in each container and a load on its way, most steps would be refused.
 const opening: List<Step> = [
   :record(:owner, :tanker, :collect(211, Shares { low: 9, high: 30 })),
@@ -658,6 +740,8 @@ fn run_on_both(steps: [Step]) -> Set<Text> {
     model.now = Clock.now()
     before = replace(edit totals, scene.totals())
     expect_no_harm(request, before, totals)
+    if model.is_about_layer(request) { expect figures(totals) == figures(before) }
+    if model.expect_same_layer_entry() is some(kind) { seen.add("{kind} in the journal") }
     model.expect_same_balance(totals)
     model.expect_same_recommendations()
     seen.add("{model.kind_of(request)} {outcome.name}")
@@ -695,7 +779,9 @@ fn draw_act(edit rng: random.Rng) -> Act {
   liters = 1 + rng.below(320)
   (a, b) = (rng.below(101), rng.below(101))
   shares = Shares { low: min(a, b), high: max(a, b) }
-  match rng.below(14) {
+  width = rng.below(12)
+  reading = Reading { low: pick(edit rng, [0, min(a, 100 - width)]), width }
+  match rng.below(20) {
     0..=1 => :collect(liters, shares)
     2 => :collect(liters, none)
     3..=5 => :transfer(pick(edit rng, Place.all), liters)
@@ -703,6 +789,8 @@ fn draw_act(edit rng: random.Rng) -> Act {
     7 => :lose(liters)
     8 => :sample(shares)
     9..=10 => :reassess(shares, pick(edit rng, [some(true), false, none]))
+    11..=13 => :skim(pick(edit rng, Place.all), liters, reading)
+    14..=16 => :decant(pick(edit rng, Place.all), liters, reading)
     else => :dispatch(pick(edit rng, [Person.onne, :eleme]))
   }
 }
@@ -735,17 +823,21 @@ const late_receipt: List<Step> = [
 test "the server agrees with the model over a long run, which takes every kind of step" {
   set_time_limit(10m)
   var rng = random.new(1)
-  steps = late_receipt + List.filled_by(1000, _ => draw_step(edit rng))
+  steps = late_receipt + List.filled_by(1500, _ => draw_step(edit rng))
   with_server(() => {
     seen = run_on_both(steps)
     var wanted = List<Text>()
-    for act in "collect transfer drain lose sample reassess dispatch".words() {
+    for act in "collect transfer skim decant drain lose sample reassess dispatch".words() {
       for outcome in Outcome.all { wanted.push("{act} {outcome.name}") }
       wanted.push("void_{act} accepted")
     }
 
     for kind in "confirm void_receipt void_dispatch void_transfer return_truck set_retired".words() {
       wanted += ["{kind} accepted", "{kind} refused"]
+    }
+
+    for kind in "skim disputed_skim decant disputed_decant".words() {
+      wanted.push("{kind} in the journal")
     }
 
     wanted.push("confirm already_recorded")
