@@ -160,6 +160,31 @@ spec fn invents_no_oil(details: Details, movement: Movement) -> Bool {
   }
 }
 
+// Whatever its reading says, a skim is no leaner than a plain transfer, and a decant is no richer.
+spec fn follows_its_layer(kind: Kind, movement: Movement) -> Bool {
+  held = movement.from?.container.contents else return true
+  if held.liters == 0 { return movement.amount.liters == 0 }
+
+  Amount { liters, oil_low, oil_high } = movement.amount
+  plain_low = held.oil_low.units * liters / held.liters
+  plain_high = held.oil_high.units * liters / held.liters
+  match kind {
+    :skim | :disputed_skim => oil_low.units >= plain_low and oil_high.units >= plain_high
+    :decant | :disputed_decant => oil_low.units <= plain_low and oil_high.units <= plain_high
+    else => true
+  }
+}
+
+// Coordinators find what to reassess by the kind, so it has to say whether the reading was met.
+spec fn shows_its_dispute(details: Details, amount: Amount) -> Bool {
+  if details.kind is :skim | :disputed_skim | :decant | :disputed_decant {
+    details.oil_percent is some(reading)
+      and (details.kind is :disputed_skim | :disputed_decant)
+        == (amount.liters * reading.low.units > amount.oil_high.units
+          or amount.liters * reading.high.units < amount.oil_low.units)
+  }
+}
+
 // What an entry says besides its movement.
 pub data Details {
   kind: Kind,
@@ -174,6 +199,8 @@ pub fn record(edit tx: Tx, by: Account, details: Details, movement: Movement) ->
   proved require is_allowed(details.kind, movement)
   proved require hides_no_oil(details.kind, movement)
   proved require invents_no_oil(details, movement)
+  proved require follows_its_layer(details.kind, movement)
+  proved require shows_its_dispute(details, movement.amount)
 
   apply(edit tx, movement)
   Movement { amount, from, to } = movement

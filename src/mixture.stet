@@ -157,6 +157,23 @@ pub type Layer = top | bottom
 // Takes some liters from one layer, with as near to the oil in the reading as the estimate allows.
 // The reading only says where the oil went, so it can't narrow the total.
 pub fn Mixture.split_layer(self, layer: Layer, liters: Liters, reading: OilContent) -> Split {
+  claim never panics
+  claim fails == (liters > @liters)
+  claim if succeeds {
+    result.taken.liters == liters and add_up_to(result.taken, result.left, self)
+  }
+
+  claim if succeeds and liters > 0 {
+    result.taken.oil_low.units == nearest_allowed(layer, liters, reading.low, @oil_low, @liters)
+  }
+
+  // The high is worked out as the low is, or else is just enough less to leave an exact estimate.
+  claim if succeeds and liters > 0 {
+    high = nearest_allowed(layer, liters, reading.high, @oil_high, @liters)
+    result.taken.oil_high.units == high
+      or (result.taken.oil_high.units < high and result.left.oil_low == result.left.oil_high)
+  }
+
   plain = @split(liters).taken
   measured = Mixture(liters, reading)
   liters_left = @liters - liters
@@ -166,6 +183,20 @@ pub fn Mixture.split_layer(self, layer: Layer, liters: Liters, reading: OilConte
   // Any more than this would leave a low estimate that's above the high.
   oil_high = min(wanted_high, @oil_high - (@oil_low - oil_low))
   @without(Mixture { liters, oil_low, oil_high })
+}
+
+// What one end of a reading comes to, in units of Oil, once it's moved within its layer's bounds.
+spec fn nearest_allowed(layer: Layer, part: Int, percent: Percent, held: Oil, whole: Int) -> Int {
+  require whole > 0
+
+  plain = held.units * part / whole
+  (least, most) = match layer {
+    :top => (plain, held.units)
+    :bottom => (max(held.units - one_liter.units * (whole - part), 0), plain)
+  }
+
+  measured = part * percent.units
+  if measured < least { least } else if measured > most { most } else { measured }
 }
 
 // The oil that's carried at one end of the estimate. The source has `held` at that end, of which a
