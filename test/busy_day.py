@@ -106,6 +106,28 @@ def largest_inputs():
     }
 
 
+def largest_layers():
+    crew = ok("/crews", {"name": "Bomu"})["id"]
+    tank, truck = add_container("Lagoon", MAX_LITERS, crew), add_container("Barge", MAX_LITERS)
+    percent = {"low": 99.99, "high": 100}
+    ok(f"/containers/{tank}/collections", ticketed(liters=MAX_LITERS, oil_percent=percent))
+    before, most = recovered(), MAX_LITERS - 1
+
+    for route, liters, (low, high), kind, oil_low in [
+        ("skims", MAX_LITERS, (90, 100), "skim", 99_990_000),
+        ("skims", most, (100, 100), "skim", 99_990_000),
+        ("decants", MAX_LITERS, (90, 100), "decant", 99_990_000),
+        ("decants", most, (0, 10), "disputed_decant", 99_989_999),
+    ]:
+        body = ticketed(liters=liters, to_id=truck, oil_percent={"low": low, "high": high})
+        entry = ok(f"/containers/{tank}/{route}", body)
+        assert entry["kind"] == kind, entry
+        assert entry["amount"] == {"liters": liters, "oil_low": oil_low, "oil_high": liters}, entry
+        assert recovered() == before
+        assert call(f"/entries/{entry['id']}/void", {"reason": "A trial."})[0] == 200
+        assert recovered() == before
+
+
 def racing_transfers():
     crew = ok("/crews", {"name": "Bodo"})["id"]
     tanks = [add_container(f"Tank {i}", 100_000, crew) for i in range(6)]
@@ -114,18 +136,23 @@ def racing_transfers():
         ok(f"/containers/{tank}/collections", ticketed(liters=50_000, oil_percent=percent))
     before = recovered()
 
-    # Each transfer is sent to both copies at once, and has to count once.
+    # Each transfer, skim or decant is sent to both copies at once, and has to count once.
     rng, sends = random.Random(1), []
     expected = dict.fromkeys(tanks, 50_000)
-    for _ in range(200):
+    routes = [
+        ("transfers", {}),
+        ("skims", {"oil_percent": {"low": 85, "high": 90}}),
+        ("decants", {"oil_percent": {"low": 0, "high": 0.5}}),
+    ]
+    for route, fields in routes * 200:
         source, target = rng.sample(tanks, 2)
-        body = ticketed(liters=rng.randint(1, 200), to_id=target)
+        body = ticketed(liters=rng.randint(1, 200), to_id=target, **fields)
         expected[source] -= body["liters"]
         expected[target] += body["liters"]
-        sends += [(f"/containers/{source}/transfers", body, port) for port in PORTS]
+        sends += [(f"/containers/{source}/{route}", body, port) for port in PORTS]
 
     outcomes = Counter((status, reply.get("code")) for status, reply in at_once(sends))
-    assert outcomes == {(201, None): 200, (409, "already_recorded"): 200}, outcomes
+    assert outcomes == {(201, None): 600, (409, "already_recorded"): 600}, outcomes
     assert {tank: ok(f"/containers/{tank}")["contents"]["liters"] for tank in tanks} == expected
     assert recovered() == before
 
@@ -203,6 +230,7 @@ try:
     for port in PORTS:
         wait_for(port)
     largest_inputs()
+    largest_layers()
     racing_transfers()
     opposite_transfers()
     receipts_against_cancellations()
