@@ -28,6 +28,14 @@ ADMIN_TOKEN signs in as the first coordinator. No route can revoke or replace it
 
 That reports 180 to 288 liters of oil as recovered, and 100 liters of liquid as missing, with 20 to 32 liters of oil in it.
 
+That crew drained the water first, and then transferred what was left. Once a tank has settled, a crew can instead skim its oily top, or decant its watery bottom, with a reading of what it pumped:
+
+    post /containers '{"name": "Tank 1", "kind": "tank", "crew_id": 1, "capacity_liters": 20000}'
+    post /containers/3/collections '{"ticket": "T-1", "liters": 10000, "oil_percent": {"low": 8, "high": 10}}'
+    post /containers/3/skims '{"ticket": "T-2", "to_id": 2, "liters": 1000, "oil_percent": {"low": 85, "high": 90}}'
+
+Of the tank's 800 to 1,000 liters of oil, that puts 800 to 900 in the truck and leaves 0 to 100. A plain transfer would have carried 80 to 100.
+
 ## Routes
 An account's role is `coordinator`, `crew` or `site`. A coordinator can do whatever a crew can, but can't confirm a load from their own account. They do issue the sites' tokens, so they have to be trusted with those. A `?` marks an optional field.
 
@@ -36,6 +44,7 @@ An account's role is `coordinator`, `crew` or `site`. A coordinator can do whate
 | `GET /public/totals`, `/public/missing-loads` | anyone | |
 | `POST /containers/:id/collections` | crew | `ticket`, `liters`, `oil_percent?` |
 | `POST /containers/:id/transfers` | crew | `ticket`, `liters`, `to_id` |
+| `POST /containers/:id/skims` (the top), `/decants` (the bottom) | crew | `ticket`, `liters`, `to_id`, `oil_percent` |
 | `POST /containers/:id/drains` (water), `/losses` (a leak or a theft) | crew | `ticket`, `liters` |
 | `POST /containers/:id/samples` | crew | `ticket`, `oil_percent` |
 | `POST /containers/:id/dispatches` | crew | `ticket`, `site_id` |
@@ -58,17 +67,25 @@ An account's role is `coordinator`, `crew` or `site`. A coordinator can do whate
 
 A `ticket` is your own number for a record. If you get no reply, send the record again: a 409 whose `code` is `already_recorded` means that the first try was saved. `ticket_taken` means that the journal already has an entry under that ticket, which may be another crew's, may say something else or may have been voided, so look at it before you use another. A receipt has no ticket, so one that repeats a voided receipt's liters gets `receipt_voided`. If you do mean it, send the id of the load's last voided receipt as `replaces_id`.
 
-A reassessment that would raise its container's high estimate gets 409 `raises_total`, and saves nothing, unless it has `"is_new_oil": true`. The service can't know whether the extra oil is counted elsewhere, so it takes the coordinator's word. If oil that was skimmed from a tank is declared as new, it counts twice until the tank is reassessed too.
+A skim's or a decant's `oil_percent` is a reading of the liquid that was pumped, and gets 400 if its high is more than 10 points above its low. It only says where the oil went, so narrowing the total still takes a sample. The entry shows the reading, and the `amount` that was carried. If the reading is wholly above or below that amount, the entry's kind is `disputed_skim` or `disputed_decant`, in place of `skim` or `decant`. It still moves the liquid and the oil, and a coordinator can filter the journal by those kinds to find what to reassess.
+
+A reassessment that would raise its container's high estimate gets 409 `raises_total`, and saves nothing, unless it has `"is_new_oil": true`. The service can't know whether the extra oil is counted elsewhere, so it takes the coordinator's word. If a skim was recorded as a plain transfer and its oil is declared as new, it counts twice until the tank is reassessed too.
 
 Observers see every reassessment's effect in `reassessed_oil_liters`, in `/public/totals`. Its `low_raised`, `low_lowered`, `high_raised` and `high_lowered` each add up how far reassessments moved that end of an estimate in that direction. All four are always there and never negative. Rises and falls don't cancel, and voided reassessments don't count.
 
 A list that has more pages has a `next`, which you pass as `after`. A reply leaves out any field that has no value.
 
+## Limits
+- After a skim or a decant, the two containers' estimates add up to the old total. So each can be narrower than what's really known, by up to the reading's width. An honest sample of one may then be disputed, or move the total too far by that much. In the example the tank could really have 150 liters of oil left, and its estimate stops at 100.
+- Only the low estimate is protected from a crew. Oil with a low estimate of 0 can be sampled or drained away, with nothing shown as lost.
+- A slip that a coordinator recorded belongs to no crew, so any crew's identical slip is taken for a repeat.
+
 ## What's proved, and what's tested
 **Proved, for every input.** These are about the arithmetic and the choices. No proof sees what a SQL statement reads or saves.
 - An oil estimate is between zero and the liquid that it's in, and its low is never above its high.
-- In the contents that a transfer is given to save, one container gains exactly the liters and the oil that the other loses. No drain, loss or sample raises a container's high estimate.
-- The arithmetic refuses a pour just when the liquid isn't there or doesn't fit, and a drain just when it would take more than could be water.
+- In the contents that a transfer, a skim or a decant is given to save, one container gains exactly the liters and the oil that the other loses. No drain, loss or sample raises a container's high estimate.
+- The arithmetic of a skim or a decant carries just the oil that NOTES.md's rule gives for its reading. In the entry that's given to save, a skim carries no less than a plain transfer would at either end of the estimate, and a decant no more. That entry is marked as disputed just when its reading is wholly above or below what it carries. That each route pumps its own layer, and refuses a reading that's too wide, is only tested.
+- The arithmetic refuses a pour, a skim or a decant just when the liquid isn't there or doesn't fit, and a drain just when it would take more than could be water.
 - A drain keeps every amount of oil that the estimate allowed and that still fits in what's left.
 - A sample that overlaps the estimate leaves exactly the overlap. One that doesn't changes neither estimate. Marking it as disputed is only tested.
 - In the contents that a new entry is given to save, the containers' low estimates add up to no less than before, unless it's a loss, a dispatch or a reassessment. Their highs add up to no more, unless it's a collection, or a reassessment that's marked as new oil. That the mark comes from a coordinator's `is_new_oil` is only tested.
@@ -88,8 +105,8 @@ A list that has more pages has a `next`, which you pass as `after`. A reply leav
 **Worked out for each reply from `/public/totals`:** `unaccounted_liters` and `unaccounted_oil_liters` compare the journal's entries with the containers and the loads, and should be 0. The second takes what reassessments changed from the four figures that observers see. Oil that's counted twice makes it negative, unless a reassessment added that oil.
 
 **Only tested:** that a route saves what it was sent, the public totals, the list of missing loads, telling a repeat from a different record, which entries can be voided, who may do what, and retries, crashes and races. So is what's kept from observers and from other sites. The tests include:
-- A plain model with two crews, two trucks and two sites. After each drawn step, including voids, reassessments, repeats and truck returns, it checks the containers, the totals, the missing loads and the recommendations. Every entry is then sent again, and none may count twice or come back from a void.
-- In those runs, a check of the public totals alone, with what's lost and missing. The low falls only by a void or a reassessment, and the high rises only by a collection, a void or oil that's declared as new.
+- A plain model with two crews, two trucks and two sites. After each drawn step, including skims, decants, voids, reassessments, repeats and truck returns, it checks the containers, the totals, the missing loads and the recommendations. Every entry is then sent again, and none may count twice or come back from a void.
+- In those runs, a check of the public totals alone, with what's lost and missing. The low falls only by a void or a reassessment, and the high rises only by a collection, a void or oil that's declared as new. No figure changes by a skim or a decant, or by voiding one.
 - Drawn journeys of one crew's liquid, where no liter may count twice toward a pace, and drawn fillings of a truck by three crews, where each gets its own liters back first.
 - Each kind of crew's record, sent twice under one ticket by each pair of senders, and by two crews at once.
 - Disputed samples and reassessments that an earlier release saved.
