@@ -30,7 +30,7 @@ Amounts
 - A drain lowers the high estimate only if what's left is too little to hold it.
 - A sample that's wholly above or below the estimate is disputed. It stays in the journal and changes neither estimate, and only a coordinator's reassessment settles it.
 - A disputed sample that an earlier release saved may have lowered the low estimate. It keeps that effect until it's voided.
-- Any other refusal of a reassessment comes before `raises_total`, and `is_new_oil` plays no part in telling a repeat.
+- Any other refusal of a reassessment comes before `raises_total`, and `is_new_oil` plays no part in telling a repeat. `"is_new_oil": null` gets 400.
 
 Skims and decants
 - The low and the high that are carried each start as the reading's percentage of the liters, and are moved to the nearer bound if they're outside these.

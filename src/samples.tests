@@ -109,3 +109,12 @@ test "a reassessment's ticket is looked at before what it would raise" {
     expect scene.reassess(tank, "R1", 85, 90).text_at("code") == "ticket_taken"
   })
 }
+
+test "is_new_oil may be left out, but can't be null" {
+  with_server(() => {
+    path = "/containers/{set_up_full_tank().tank}/reassessments"
+    body = `{"ticket":"R1","oil_percent":{"low":8,"high":9},"is_new_oil":null}`
+    expect admin().post(path, body).status() == 400
+    expect admin().post(path, body.replace(`,"is_new_oil":null`, "")).status() == 201
+  })
+}
