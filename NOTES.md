@@ -1,7 +1,7 @@
 # Notes
 
 ## Open questions
-None.
+- Should a coordinator be able to put an overdue load back on the road? The ticket for extensions makes no exception for one, but that would take it off the observers' list with no receipt, against rule 6. So that extension gets 409 `overdue`, and a delay has to be entered before the load is due. To allow it, rule 6 has to change.
 
 ## Rules that must always hold
 1. Moving liquid between containers never increases the oil reported as recovered.
@@ -15,6 +15,8 @@ None.
 9. No crew is told that its slip is recorded because another crew's was.
 10. A skim or a decant, or voiding one, changes no figure in the public totals, whatever its reading says.
 11. A skim never carries less oil than a plain transfer would, and a decant never more.
+12. An extension never makes a load due earlier, or more than 720 hours after its dispatch.
+13. An extension never changes the load's truck, site, liters or oil, or any other load.
 
 ## Other rules
 People and names
@@ -47,11 +49,12 @@ Containers and tickets
 - A ticket is used once on a container, whatever its case, even if its entry is voided. A different record under it gets `ticket_taken`, and so does the same one once it's voided.
 - The same record also gets `ticket_taken` if its two senders are members of different crews, so each crew should give its tickets its own prefix. It's a repeat within one crew, or if either sender is a coordinator.
 - A dispatch that's sent again gets `already_recorded` only if it names the same site and the truck is empty. Once the truck has been filled again, it gets `ticket_taken`.
-- Routes that add an entry ignore the `idempotency-key` header.
+- Routes that add an entry or extend a load ignore the `idempotency-key` header.
 - An entry's time is when the server got it, so nobody can backdate one. A crew that uploads a day's slips at once seems to have collected them in an hour.
 
 Loads
-- A dispatch sends all that a truck holds. The load is due after its site's `travel_hours`, which are at most 720.
+- A dispatch sends all that a truck holds. The load is due after its site's `travel_hours`, which are at most 720, unless a coordinator extends it.
+- An overdue load's extension gets `overdue` only if the new due time is still to come. The hours that it already has get 200, and fewer get `not_later`. More hours that leave it overdue are saved, and it stays missing.
 - The truck takes nothing on until the receipt, or until a coordinator returns it once the load is overdue.
 - A load is missing while it's overdue. So is any shortfall in its receipt, with no allowance for meter error.
 - Oil that's missing isn't recovered. It counts as recovered again only if the site confirms it late.
