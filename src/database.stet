@@ -391,5 +391,28 @@ pub Migrations is db.Schema {
       "validate_skims_and_decants",
       "alter table entry validate constraint entry_fits_its_kind",
     ),
+    // This replaces load_stays_as_sent, which let no due time change.
+    db_rules.on_update(
+      "load_is_only_extended",
+      "load",
+      """
+        (new.truck_id, new.site_id, new.liters, new.oil_low, new.oil_high, new.dispatched_at)
+          = (old.truck_id, old.site_id, old.liters, old.oil_low, old.oil_high, old.dispatched_at)
+        and (new.due_at = old.due_at or (
+          old.due_at < new.due_at and new.due_at <= old.dispatched_at + interval '720 hours'
+          and old.received_liters is null and not old.is_canceled))
+        """,
+    ),
+    // A load can fall due while its extension is being saved, so this goes by the time of the
+    // commit. now() would be the time when the transaction began.
+    db_rules.on_update(
+      "overdue_load_stays_overdue",
+      "load",
+      """
+        new.due_at = old.due_at or clock_timestamp() < old.due_at or new.due_at <= clock_timestamp()
+        """,
+      message: "That load is overdue.",
+    ),
+    db_rules.drop("load_stays_as_sent"),
   ]
 }

@@ -31,7 +31,7 @@ test "the database refuses a write that breaks a rule, whoever sends it" {
     expect_stopped_by("oil_within_contents", "update container set oil_low = -1")
     expect_stopped_by("contents_fit", "update container set liters = capacity_liters + 1")
     expect_stopped_by("receipt_adds_no_oil", "update load set received_oil_high = oil_high + 1")
-    expect_stopped_by("load_stays_as_sent", "update load set due_at = due_at + interval '1 day'")
+    expect_stopped_by("load_is_only_extended", "update load set due_at = due_at + interval '1 day'")
     expect_stopped_by("entry_is_only_voided", "update entry set liters = liters + 1")
     expect_stopped_by("entry_is_kept", "delete from entry")
   })
@@ -221,6 +221,47 @@ test "a load is canceled only before it's due, and while it has no receipt" {
       expect refusal(cancellation()) is none
       expect_stopped_by("load_matches_dispatch", "update load set is_canceled = false")
     }
+  })
+}
+
+fn making_due_after(trip: Duration) -> sql.Statement {
+  "update load set due_at = dispatched_at + {trip}"
+}
+
+test "a load's due time only moves later, up to 720 hours, and the rest stays as it was sent" {
+  with_server(() => {
+    _ = scene.set_up_camp().haul(500, scene.add_site("Onne"))
+    _ = scene.add_site("Eleme")
+
+    // These break two rules, and this one is checked first.
+    expect_stopped_by("load_matches_dispatch", "update load set truck_id = 1")
+    expect_stopped_by("load_matches_dispatch", "update load set liters = liters + 1")
+    expect_stopped_by("load_matches_dispatch", "update load set oil_low = oil_low + 1")
+    expect_stopped_by("load_matches_dispatch", "update load set oil_high = oil_high + 1")
+
+    rule = "load_is_only_extended"
+    expect_stopped_by(rule, "update load set site_id = 2")
+    expect_stopped_by(rule, "update load set dispatched_at = dispatched_at + interval '1 hour'")
+    expect_stopped_by(rule, making_due_after(6h - 1us))
+    expect_stopped_by(rule, making_due_after(720h + 1us))
+    expect refusal(making_due_after(720h)) is none
+  })
+}
+
+test "a canceled load's due time can't be moved" {
+  with_server(() => {
+    _ = scene.set_up_camp().haul(500, scene.add_site("Onne"))
+    expect refusal(cancellation()) is none
+    expect_stopped_by("load_is_only_extended", making_due_after(10h))
+  })
+}
+
+test "no write gives an overdue load a due time that's still to come" {
+  with_server(() => {
+    _ = scene.set_up_camp().haul(500, scene.add_site("Onne"))
+    scene.skip(8h)
+    expect_stopped_by("That load is overdue.", making_due_after(8h + 1m))
+    expect refusal(making_due_after(8h)) is none
   })
 }
 
