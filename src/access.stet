@@ -199,6 +199,7 @@ fn sent_loads() -> sql.Writable<Loads, sql.Everyone> { Loads.rows().where("not i
 
 pub fn loads() -> sql.Rows<Loads> { sent_loads().read_only() }
 pub fn canceled_loads() -> sql.Rows<Loads> { Loads.rows().where("is_canceled").read_only() }
+pub fn manage_loads(_: Coordinator) -> sql.Writable<Loads, sql.Everyone> { sent_loads() }
 
 // A site reaches only the loads that were sent to it.
 pub fn loads_for(account: Account) -> sql.Writable<Loads, sql.Everyone> {

@@ -23,7 +23,7 @@ fn set_up_crew_and_site(name: Str) -> Customer {
   _ = camp.haul(100, scene.add_site("{name}-elsewhere"))
   scenarios.move_clock(6h)
   _ = admin().post("/containers/{camp.truck}/return", "")
-  _ = camp.haul(100, site)
+  _ = scene.extend(admin(), camp.haul(100, site), 10)
   spare = scene.add_truck("{name} spare", 900)
   _ = scene.skim(crew, tank, spare, 1, (85, 90))
   _ = scene.decant(crew, tank, spare, 1, (0, 1))
@@ -47,6 +47,7 @@ fn set_up_crew_and_site(name: Str) -> Customer {
       "PATCH /containers/:id",
       "/containers/:id/reassessments",
       "/containers/:id/return",
+      "/loads/:id/extension",
     ],
     refused: [
       (site.client, "/containers/*"),

@@ -15,13 +15,14 @@ import ./containers { Container }
 import ./inputs { Paging }
 import ./journal { Details, Entry, Movement, Ticket }
 import ./mixture { Liters, Mixture, Oil }
-import ./parties
+import ./parties { TravelHours }
 
 pub fn add_routes(edit router: http.Router<Text>) {
   router.change("POST /containers/:id/dispatches", record_dispatch, key: :ignored)
   router.change("POST /containers/:id/return", return_truck)
   router.query("GET /loads", list_loads)
   router.query("GET /loads/:id", show_load)
+  router.change("POST /loads/:id/extension", extend_load, key: :ignored)
   router.change("POST /loads/:id/receipt", record_receipt, key: :ignored)
 }
 
@@ -44,6 +45,8 @@ fn Load.check_not_received(self) {
     fail error.conflict("That load has a receipt.", code: "received")
   }
 }
+
+fn overdue() -> error.Error { error.conflict("That load is overdue.", code: "overdue") }
 
 data Filter is http.Query { is_received: Bool? = none }
 
@@ -107,6 +110,29 @@ fn record_dispatch(
   Created(journal.record(edit tx, by.account, details, Movement.out_of(truck, mixture.empty)))
 }
 
+// Returns the load with this many hours for its whole trip.
+fn Load.extended(self, hours: TravelHours, now: Moment) -> Load {
+  @check_not_received()
+  later = Load { ..self, due_at: @dispatched_at + 1h * hours }
+  if later.due_at < @due_at {
+    fail error.conflict("That load already has longer to arrive.", code: "not_later")
+  }
+
+  // Observers have been shown it, and only its site can take it off their list.
+  if @is_overdue(now) and not later.is_overdue(now) { fail overdue() }
+  later
+}
+
+data Extension is Json { travel_hours: TravelHours }
+
+fn extend_load(by: Coordinator, edit tx: Tx, id: Id<Loads>, extension: Extension) -> Load {
+  rows = access.manage_loads(by)
+  load = error.found(tx.find<Load>(rows, id))
+  extended = load.extended(extension.travel_hours, Clock.now())
+  tx.save(rows, load, extended)
+  extended
+}
+
 data Receipt is Json { liters: Liters, replaces_id: Id<Entries>? }
 
 // A receipt has no ticket, so one that matches a voided receipt may be a late copy of it. A site
@@ -158,7 +184,7 @@ fn return_truck(_: Coordinator, edit tx: Tx, id: Id<Containers>) -> Container {
   Container { ..truck, load_id: none }
 }
 
-// The load is waited for again, under its first deadline. Its truck stays where it is.
+// The load is waited for again, under the deadline that it had. Its truck stays where it is.
 pub fn withdraw_receipt(edit tx: Tx, by: Account, id: Id<Loads>) {
   tx.must_change("""
     update {access.loads_for(by)}
@@ -172,9 +198,7 @@ pub fn cancel(edit tx: Tx, by: Account, id: Id<Loads>) {
   load.check_not_received()
 
   // Observers have been shown it, and only its site can clear it now.
-  if load.is_overdue(Clock.now()) {
-    fail error.conflict("That load is overdue.", code: "overdue")
-  }
+  if load.is_overdue(Clock.now()) { fail overdue() }
 
   tx.must_change("update {access.loads_for(by)} set is_canceled = true where id = {id}")
   end_trip(edit tx, load)

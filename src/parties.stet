@@ -36,7 +36,7 @@ fn add_crew(by: Coordinator, edit tx: Tx, new: NewCrew) -> Created<Crew> {
 }
 
 // How long a load has to reach the site before it's reported as missing.
-type TravelHours = Int where 1 <= it <= 30 * 24
+pub type TravelHours = Int where 1 <= it <= 30 * 24
 
 pub data Site is Json, Row { id: Id<Sites>, name: Text, travel_hours: TravelHours }
 data NewSite is Json { name: Name, travel_hours: TravelHours }

@@ -164,6 +164,10 @@ pub fn confirm(site: Party, load: Int, liters: Int) -> Reply {
   site.client.post("/loads/{load}/receipt", json.object().put("liters", liters).finish())
 }
 
+pub fn extend(by: TestClient, load: Int, hours: Int) -> Reply {
+  by.post("/loads/{load}/extension", json.object().put("travel_hours", hours).finish())
+}
+
 // Sends some of the tank to a site, and returns the load's id.
 pub fn Camp.haul(self, liters: Int, site: Party) -> Int {
   expect transfer(@crew, @tank, @truck, liters).status() == 201
