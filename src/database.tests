@@ -438,3 +438,28 @@ test "a tank that an earlier release filled can be skimmed" {
     expect scene.contents(truck) == "1000 L, 800 to 900 oil" and scene.recovered() == "800 to 1000"
   })
 }
+
+// The last release that had no extensions had this many migrations.
+const steps_before_extensions = 27
+
+const load_on_the_road: Sql = """
+  insert into site (name, travel_hours) values ('Onne', 6);
+  insert into container (name, kind, capacity_liters) values ('Truck', 'truck', 800);
+  with sent as (
+    insert into load (truck_id, site_id, liters, oil_low, oil_high, dispatched_at, due_at)
+    values (1, 1, 400, 20, 40, now(), now() + interval '6 hours'))
+  insert into entry (kind, ticket, from_id, to_id, load_id, liters, oil_low, oil_high, recorded_by)
+  values ('collection', 'A1', null, 1, null, 400, 20, 40, 1),
+    ('dispatch', 'A2', 1, null, 1, 400, 20, 40, 1)
+  """
+
+test "a load that an earlier release dispatched can be extended" {
+  old_steps = Migrations.steps[..steps_before_extensions]
+  test_db.run(main.main, old_steps, inserts: [load_on_the_road], () => {
+    for hours in [6, 10] { expect scene.extend(scene.admin(), 1, hours).status() == 200 }
+    scene.skip(6h)
+    expect scene.recovered() == "20 to 40"
+    scene.skip(4h)
+    expect scene.recovered() == "0 to 0"
+  })
+}

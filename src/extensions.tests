@@ -1,6 +1,7 @@
 // Giving a delayed load longer to arrive.
 import json
 import keys
+import tasks
 import server/scenarios { Reply }
 import ./scene { Party, admin, amount_at, confirm, extend, with_server }
 
@@ -168,5 +169,63 @@ test "hours that leave an overdue load overdue get the usual answers" {
     expect trip.extend_to(12).status() == 200
     expect moment_at(scene.missing_list(), "items.0.due_at") == trip.oclock(20)
     expect balance("missing") == whole_load
+  })
+}
+
+test "an extension is refused if its load falls due at any point before it's saved" {
+  lead = 50ms * each(1..=16)
+  with_trip(trip => {
+    scene.skip(trip.oclock(14) - 5s - Clock.now())
+    expect balance("on_the_road") == whole_load
+    scenarios.wait(trip.oclock(14) - lead - Clock.now())
+    scenarios.set_peer("sql", :slow(100ms))  // The request then takes about 650 ms.
+    status = trip.extend_to(10).status()
+
+    is_late = Clock.now() >= trip.oclock(14)
+    listed = scene.missing_list().int_at("items.size")
+    expect (status, listed) == if is_late { (409, 1) } else { (200, 0) }
+  })
+}
+
+test "of two extensions at once, the longer one stands" {
+  set_time_limit(10m)
+  with_trip(trip => {
+    replies = simulate(only: [], () => tasks.map_index(2, i => trip.extend_to(10 + 2 * i)))
+    expect replies[0].status() == 200 or replies[0].text_at("code") == "not_later"
+    expect replies[1].status() == 200 and trip.due_at() == trip.oclock(20)
+  })
+}
+
+test "an extension that races a receipt is saved before it or refused" {
+  set_time_limit(10m)
+  with_trip(trip => {
+    statuses = simulate(only: [], () => tasks.map_index(2, i => {
+      if i == 0 {
+        trip.extend_to(10).status()
+      } else {
+        confirm(trip.site, trip.load, 1000).status()
+      }
+    }))
+
+    outcome = (statuses, trip.due_at())
+    expect outcome == ([200, 201], trip.oclock(18)) or outcome == ([409, 201], trip.oclock(14))
+    expect balance("delivered") == whole_load
+  })
+}
+
+test "whatever fails during an extension, sending it again extends the load once" {
+  set_time_limit(10m)
+  with_trip(trip => {
+    _ = simulate(() => trip.extend_to(10))
+    expect trip.extend_to(10).status() == 200 and trip.due_at() == trip.oclock(18)
+  })
+}
+
+test "a repeat under one idempotency key is answered as the load is now" {
+  with_trip(trip => {
+    keyed = admin().with_header("idempotency-key", "delay-1")
+    expect extend(keyed, trip.load, 10).status() == 200
+    expect confirm(trip.site, trip.load, 1000).status() == 201
+    expect extend(keyed, trip.load, 10).text_at("code") == "received"
   })
 }
