@@ -38,6 +38,7 @@ data Reading { low: Share, width: Width } where low + width <= 100
 type Width = Int where 0 <= it <= 11  // The last is too wide.
 type Site = Person where it is :onne | :eleme
 type Hours = Int where 1 <= it <= 12
+type TripHours = Int where 1 <= it <= 720
 
 // Counts back from the latest load or entry, so that a step usually names one that exists.
 type Recent = Int where 0 <= it <= 2
@@ -78,6 +79,7 @@ type Step =
   | reuse_ticket(Recent, Act)
   | void(Sender, Recent)
   | confirm(Sender, Recent, Measured)
+  | extend(Sender, Recent, TripHours)
   | return_truck(Place)
   | set_retired(Place, Bool)
   | wait(Hours)
@@ -159,6 +161,7 @@ data Load {
   id: Int,
   site: Site,
   lot: Lot,
+  dispatched_at: Moment,
   due_at: Moment,
   received: Int? = none,
   is_canceled: Bool = false,
@@ -193,6 +196,7 @@ type Request =
   | record(Record)
   | void(Person, Int)
   | confirm(Receipt)
+  | extend(by: Person, load_id: Int, hours: TripHours)
   | return_truck(Place)
   | set_retired(Place, Bool)
   | wait(Hours)
@@ -232,6 +236,8 @@ fn Model.request_for(self, step: Step, ticket: Int) -> Request? {
       replaces_id = @receipts_of(load.id).last()?.id
       :confirm(Receipt { by: sender.instead_of(load.site), load_id: load.id, liters, replaces_id })
     }
+    :extend(sender, recent, hours) =>
+      :extend(sender.instead_of(:admin), (try back_from_end(@loads, recent)).id, hours)
     :return_truck(place) => :return_truck(place)
     :set_retired(place, is_retired) => :set_retired(place, is_retired)
     :wait(hours) => :wait(hours)
@@ -287,7 +293,7 @@ fn Model.handle(edit self, place: Place, act: Act) -> Bool {
     :dispatch(site) => {
       if place.crew is not none or lot.liters == 0 { return false }
       id = @loads.size + 1
-      @loads.push(Load { id, site, lot, due_at: @now + 6h })
+      @loads.push(Load { id, site, lot, dispatched_at: @now, due_at: @now + 6h })
       @vessels[Int(place)].away_with = id
       lot = Lot {}
     }
@@ -340,6 +346,16 @@ fn Model.confirm(edit self, receipt: Receipt) -> Outcome {
   :accepted
 }
 
+fn Model.extend(edit self, by: Person, load_id: Int, hours: TripHours) -> Outcome {
+  load = @loads[load_id - 1]
+  if by != :admin or load.is_canceled or load.received is not none { return :refused }
+
+  due_at = load.dispatched_at + 1h * hours
+  if due_at < load.due_at or load.due_at <= @now < due_at { return :refused }
+  @loads[load_id - 1].due_at = due_at
+  :accepted
+}
+
 fn Model.may_void(self, by: Person, entry: Entry) -> Bool {
   if entry.record is none { return by == entry.by }
   for (place, _) in entry.before {
@@ -378,6 +394,7 @@ fn Model.apply(edit self, request: Request) -> Outcome {
       @void(@entries[id - 1])
     }
     :confirm(receipt) => return @confirm(receipt)
+    :extend(by, load_id, hours) => return @extend(by, load_id, hours)
     :return_truck(place) => {
       id = @vessels[Int(place)].away_with else return :refused
       if @now < @loads[id - 1].due_at { return :refused }
@@ -452,6 +469,7 @@ fn send(clients: [TestClient], request: Request) -> Outcome {
     :record(record) => send_record(clients[Int(record.by)], record)
     :void(by, id) => scene.void(clients[Int(by)], id)
     :confirm(receipt) => send_receipt(clients[Int(receipt.by)], receipt)
+    :extend(by, load_id, hours) => scene.extend(clients[Int(by)], load_id, hours)
     :return_truck(place) => admin().post("/containers/{place.id()}/return", "")
     :set_retired(place, is_retired) => scene.set_retired(place.id(), is_retired)
     :wait(hours) => {
@@ -703,6 +721,11 @@ fn expect_no_harm(request: Request, before: Reply, after: Reply) {
     or request is :record(Record { act: :collect(_, _), .. })
     or request is :record(Record { by: :admin, act: :reassess(_, some(true)), .. })
   if not may_raise { expect all_oil(after, "high") <= all_oil(before, "high") }
+
+  // A site may void a short receipt before its load is due.
+  if request is not :confirm(_) | :void(:onne | :eleme, _) {
+    expect after.int_at("balance.missing.liters") >= before.int_at("balance.missing.liters")
+  }
 }
 
 // Whether it's a skim or a decant, or voids one.
@@ -798,7 +821,7 @@ fn draw_act(edit rng: random.Rng) -> Act {
 fn draw_step(edit rng: random.Rng) -> Step {
   sender = if rng.below(2) == 0 { Sender.owner } else { pick(edit rng, Sender.all) }
   (place, recent) = (pick(edit rng, Place.all), rng.below(3))
-  match rng.below(30) {
+  match rng.below(32) {
     0..=2 => :confirm(sender, recent, pick(edit rng, [Measured(0), 90, 90, 400]))
     3 => :return_truck(pick(edit rng, [Place.truck, :tanker]))
     4 => :set_retired(place, rng.below(3) == 0)
@@ -807,6 +830,7 @@ fn draw_step(edit rng: random.Rng) -> Step {
     10..=11 => :reuse_ticket(recent, draw_act(edit rng))
     12..=14 => :void(sender, recent)
     15..=17 => :void(:coordinator, 0)  // A dispatch has to be voided soon, and by a coordinator.
+    18..=19 => :extend(sender, recent, 1 + rng.below(24))
     else => :record(sender, place, draw_act(edit rng))
   }
 }
@@ -840,7 +864,7 @@ test "the server agrees with the model over a long run, which takes every kind o
       wanted.push("{kind} in the journal")
     }
 
-    wanted.push("confirm already_recorded")
+    wanted += ["confirm already_recorded", "extend accepted", "extend refused"]
     expect wanted.filter(kind => not seen.has(kind)) == []
   })
 }
