@@ -112,6 +112,21 @@ fn record_dispatch(
 
 // Returns the load with this many hours for its whole trip.
 fn Load.extended(self, hours: TravelHours, now: Moment) -> Load {
+  claim if succeeds {
+    result == Load { ..self, due_at: @dispatched_at + 1h * hours }
+  }
+
+  claim if succeeds { @due_at <= result.due_at <= @dispatched_at + 720h }
+
+  // No load is hidden from observers.
+  claim if succeeds and @due_at <= now { result.due_at <= now }
+
+  // Nothing is refused but a received load, an earlier time, or a return to the road.
+  claim fails
+    == (@received_liters is not none
+      or @dispatched_at + 1h * hours < @due_at
+      or @due_at <= now < @dispatched_at + 1h * hours)
+
   @check_not_received()
   later = Load { ..self, due_at: @dispatched_at + 1h * hours }
   if later.due_at < @due_at {
