@@ -12,6 +12,7 @@ import urllib.error
 import urllib.request
 from collections import Counter
 from concurrent.futures import ThreadPoolExecutor
+from datetime import datetime, timedelta
 from decimal import Decimal
 
 TOKEN = "a-token-that-only-this-test-uses"
@@ -128,6 +129,30 @@ def largest_layers():
         assert recovered() == before
 
 
+def longest_extension():
+    """Sends every number of hours for the largest load, in a race between the two copies."""
+    (site, _), truck = add_site("Bonny"), add_container("Road train", MAX_LITERS)
+    ok(f"/containers/{truck}/collections", ticketed(liters=MAX_LITERS))
+    dispatch = ok(f"/containers/{truck}/dispatches", ticketed(site_id=site))
+    path = f"/loads/{dispatch['load_id']}"
+    before, oil = ok(path), recovered()
+
+    def trip(load):
+        return datetime.fromisoformat(load["due_at"]) - datetime.fromisoformat(load["dispatched_at"])
+
+    asked = range(1, 721)
+    sends = [(f"{path}/extension", {"travel_hours": hours}, PORTS[hours % 2]) for hours in asked]
+    for hours, (status, reply) in zip(asked, at_once(sends)):
+        if status == 200:
+            assert trip(reply) == timedelta(hours=hours), reply
+        else:
+            assert (status, reply.get("code")) == (409, "not_later"), reply
+
+    after = ok(path)
+    assert trip(after) == timedelta(hours=720), after
+    assert {**after, "due_at": before["due_at"]} == before and recovered() == oil
+
+
 def racing_transfers():
     crew = ok("/crews", {"name": "Bodo"})["id"]
     tanks = [add_container(f"Tank {i}", 100_000, crew) for i in range(6)]
@@ -205,6 +230,7 @@ def every_pair_of_writes():
             entries.append(ok(f"/containers/{truck}/dispatches", ticketed(site_id=site)))
             receipt = f"/loads/{entries[-1]['load_id']}/receipt"
             writes.append((receipt, {"liters": 90}, clerk))
+            writes.append((f"/loads/{entries[-1]['load_id']}/extension", {"travel_hours": 9}, TOKEN))
         if stage == "received":
             entries.append(call(receipt, {"liters": 100}, token=clerk)[1])
         for entry in entries:
@@ -231,6 +257,7 @@ try:
         wait_for(port)
     largest_inputs()
     largest_layers()
+    longest_extension()
     racing_transfers()
     opposite_transfers()
     receipts_against_cancellations()
