@@ -62,6 +62,7 @@ An account's role is `coordinator`, `crew` or `site`. A coordinator can do whate
 | `PATCH /containers/:id` | coordinator | `is_retired` |
 | `POST /containers/:id/reassessments` (replaces the estimate) | coordinator | `ticket`, `oil_percent`, `is_new_oil?` |
 | `POST /containers/:id/return` (frees a truck whose load is overdue) | coordinator | |
+| `POST /loads/:id/extension` (gives a delayed load longer) | coordinator | `travel_hours` |
 | `GET`, `POST /accounts` | coordinator | `name`, `role`, `crew_id?`, `site_id?` |
 | `POST`, `DELETE /accounts/:id/token` | coordinator | |
 
@@ -73,10 +74,13 @@ A reassessment that would raise its container's high estimate gets 409 `raises_t
 
 Observers see every reassessment's effect in `reassessed_oil_liters`, in `/public/totals`. Its `low_raised`, `low_lowered`, `high_raised` and `high_lowered` each add up how far reassessments moved that end of an estimate in that direction. All four are always there and never negative. Rises and falls don't cancel, and voided reassessments don't count.
 
+An extension's `travel_hours`, from 1 to 720, is the time allowed for that load's whole trip, so its `due_at` becomes its `dispatched_at` plus those hours. The reply is the load. Asking for the hours that it already has changes nothing, so the request can be sent again. Fewer get 409 `not_later`, and a load that has a receipt gets 409 `received`. Enter a delay before the load is due: once observers see it as missing, hours that would put it back on the road get 409 `overdue`, and only its site's receipt clears it.
+
 A list that has more pages has a `next`, which you pass as `after`. A reply leaves out any field that has no value.
 
 ## Limits
 - After a skim or a decant, the two containers' estimates add up to the old total. So each can be narrower than what's really known, by up to the reading's width. An honest sample of one may then be disputed, or move the total too far by that much. In the example the tank could really have 150 liters of oil left, and its estimate stops at 100.
+- A reading is taken on trust. Mixed liquid that's recorded as a decant at 0% can leave with none of its oil shown, and that oil counts as in the tank until a coordinator reassesses it.
 - Only the low estimate is protected from a crew. Oil with a low estimate of 0 can be sampled or drained away, with nothing shown as lost.
 - A slip that a coordinator recorded belongs to no crew, so any crew's identical slip is taken for a repeat.
 
@@ -90,6 +94,7 @@ A list that has more pages has a `next`, which you pass as `after`. A reply leav
 - A sample that overlaps the estimate leaves exactly the overlap. One that doesn't changes neither estimate. Marking it as disputed is only tested.
 - In the contents that a new entry is given to save, the containers' low estimates add up to no less than before, unless it's a loss, a dispatch or a reassessment. Their highs add up to no more, unless it's a collection, or a reassessment that's marked as new oil. That the mark comes from a coordinator's `is_new_oil` is only tested.
 - Dividing a load by its receipt makes no oil and drops none. A short load's oil is divided in proportion to its liters, and what's rounded off counts as missing.
+- The load that's worked out for an extension differs only in its due time, which is the dispatch plus the hours asked for. That's never earlier than it was, or more than 720 hours after the dispatch, and an overdue load stays overdue. It's refused just when the load has a receipt, would be due earlier or would stop being overdue. That the route saves that load, and changes no other, is only tested.
 - The time until a crew is full is right to the second, for the room and the inflow that were found. Finding those is only tested.
 - No crew goes without a truck while one that fills later gets one, crews that tie keep their order, and no truck is given out twice. Of the trucks that are left, each crew gets the one with the least room that takes all it has, or else the one with the most. Finding the available trucks and their room is only tested.
 
@@ -100,15 +105,17 @@ A list that has more pages has a `next`, which you pass as `after`. A reply leav
 - A load has one dispatch, for the same truck, liters and oil. It has arrived just as its one unvoided receipt says, and that adds no oil.
 - A receipt is saved or voided only in the name of someone at the load's site.
 - A load is canceled just if its dispatch is voided, and never while it's overdue or has a receipt.
+- A load keeps its truck, site, liters, oil and time of dispatch. Its due time only moves later, to at most 720 hours after the dispatch, and not while it has a receipt or is canceled. Once that time has passed, it can't be moved to one that's still to come.
 - No entry or load is deleted. An entry is changed only by being voided, once.
 
 **Worked out for each reply from `/public/totals`:** `unaccounted_liters` and `unaccounted_oil_liters` compare the journal's entries with the containers and the loads, and should be 0. The second takes what reassessments changed from the four figures that observers see. Oil that's counted twice makes it negative, unless a reassessment added that oil.
 
 **Only tested:** that a route saves what it was sent, the public totals, the list of missing loads, telling a repeat from a different record, which entries can be voided, who may do what, and retries, crashes and races. So is what's kept from observers and from other sites. The tests include:
-- A plain model with two crews, two trucks and two sites. After each drawn step, including skims, decants, voids, reassessments, repeats and truck returns, it checks the containers, the totals, the missing loads and the recommendations. Every entry is then sent again, and none may count twice or come back from a void.
-- In those runs, a check of the public totals alone, with what's lost and missing. The low falls only by a void or a reassessment, and the high rises only by a collection, a void or oil that's declared as new. No figure changes by a skim or a decant, or by voiding one.
+- A plain model with two crews, two trucks and two sites. After each drawn step, including skims, decants, voids, reassessments, repeats, extensions and truck returns, it checks the containers, the totals, the missing loads and the recommendations. Every entry is then sent again, and none may count twice or come back from a void.
+- In those runs, a check of the public totals alone, with what's lost and missing. The low falls only by a void or a reassessment, and the high rises only by a collection, a void or oil that's declared as new. No figure changes by a skim or a decant, or by voiding one. The missing liters fall only when a site records or voids a receipt.
 - Drawn journeys of one crew's liquid, where no liter may count twice toward a pace, and drawn fillings of a truck by three crews, where each gets its own liters back first.
 - Each kind of crew's record, sent twice under one ticket by each pair of senders, and by two crews at once.
-- Disputed samples and reassessments that an earlier release saved.
+- Disputed samples, reassessments and loads that an earlier release saved.
+- Extensions over a slow database, whose loads fall due while they're being saved.
 - Pairs of runs that differ only in a load's truck and site, or in who confirmed it, where outsiders have to get the same replies.
 - Two real servers racing on one database, where no two writes may deadlock.
