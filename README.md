@@ -85,26 +85,41 @@ A list that has more pages has a `next`, which you pass as `after`. A reply leav
 - A slip that a coordinator recorded belongs to no crew, so any crew's identical slip is taken for a repeat.
 
 ## What's proved, and what's tested
-**Proved, for every input.** These are about the arithmetic and the choices. No proof sees what a SQL statement reads or saves.
+**Proved, for every input.** The proofs cover what the service works out. That each route starts from the right rows and the numbers that it was sent, and then saves or shows the answer, is only tested.
+
+Liquid and oil
 - An oil estimate is between zero and the liquid that it's in, and its low is never above its high.
-- In the contents that a transfer, a skim or a decant is given to save, one container gains exactly the liters and the oil that the other loses. No drain, loss or sample raises a container's high estimate.
-- The arithmetic of a skim or a decant carries just the oil that NOTES.md's rule gives for its reading. In the entry that's given to save, a skim carries no less than a plain transfer would at either end of the estimate, and a decant no more. That entry is marked as disputed just when its reading is wholly above or below what it carries. That each route pumps its own layer, and refuses a reading that's too wide, is only tested.
-- The arithmetic refuses a pour, a skim or a decant just when the liquid isn't there or doesn't fit, and a drain just when it would take more than could be water.
-- A drain keeps every amount of oil that the estimate allowed and that still fits in what's left.
+- In a transfer, a skim or a decant, one container gains exactly the liters and the oil that the other loses.
+- Apart from voids, only a loss, a dispatch or a reassessment lowers the total of the containers' low estimates.
+- Apart from voids, only a collection, or a reassessment that's marked as new oil, raises the total of their highs. That the mark comes from a coordinator's `is_new_oil` is only tested.
+- An amount is refused as too much just when the liquid isn't there or doesn't fit, or when a drain would take more than could be water.
+- A drain keeps the low estimate, and lowers the high only as far as the liters that are left.
 - A sample that overlaps the estimate leaves exactly the overlap. One that doesn't changes neither estimate. Marking it as disputed is only tested.
-- In the contents that a new entry is given to save, the containers' low estimates add up to no less than before, unless it's a loss, a dispatch or a reassessment. Their highs add up to no more, unless it's a collection, or a reassessment that's marked as new oil. That the mark comes from a coordinator's `is_new_oil` is only tested.
-- Dividing a load by its receipt makes no oil and drops none. A short load's oil is divided in proportion to its liters, and what's rounded off counts as missing.
-- The load that's worked out for an extension differs only in its due time, which is the dispatch plus the hours asked for. That's never earlier than it was, or more than 720 hours after the dispatch, and an overdue load stays overdue. It's refused just when the load has a receipt, would be due earlier or would stop being overdue. That the route saves that load, and changes no other, is only tested.
-- The time until a crew is full is right to the second, for the room and the inflow that were found. Finding those is only tested.
-- No crew goes without a truck while one that fills later gets one, crews that tie keep their order, and no truck is given out twice. Of the trucks that are left, each crew gets the one with the least room that takes all it has, or else the one with the most. Finding the available trucks and their room is only tested.
+
+Skims and decants
+- Each carries just the oil that NOTES.md's rule gives for its reading. That `/skims` takes the top and `/decants` the bottom, and that both refuse a reading that's too wide, is only tested.
+- At each end of the estimate, a skim carries no less than a plain transfer would, and a decant no more.
+- Each is marked as disputed just when its reading is wholly above or below what it carries.
+
+Loads
+- A receipt makes no oil and drops none. A short load's oil is divided in proportion to its liters, and what's rounded off counts as missing.
+- An extension changes only its load's due time, which becomes the dispatch plus the hours asked for. That's never earlier than it was, or more than 720 hours after the dispatch. That other loads are left alone is only tested.
+- Hours from 1 to 720 are refused just when the load has a receipt, would be due earlier or would stop being overdue.
+
+Forecasts and trucks
+- The time until a crew is full is its room divided by its pace, to the second. Finding its room and what came in, the `liters_per_hour` that's shown, and which crews are listed as running out, are only tested.
+- No crew goes without a truck while one that's forecast to fill later gets one. Crews that tie keep their order, and no truck is given out twice.
+- Of the trucks that are left, each crew gets the one with the least room that takes all it has, or else the one with the most. Finding the available trucks and their room is only tested.
+
+No proof says that a reply comes in time. On a very busy day, the forecast and the recommendations can fail with a 500 (bug 1 in REVIEWS.md).
 
 **Checked by the database on each write,** whichever route or program sends it:
-- A container's estimate is within its contents, its contents fit, and a ticket is used once on it.
+- A container's estimate is within its contents, its contents fit, and a ticket is used once on it. A transfer's ticket counts only on its source.
 - A container's liters and oil are what its entries add up to. A trigger keeps that sum in the table `journal_total`, so a write that forges both gets past this.
 - An entry has the containers and the sort of amount that its kind calls for. A new disputed sample changes neither estimate.
 - A load has one dispatch, for the same truck, liters and oil. It has arrived just as its one unvoided receipt says, and that adds no oil.
 - A receipt is saved or voided only in the name of someone at the load's site.
-- A load is canceled just if its dispatch is voided, and never while it's overdue or has a receipt.
+- A load is canceled just if its dispatch is voided, and never if it has a receipt, or was overdue when the void began. One that falls due while the void is being saved can still be canceled (bug 2 in REVIEWS.md).
 - A load keeps its truck, site, liters, oil and time of dispatch. Its due time only moves later, to at most 720 hours after the dispatch, and not while it has a receipt or is canceled. Once that time has passed, it can't be moved to one that's still to come.
 - No entry or load is deleted. An entry is changed only by being voided, once.
 
