@@ -22,17 +22,18 @@ tickets = itertools.count()
 opener = urllib.request.build_opener(urllib.request.ProxyHandler({}))
 
 
-def call(path, body=None, port=PORTS[0], token=TOKEN):
+def call(path, body=None, port=PORTS[0], token=TOKEN, method=None):
     request = urllib.request.Request(
         f"http://127.0.0.1:{port}{path}",
         data=None if body is None else json.dumps(body).encode(),
         headers={"authorization": f"Bearer {token}", "content-type": "application/json"},
+        method=method,
     )
     try:
         reply = opener.open(request, timeout=60)
     except urllib.error.HTTPError as refusal:
         reply = refusal
-    return reply.status, json.loads(reply.read(), parse_float=Decimal)
+    return reply.status, json.loads(reply.read() or "{}", parse_float=Decimal)
 
 
 def ok(path, body=None):
@@ -247,6 +248,32 @@ def every_pair_of_writes():
     recovered()
 
 
+def add_coordinator(name):
+    """Returns the path of their token."""
+    return f"/accounts/{ok('/accounts', {'name': name, 'role': 'coordinator'})['id']}/token"
+
+
+def renewing_against_revoking():
+    path = add_coordinator("Ngozi")
+
+    def renew(tokens):
+        for _ in range(200):
+            status, reply = call(path, {}, PORTS[1], tokens[-1])
+            if status != 201:
+                return status
+            tokens.append(reply["token"])
+
+    for _ in range(30):
+        tokens = [ok(path, {})["token"]]
+        with ThreadPoolExecutor(1) as pool:
+            renewing = pool.submit(renew, tokens)
+            while len(tokens) < 3 and not renewing.done():
+                time.sleep(0.001)
+            assert call(path, method="DELETE")[0] == 204
+        assert len(tokens) >= 3 and renewing.result() == 401, "they kept renewing their token"
+        assert all(call("/crews", token=token)[0] == 401 for token in tokens)
+
+
 log = tempfile.TemporaryFile("a+")
 servers = []
 try:
@@ -262,6 +289,7 @@ try:
     opposite_transfers()
     receipts_against_cancellations()
     every_pair_of_writes()
+    renewing_against_revoking()
 finally:
     for server in servers:
         server.terminate()
