@@ -2,6 +2,7 @@
 import keys
 import tasks
 import server/scenarios { Reply, TestClient, wait }
+import server/test_db
 import ./scene { Party, admin, with_server }
 
 with scenarios
@@ -37,3 +38,98 @@ test "a request whose token is revoked or replaced while its body arrives gets 4
 }
 
 fn given_in(reply: Reply) -> TestClient { scene.with_token("holder", reply.text_at("token")) }
+
+table Holder  | account: Int {
+  coordinator | 2
+  member      | 3
+  clerk       | 4
+}
+
+data Write { by: Holder, path: Text, body: Text = "", method: Text = "POST" }
+
+const reading: Str = `"oil_percent":{"low":6,"high":9}`
+
+// Each route that writes has a request here, which works after set_up_writes.
+const writes: List<Write> = [
+  Write { by: :coordinator, path: "/accounts", body: `{"name":"Ebi","role":"coordinator"}` },
+  Write { by: :coordinator, path: "/accounts/2/token" },
+  Write { by: :coordinator, path: "/accounts/3/token" },
+  Write { by: :coordinator, path: "/accounts/3/token", method: "DELETE" },
+  Write { by: :coordinator, path: "/crews", body: `{"name":"Goi"}` },
+  Write { by: :coordinator, path: "/sites", body: `{"name":"Eleme","travel_hours":6}` },
+  Write {
+    by: :coordinator,
+    path: "/containers",
+    body: `{"name":"Van","kind":"truck","capacity_liters":9}`,
+  },
+  Write { by: :coordinator, path: "/containers/3", body: `{"is_retired":true}`, method: "PATCH" },
+  Write { by: :coordinator, path: "/containers/2/return" },
+  Write { by: :coordinator, path: "/loads/2/extension", body: `{"travel_hours":9}` },
+  slip(:coordinator, "reassessments", reading),
+  slip(:member, "collections", `"liters":1`),
+  slip(:member, "transfers", `"liters":1,"to_id":1`),
+  slip(:member, "skims", `"liters":1,"to_id":1,` + reading),
+  slip(:member, "decants", `"liters":1,"to_id":1,` + reading),
+  slip(:member, "drains", `"liters":1`),
+  slip(:member, "losses", `"liters":1`),
+  slip(:member, "samples", reading),
+  slip(:member, "dispatches", `"site_id":1`),
+  Write { by: :member, path: "/entries/6/void", body: `{"reason":"Typed wrongly."}` },
+  Write { by: :clerk, path: "/loads/1/receipt", body: `{"liters":100}` },
+]
+
+fn slip(by: Holder, route: Str, fields: Str) -> Write {
+  Write { by, path: "/containers/4/{route}", body: `{"ticket":"A1",` + fields + "}" }
+}
+
+// Truck 2 is away with an overdue load, 3 is away with one that isn't due, and 4 is partly filled.
+fn set_up_writes() {
+  _ = scene.add_coordinator("Ngozi")
+  (camp, onne) = (scene.set_up_camp(), scene.add_site("Onne"))
+  _ = camp.haul(100, onne)
+  scene.skip(6h)
+  _ = scene.Camp { ..copy camp, truck: scene.add_truck("Second", 800) }.haul(100, onne)
+  _ = scene.transfer(camp.crew, camp.tank, scene.add_truck("Third", 800), 100)
+}
+
+fn all_rows() -> Text {
+  rows = test_db.rows("""
+    select account::text from account union all select crew::text from crew
+    union all select site::text from site union all select container::text from container
+    union all select entry::text from entry union all select load::text from load order by 1
+    """)
+  "{rows}"
+}
+
+test "on every route, at whatever point a token is ended, it changes nothing after the answer" {
+  (method, write) = (each("DELETE", "POST"), writes[each(0..writes.size)])
+  with_server(() => {
+    set_up_writes()
+    scenarios.set_peer("sql", :slow(100ms))
+    token_path = "/accounts/{write.by.account}/token"
+
+    // The token is ended later each time, until the write gets in ahead of that.
+    for step in 0..40 {
+      holder = given_in(admin().post(token_path, ""))
+      (rows_at_answer, reply) = tasks.all(
+        () => {
+          wait(70ms * step)
+          expect admin().call(method, token_path, "").status() < 300
+          all_rows()
+        },
+        () => {
+          wait(600ms)
+          holder.call(write.method, write.path, write.body)
+        },
+      )
+
+      expect all_rows() == rows_at_answer
+      if reply.status() != 401 {
+        expect step > 0 and reply.status() < 300
+        return
+      }
+    }
+
+    panic("the write was never saved")
+  })
+}
