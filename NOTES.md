@@ -17,10 +17,12 @@
 11. A skim never carries less oil than a plain transfer would, and a decant never more.
 12. An extension never makes a load due earlier, or more than 720 hours after its dispatch.
 13. An extension never changes the load's truck, site, liters or oil, or any other load.
+14. Once anyone is told that a token is revoked or replaced, it changes nothing more.
 
 ## Other rules
 People and names
 - Coordinators are trusted with the sites' tokens, which they issue. So one could confirm a load in a clerk's name.
+- Revoking or replacing a token waits for the writes that are already being saved under it, and those stand. Any other write under it gets 401, even one that had begun to arrive.
 - Observers don't sign in. They see no people's names, and of the loads that are still on their way, only the total.
 - Names that differ only in case or spaces count as different.
 

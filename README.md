@@ -125,12 +125,13 @@ No proof says that a reply comes in time. On a very busy day, the forecast and t
 
 **Worked out for each reply from `/public/totals`:** `unaccounted_liters` and `unaccounted_oil_liters` compare the journal's entries with the containers and the loads, and should be 0. The second takes what reassessments changed from the four figures that observers see. Oil that's counted twice makes it negative, unless a reassessment added that oil.
 
-**Only tested:** that a route saves what it was sent, the public totals, the list of missing loads, telling a repeat from a different record, which entries can be voided, who may do what, and retries, crashes and races. So is what's kept from observers and from other sites. The tests include:
+**Only tested:** that a route saves what it was sent, the public totals, the list of missing loads, telling a repeat from a different record, which entries can be voided, who may do what, that an ended token changes nothing, and retries, crashes and races. So is what's kept from observers and from other sites. The tests include:
 - A plain model with two crews, two trucks and two sites. After each drawn step, including skims, decants, voids, reassessments, repeats, extensions and truck returns, it checks the containers, the totals, the missing loads and the recommendations. Every entry is then sent again, and none may count twice or come back from a void.
 - In those runs, a check of the public totals alone, with what's lost and missing. The low falls only by a void or a reassessment, and the high rises only by a collection, a void or oil that's declared as new. No figure changes by a skim or a decant, or by voiding one. The missing liters fall only when a site records or voids a receipt.
 - Drawn journeys of one crew's liquid, where no liter may count twice toward a pace, and drawn fillings of a truck by three crews, where each gets its own liters back first.
 - Each kind of crew's record, sent twice under one ticket by each pair of senders, and by two crews at once.
 - Disputed samples, reassessments and loads that an earlier release saved.
+- Each route that writes, over a slow database, with its token revoked or replaced at each point. No row may change after that's answered. On real servers, a token is also revoked while its holder renews it in a loop, or floods them with writes.
 - Extensions over a slow database, whose loads fall due while they're being saved.
 - Pairs of runs that differ only in a load's truck and site, or in who confirmed it, where outsiders have to get the same replies.
 - Two real servers racing on one database, where no two writes may deadlock.

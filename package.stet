@@ -10,3 +10,6 @@ limits src/main.stet
   only src/journal may use src/access.entries_for_journal, src/access.containers_for_journal
   only src/containers may use src/access.trucks_for_trips
   nobody may use db.unchecked
+
+  // A handler that took one of these could save a write under a token that has ended.
+  nobody may use http.Staff.admit, http.SignedIn.admit

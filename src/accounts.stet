@@ -8,11 +8,11 @@ import server/http { Created }
 import server/row
 import server/row_ids { Id }
 import server/verbs { Verbs }
-import ./access { Accounts, Coordinator, Crews, Role, Sites }
+import ./access { Accounts, Coordinator, Crews, Role, Sites, TokenKeeper }
 import ./inputs { Name, Paging }
 import ./parties
 
-pub fn add_routes(edit router: http.Router<Text>) {
+pub fn add_routes(edit router: http.Router<access.Bearer>) {
   router.read("GET /accounts", list_accounts)
   router.change("POST /accounts", add_account)
 
@@ -61,16 +61,14 @@ fn check_token_is_stored(id: Id<Accounts>) {
 }
 
 // The account's last token stops working.
-fn replace_token(by: Coordinator, edit tx: Tx, id: Id<Accounts>) -> http.Response {
+fn replace_token(by: TokenKeeper, edit tx: Tx, id: Id<Accounts>) -> http.Response {
   check_token_is_stored(id)
   token = auth.new_token()
-  tx.must_change(
-    "update {access.manage_accounts(by)} set token_hash = {token.hash} where id = {id}"
-  )
+  tx.must_change("update {by.account()} set token_hash = {token.hash}")
   http.json_with_token(201, "token", token)
 }
 
-fn revoke_token(by: Coordinator, edit tx: Tx, id: Id<Accounts>) {
+fn revoke_token(by: TokenKeeper, edit tx: Tx, id: Id<Accounts>) {
   check_token_is_stored(id)
-  tx.must_change("update {access.manage_accounts(by)} set token_hash = null where id = {id}")
+  tx.must_change("update {by.account()} set token_hash = null")
 }

@@ -11,7 +11,7 @@ import ./inputs { Name, Paging }
 import ./mixture { Mixture, SomeLiters }
 import ./parties
 
-pub fn add_routes(edit router: http.Router<Text>) {
+pub fn add_routes(edit router: http.Router<access.Bearer>) {
   router.query("GET /containers", list_containers)
   router.change("POST /containers", add_container)
   router.query("GET /containers/:id", show_container)

@@ -9,7 +9,7 @@ import ./access { Account, Entries, Member }
 import ./journal { Entry }
 import ./loads
 
-pub fn add_routes(edit router: http.Router<Text>) {
+pub fn add_routes(edit router: http.Router<access.Bearer>) {
   router.change("POST /entries/:id/void", void_entry)
 }
 

@@ -8,7 +8,9 @@ import server/verbs { Verbs }
 import ./access { Crews, Responder }
 import ./inflow { Inflow }
 
-pub fn add_routes(edit router: http.Router<Text>) { router.query("GET /forecast", show_forecast) }
+pub fn add_routes(edit router: http.Router<access.Bearer>) {
+  router.query("GET /forecast", show_forecast)
+}
 
 // A crew's pace is taken from its last day of work. It's spread over an hour at least, so that one
 // fresh entry doesn't look like a flood.

@@ -10,7 +10,7 @@ import ./containers { Container }
 import ./journal { Details, Entry, Movement, Ticket, Update }
 import ./mixture { Layer, Mixture, OilContent, SomeLiters, Split }
 
-pub fn add_routes(edit router: http.Router<Text>) {
+pub fn add_routes(edit router: http.Router<access.Bearer>) {
   // The ticket tells a repeat. A reply that's stored under a key wouldn't know of a later void.
   router.change("POST /containers/:id/collections", record_collection, key: :ignored)
   router.change("POST /containers/:id/transfers", record_transfer, key: :ignored)

@@ -13,7 +13,9 @@ import ./containers { Container }
 import ./inputs { Paging }
 import ./mixture { Amount, Mixture, OilContent, Percent }
 
-pub fn add_routes(edit router: http.Router<Text>) { router.query("GET /entries", list_entries) }
+pub fn add_routes(edit router: http.Router<access.Bearer>) {
+  router.query("GET /entries", list_entries)
+}
 
 pub type Kind =
   | collection

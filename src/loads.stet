@@ -17,7 +17,7 @@ import ./journal { Details, Entry, Movement, Ticket }
 import ./mixture { Liters, Mixture, Oil }
 import ./parties { TravelHours }
 
-pub fn add_routes(edit router: http.Router<Text>) {
+pub fn add_routes(edit router: http.Router<access.Bearer>) {
   router.change("POST /containers/:id/dispatches", record_dispatch, key: :ignored)
   router.change("POST /containers/:id/return", return_truck)
   router.query("GET /loads", list_loads)

@@ -22,7 +22,7 @@ import ./reports
 import ./samples
 import ./trucks
 
-fn add_routes(edit router: http.Router<Text>) {
+fn add_routes(edit router: http.Router<access.Bearer>) {
   accounts.add_routes(edit router)
   parties.add_routes(edit router)
   containers.add_routes(edit router)

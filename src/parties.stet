@@ -3,13 +3,13 @@ import error
 import json { Json }
 import sql { Row }
 import server/db { Page, Tx }
-import server/http { Created, SignedIn }
+import server/http { Created }
 import server/row_ids { Id }
 import server/verbs { Verbs }
-import ./access { Coordinator, Crews, Sites }
+import ./access { Coordinator, Crews, Member, Sites }
 import ./inputs { Name, Paging }
 
-pub fn add_routes(edit router: http.Router<Text>) {
+pub fn add_routes(edit router: http.Router<access.Bearer>) {
   router.read("GET /crews", list_crews)
   router.change("POST /crews", add_crew)
   router.read("GET /sites", list_sites)
@@ -23,7 +23,7 @@ pub fn find_crew(edit tx: Tx, id: Id<Crews>) -> Crew {
   tx.find<Crew>(access.crews(), id) else fail error.not_found("There's no such crew.")
 }
 
-fn list_crews(_: SignedIn<Text>, paging: Paging) -> Page<Crew> {
+fn list_crews(_: Member, paging: Paging) -> Page<Crew> {
   db.page<Crew>(access.crews(), "id", paging.page())
 }
 
@@ -45,7 +45,7 @@ pub fn find_site(edit tx: Tx, id: Id<Sites>) -> Site {
   tx.find<Site>(access.sites(), id) else fail error.not_found("There's no such site.")
 }
 
-fn list_sites(_: SignedIn<Text>, paging: Paging) -> Page<Site> {
+fn list_sites(_: Member, paging: Paging) -> Page<Site> {
   db.page<Site>(access.sites(), "id", paging.page())
 }
 

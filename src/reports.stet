@@ -12,7 +12,7 @@ import ./inputs { Paging }
 import ./journal
 import ./mixture { Amount, Oil }
 
-pub fn add_routes(edit router: http.Router<Text>) {
+pub fn add_routes(edit router: http.Router<access.Bearer>) {
   router.query("GET /public/totals", show_totals)
   router.read("GET /public/missing-loads", list_missing_loads)
 }

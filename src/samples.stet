@@ -9,7 +9,7 @@ import ./access { Containers, Coordinator, Responder }
 import ./journal { Details, Entry, Movement, Ticket }
 import ./mixture { Mixture, OilContent }
 
-pub fn add_routes(edit router: http.Router<Text>) {
+pub fn add_routes(edit router: http.Router<access.Bearer>) {
   router.change("POST /containers/:id/samples", record_sample, key: :ignored)
   router.change("POST /containers/:id/reassessments", reassess, key: :ignored)
 }
@@ -42,7 +42,7 @@ fn reassess(
   id: Id<Containers>,
   new: Reassessment,
 ) -> Created<Entry> {
-  by = access.as_responder(edit tx, coordinator)
+  by = access.as_responder(coordinator)
   container = journal.container_for(edit tx, by, id, new.ticket, earlier => {
     earlier.kind == :reassessment and earlier.measured(new.oil_percent)
   })

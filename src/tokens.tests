@@ -37,6 +37,22 @@ test "a request whose token is revoked or replaced while its body arrives gets 4
   })
 }
 
+test "a slow request is saved if it's someone else's token that was revoked meanwhile" {
+  delay = each(2s, 10s)
+  with_server(() => {
+    (ngozi, _) = (scene.add_coordinator("Ngozi"), scene.add_coordinator("Ebi"))
+    statuses = tasks.all(
+      () => ngozi.with_slow_body(delay).post("/crews", `{"name":"Goi"}`).status(),
+      () => {
+        wait(500ms)
+        admin().delete("/accounts/3/token").status()
+      },
+    )
+
+    expect statuses == (201, 204)
+  })
+}
+
 fn given_in(reply: Reply) -> TestClient { scene.with_token("holder", reply.text_at("token")) }
 
 table Holder  | account: Int {

@@ -8,7 +8,7 @@ import server/verbs { Verbs }
 import ./access { Containers, Responder }
 import ./forecast { Outlook }
 
-pub fn add_routes(edit router: http.Router<Text>) {
+pub fn add_routes(edit router: http.Router<access.Bearer>) {
   router.query("GET /truck-recommendations", show_recommendations)
 }
 

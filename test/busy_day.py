@@ -274,6 +274,36 @@ def renewing_against_revoking():
         assert all(call("/crews", token=token)[0] == 401 for token in tokens)
 
 
+def writing_against_revoking():
+    """A flood of writes can't put off the revoking of their token, or be saved after it."""
+    path = add_coordinator("Ebi")
+    trucks = [add_container(f"Bowser {i}", MAX_LITERS) for i in range(12)]
+
+    def flood(truck, token):
+        for _ in range(500):
+            status, _ = call(f"/containers/{truck}/collections", ticketed(liters=1), PORTS[1], token)
+            if status != 201:
+                return status
+
+    for _ in range(5):
+        token = ok(path, {})["token"]
+        with ThreadPoolExecutor(len(trucks)) as pool:
+            floods = [pool.submit(flood, truck, token) for truck in trucks]
+            time.sleep(0.1)
+            assert call(path, method="DELETE")[0] == 204
+            collected = ok("/public/totals")["balance"]["collected_liters"]
+        assert [each.result() for each in floods] == [401] * len(trucks)
+        assert ok("/public/totals")["balance"]["collected_liters"] == collected
+
+
+def ending_each_others_tokens():
+    paths = [add_coordinator(name) for name in ["Ledum", "Barine"]]
+    for senders, targets in [((0, 1), (1, 0)), ((0, 0), (0, 0))] * 30:
+        tokens = [ok(path, {})["token"] for path in paths]
+        sends = [(paths[targets[i]], {}, PORTS[i], tokens[senders[i]]) for i in range(2)]
+        assert sorted(status for status, _ in at_once(sends)) == [201, 401]
+
+
 log = tempfile.TemporaryFile("a+")
 servers = []
 try:
@@ -290,6 +320,8 @@ try:
     receipts_against_cancellations()
     every_pair_of_writes()
     renewing_against_revoking()
+    writing_against_revoking()
+    ending_each_others_tokens()
 finally:
     for server in servers:
         server.terminate()
