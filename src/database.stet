@@ -414,5 +414,34 @@ pub Migrations is db.Schema {
       message: "That load is overdue.",
     ),
     db_rules.drop("load_stays_as_sent"),
+    db.step(
+      "index_entry_by_target_ticket",
+      """
+        create index concurrently if not exists entry_by_target_ticket on entry (to_id, lower(ticket))
+        """,
+    ),
+    // Earlier releases saved such pairs, and those stand, so this can't be a constraint. It's a
+    // plain trigger because entries for one container already take turns, and the others needn't.
+    db.step(
+      "add_slip_counts_once",
+      """
+        create function slip_counts_once() returns trigger language plpgsql
+        set enable_seqscan = off as $$
+        begin
+          if (
+            select bool_or(kind = 'collection') and bool_or(from_id is not null) from entry
+            where to_id = new.to_id and lower(ticket) = lower(new.ticket) and voided_at is null)
+          then
+            raise check_violation using constraint = 'slip_counts_once',
+              message = 'the write breaks the rule slip_counts_once';
+          end if;
+          return null;
+        end $$;
+
+        create trigger slip_counts_once after insert on entry
+        for each row when (new.kind = 'collection' or (new.from_id, new.to_id) is not null)
+        execute function slip_counts_once()
+        """,
+    ),
   ]
 }

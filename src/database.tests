@@ -121,6 +121,18 @@ test "a skim or a decant has both of its containers, so it can't change the tota
   })
 }
 
+test "no write counts a ticket both as a collection in a container and as liquid moved into it" {
+  kind = each("transfer", "skim", "disputed_skim", "decant", "disputed_decant")
+  is_collected_first = each(false, true)
+  with_server(() => {
+    _ = scene.set_up_camp()
+    var (first, second) = (pumping(kind, 1, 2, 5, 10), pumping("collection", none, 2, 5, 10))
+    if is_collected_first { swap(edit first, edit second) }
+    expect refusal(first) is none
+    expect_stopped_by("slip_counts_once", second)
+  })
+}
+
 // Lowers the low estimate of a tank of 10,000 L from 800 L to 100, as earlier releases did.
 const lowering_dispute: Sql = """
   with lowered as (update container set oil_low = 100 where id = 1)
@@ -461,5 +473,33 @@ test "a load that an earlier release dispatched can be extended" {
     expect scene.recovered() == "20 to 40"
     scene.skip(4h)
     expect scene.recovered() == "0 to 0"
+  })
+}
+
+// The last release that let both ends record a slip had this many migrations.
+const steps_before_slip_counts_once = 30
+
+const slip_counted_twice: Sql = """
+  with poured as (update container set liters = 9000, oil_low = 720, oil_high = 900 where id = 1),
+    truck as (
+      insert into container (name, kind, capacity_liters, liters, oil_low, oil_high)
+      values ('Truck', 'truck', 9000, 2000, 80, 1100))
+  insert into entry (kind, ticket, from_id, to_id, liters, oil_low, oil_high, recorded_by)
+  values ('transfer', 'W-1', 1, 2, 1000, 80, 100, 1), ('collection', 'W-1', null, 2, 1000, 0, 1000, 1)
+  """
+
+test "a slip that an earlier release counted twice stands, and each end's repeat is recorded" {
+  old_steps = Migrations.steps[..steps_before_slip_counts_once]
+  test_db.run(main.main, old_steps, inserts: [full_tank, slip_counted_twice], () => {
+    for (path, body) in [
+      ("/containers/1/transfers", `{"ticket":"W-1","liters":1000,"to_id":2}`),
+      ("/containers/2/collections", `{"ticket":"W-1","liters":1000}`),
+    ] {
+      expect scene.admin().post(path, body).text_at("code") == "already_recorded"
+    }
+
+    expect scene.recovered() == "800 to 2000"
+    expect scene.void(scene.admin(), 3).status() == 200
+    expect scene.recovered() == "800 to 1000"
   })
 }

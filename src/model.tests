@@ -77,6 +77,7 @@ type Step =
   | record(Sender, Place, Act)
   | repeat(Sender, Recent)
   | reuse_ticket(Recent, Act)
+  | share_ticket(Recent, Place, Act)
   | void(Sender, Recent)
   | confirm(Sender, Recent, Measured)
   | extend(Sender, Recent, TripHours)
@@ -177,6 +178,11 @@ fn Load.divided(self, received: Int) -> (Lot, Lot) {
 data Record { by: Person, place: Place, ticket: Int, act: Act }
 data Receipt { by: Person, load_id: Int, liters: Measured, replaces_id: Int? }
 
+fn Record.is_collection_of(self, moved: Record) -> Bool {
+  :transfer(to, _) | :skim(to, _, _) | :decant(to, _, _) = moved.act else return false
+  @act is :collect(_, _) and @place == to and @ticket == moved.ticket
+}
+
 // The server voids an entry by subtracting it. The model puts back what its containers held before.
 data Entry {
   id: Int,
@@ -227,6 +233,8 @@ fn Model.request_for(self, step: Step, ticket: Int) -> Request? {
       :record(Record { ..record, by: sender.instead_of(record.by) })
     }
     :reuse_ticket(recent, act) => :record(Record { ..try back_from_end(@records(), recent), act })
+    :share_ticket(recent, place, act) =>
+      @request_for(:record(:owner, place, act), (try back_from_end(@records(), recent)).ticket)
     :void(sender, recent) => {
       entry = try back_from_end(@live_entries(), recent)
       :void(sender.instead_of(entry.by), entry.id)
@@ -318,6 +326,10 @@ fn Model.record(edit self, record: Record) -> Outcome {
         :ticket_taken
       }
     }
+  }
+
+  for other in @live_entries().filter_map(entry => entry.record) {
+    if record.is_collection_of(other) or other.is_collection_of(record) { return :ticket_taken }
   }
 
   var before: List<(Place, Lot)> = [(place, @vessels[Int(place)].lot)]
@@ -821,7 +833,7 @@ fn draw_act(edit rng: random.Rng) -> Act {
 fn draw_step(edit rng: random.Rng) -> Step {
   sender = if rng.below(2) == 0 { Sender.owner } else { pick(edit rng, Sender.all) }
   (place, recent) = (pick(edit rng, Place.all), rng.below(3))
-  match rng.below(32) {
+  match rng.below(34) {
     0..=2 => :confirm(sender, recent, pick(edit rng, [Measured(0), 90, 90, 400]))
     3 => :return_truck(pick(edit rng, [Place.truck, :tanker]))
     4 => :set_retired(place, rng.below(3) == 0)
@@ -831,6 +843,7 @@ fn draw_step(edit rng: random.Rng) -> Step {
     12..=14 => :void(sender, recent)
     15..=17 => :void(:coordinator, 0)  // A dispatch has to be voided soon, and by a coordinator.
     18..=19 => :extend(sender, recent, 1 + rng.below(24))
+    20..=21 => :share_ticket(recent, place, draw_act(edit rng))
     else => :record(sender, place, draw_act(edit rng))
   }
 }
@@ -844,10 +857,18 @@ const late_receipt: List<Step> = [
   :confirm(:owner, 1, 200),
 ]
 
+// Draws also seldom have both ends record one slip.
+const both_ends: List<Step> = [
+  :record(:owner, :boat, :transfer(:barge, 20)),
+  :share_ticket(0, :barge, :collect(20, none)),
+  :record(:owner, :barge, :collect(20, none)),
+  :share_ticket(0, :boat, :transfer(:barge, 20)),
+]
+
 test "the server agrees with the model over a long run, which takes every kind of step" {
   set_time_limit(10m)
   var rng = random.new(1)
-  steps = late_receipt + List.filled_by(1500, _ => draw_step(edit rng))
+  steps = late_receipt + both_ends + List.filled_by(1500, _ => draw_step(edit rng))
   with_server(() => {
     seen = run_on_both(steps)
     var wanted = List<Text>()
