@@ -18,6 +18,7 @@
 12. An extension never makes a load due earlier, or more than 720 hours after its dispatch.
 13. An extension never changes the load's truck, site, liters or oil, or any other load.
 14. Once anyone is told that a token is revoked or replaced, it changes nothing more.
+15. No new entry lets one ticket count both as a collection in a container and as liquid moved into it.
 
 ## Other rules
 People and names
@@ -50,6 +51,7 @@ Containers and tickets
 - Only an empty container can be retired. It then takes no entries, and isn't storage.
 - A ticket is used once on a container, whatever its case, even if its entry is voided. A different record under it gets `ticket_taken`, and so does the same one once it's voided.
 - The same record also gets `ticket_taken` if its two senders are members of different crews, so each crew should give its tickets its own prefix. It's a repeat within one crew, or if either sender is a coordinator.
+- If an earlier release saved both a collection and a move into its container under one ticket, both stand, and each one's repeat gets `already_recorded`.
 - A dispatch that's sent again gets `already_recorded` only if it names the same site and the truck is empty. Once the truck has been filled again, it gets `ticket_taken`.
 - Routes that add an entry or extend a load ignore the `idempotency-key` header.
 - An entry's time is when the server got it, so nobody can backdate one. A crew that uploads a day's slips at once seems to have collected them in an hour.

@@ -68,6 +68,8 @@ An account's role is `coordinator`, `crew` or `site`. A coordinator can do whate
 
 A `ticket` is your own number for a record. If you get no reply, send the record again: a 409 whose `code` is `already_recorded` means that the first try was saved. `ticket_taken` means that the journal already has an entry under that ticket, which may be another crew's, may say something else or may have been voided, so look at it before you use another. A receipt has no ticket, so one that repeats a voided receipt's liters gets `receipt_voided`. If you do mean it, send the id of the load's last voided receipt as `replaces_id`.
 
+Liquid that comes from another container is recorded once, by its sender. A collection gets 409 `ticket_taken` if an unvoided transfer, skim or decant into that container has its ticket. So does a transfer, skim or decant whose target has an unvoided collection under its ticket. That goes by the ticket alone, whatever its case, liters or sender.
+
 A skim's or a decant's `oil_percent` is a reading of the liquid that was pumped, and gets 400 if its high is more than 10 points above its low. It only says where the oil went, so narrowing the total still takes a sample. The entry shows the reading, and the `amount` that was carried. If the reading is wholly above or below that amount, the entry's kind is `disputed_skim` or `disputed_decant`, in place of `skim` or `decant`. It still moves the liquid and the oil, and a coordinator can filter the journal by those kinds to find what to reassess.
 
 A reassessment that would raise its container's high estimate gets 409 `raises_total`, and saves nothing, unless it has `"is_new_oil": true`. The service can't know whether the extra oil is counted elsewhere, so it takes the coordinator's word. If a skim was recorded as a plain transfer and its oil is declared as new, it counts twice until the tank is reassessed too.
@@ -83,6 +85,7 @@ A list that has more pages has a `next`, which you pass as `after`. A reply leav
 - A reading is taken on trust. Mixed liquid that's recorded as a decant at 0% can leave with none of its oil shown, and that oil counts as in the tank until a coordinator reassesses it.
 - Only the low estimate is protected from a crew. Oil with a low estimate of 0 can be sampled or drained away, with nothing shown as lost.
 - A slip that a coordinator recorded belongs to no crew, so any crew's identical slip is taken for a repeat.
+- A slip that its two ends record under two different tickets still counts twice.
 
 ## What's proved, and what's tested
 **Proved, for every input.** The proofs cover what the service works out. That each route starts from the right rows and the numbers that it was sent, and then saves or shows the answer, is only tested.
@@ -114,7 +117,8 @@ Forecasts and trucks
 No proof says that a reply comes in time. On a very busy day, the forecast and the recommendations can fail with a 500 (bug 1 in REVIEWS.md).
 
 **Checked by the database on each write,** whichever route or program sends it:
-- A container's estimate is within its contents, its contents fit, and a ticket is used once on it. A transfer's ticket counts only on its source.
+- A container's estimate is within its contents, its contents fit, and a ticket is used once on it. For that, a transfer's ticket is its source's.
+- No new entry leaves a container with both an unvoided collection and an unvoided transfer, skim or decant into it under one ticket.
 - A container's liters and oil are what its entries add up to. A trigger keeps that sum in the table `journal_total`, so a write that forges both gets past this.
 - An entry has the containers and the sort of amount that its kind calls for. A new disputed sample changes neither estimate.
 - A load has one dispatch, for the same truck, liters and oil. It has arrived just as its one unvoided receipt says, and that adds no oil.
@@ -130,7 +134,8 @@ No proof says that a reply comes in time. On a very busy day, the forecast and t
 - In those runs, a check of the public totals alone, with what's lost and missing. The low falls only by a void or a reassessment, and the high rises only by a collection, a void or oil that's declared as new. No figure changes by a skim or a decant, or by voiding one. The missing liters fall only when a site records or voids a receipt.
 - Drawn journeys of one crew's liquid, where no liter may count twice toward a pace, and drawn fillings of a truck by three crews, where each gets its own liters back first.
 - Each kind of crew's record, sent twice under one ticket by each pair of senders, and by two crews at once.
-- Disputed samples, reassessments and loads that an earlier release saved.
+- A slip that both ends record, for each kind of move in either order, and at once.
+- Disputed samples, reassessments, loads and twice-counted slips that an earlier release saved.
 - Each route that writes, over a slow database, with its token revoked or replaced at each point. No row may change after that's answered. On real servers, a token is also revoked while its holder renews it in a loop, or floods them with writes.
 - Extensions over a slow database, whose loads fall due while they're being saved.
 - Pairs of runs that differ only in a load's truck and site, or in who confirmed it, where outsiders have to get the same replies.

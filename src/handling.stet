@@ -30,7 +30,7 @@ fn record_collection(
 ) -> Created<Entry> {
   container = journal.container_for(edit tx, by, id, new.ticket, earlier => {
     earlier.moved(:collection, new.liters) and earlier.measured(new.oil_percent)
-  })
+  }, arrival: :collected_in(id))
 
   collected = Mixture(new.liters, new.oil_percent else mixture.unknown_content)
   contents = container.contents.mixed_with(collected, container.capacity_liters) catch e {
@@ -51,7 +51,7 @@ fn record_transfer(
 ) -> Created<Entry> {
   source = journal.container_for(edit tx, by, id, new.ticket, earlier => {
     earlier.moved(:transfer, new.liters) and earlier.to_id == new.to_id
-  })
+  }, arrival: :moved_to(new.to_id))
 
   target = target_for(edit tx, source, new.to_id)
   parts = source.contents.split(new.liters) catch e { fail refused(e) }
@@ -126,7 +126,7 @@ fn record_layer(
     [true, false].any(agrees => earlier.moved(kind_of(layer, agrees), new.liters))
       and earlier.to_id == new.to_id
       and earlier.measured(new.oil_percent)
-  })
+  }, arrival: :moved_to(new.to_id))
 
   target = target_for(edit tx, source, new.to_id)
   parts = source.contents.split_layer(layer, new.liters, new.oil_percent) catch e {

@@ -290,6 +290,28 @@ pub fn entry_under(edit tx: Tx, by: Responder, container: Container, ticket: Tic
     """)
 }
 
+// How a new entry's liquid comes into a container.
+pub type Arrival = collected_in(Id<Containers>) | moved_to(Id<Containers>)
+
+// If a slip's sender records a move and its receiver a collection, its oil would count twice.
+fn check_other_end(edit tx: Tx, arrival: Arrival, ticket: Ticket) {
+  :collected_in(id) | :moved_to(id) = arrival
+  same_slip = tx.all<Entry>("""
+    select * from {access.entries()} where to_id = {id} and lower(ticket) = lower({ticket})
+    """)
+  match arrival {
+    :collected_in(_) => if same_slip.any(entry => entry.from_id is not none) {
+      fail error.conflict(
+        "That ticket's liquid was moved here from another container.",
+        code: "ticket_taken",
+      )
+    }
+    :moved_to(_) => if same_slip.any(entry => entry.kind == :collection) {
+      fail error.conflict("The target has a collection under that ticket.", code: "ticket_taken")
+    }
+  }
+}
+
 // Returns the container that a new entry is about, if the caller may add that entry to it.
 // `is_repeat_of` says whether an earlier entry with this ticket records the same thing.
 pub fn container_for(
@@ -298,6 +320,7 @@ pub fn container_for(
   id: Id<Containers>,
   ticket: Ticket,
   is_repeat_of: fn(Entry) -> Bool,
+  arrival: Arrival? = none,
 ) -> Container {
   container = containers.find(edit tx, id)
 
@@ -306,6 +329,7 @@ pub fn container_for(
     fail ticket_used(edit tx, by, earlier, is_repeat_of(earlier))
   }
 
+  if arrival is some(how) { check_other_end(edit tx, how, ticket) }
   container.check_in_use()
   container
 }

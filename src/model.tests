@@ -857,8 +857,9 @@ const late_receipt: List<Step> = [
   :confirm(:owner, 1, 200),
 ]
 
-// Draws also seldom have both ends record one slip.
-const both_ends: List<Step> = [
+// Draws also seldom have both ends record one slip, or a decant that's disputed.
+const rare_slips: List<Step> = [
+  :record(:owner, :tank, :decant(:boat, 10, Reading { low: 95, width: 5 })),
   :record(:owner, :boat, :transfer(:barge, 20)),
   :share_ticket(0, :barge, :collect(20, none)),
   :record(:owner, :barge, :collect(20, none)),
@@ -868,7 +869,7 @@ const both_ends: List<Step> = [
 test "the server agrees with the model over a long run, which takes every kind of step" {
   set_time_limit(10m)
   var rng = random.new(1)
-  steps = late_receipt + both_ends + List.filled_by(1500, _ => draw_step(edit rng))
+  steps = late_receipt + rare_slips + List.filled_by(1500, _ => draw_step(edit rng))
   with_server(() => {
     seen = run_on_both(steps)
     var wanted = List<Text>()
