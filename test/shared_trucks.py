@@ -8,6 +8,7 @@ import subprocess
 import sys
 import time
 import urllib.request
+from concurrent.futures import ThreadPoolExecutor
 from pathlib import Path
 
 TOKEN = "a-token-that-only-this-test-uses"
@@ -91,6 +92,23 @@ def busy_day():
     record_day(tanks, [add_container("truck", 30_000) for _ in range(10)], rounds=10_000)
     check_every_crew_is_listed()
 
+    # Each crew may ask at the same moment.
+    with ThreadPoolExecutor(len(crews)) as pool:
+        list(pool.map(lambda _: check_every_crew_is_listed(), crews))
+
+
+def other_ways_of_sharing():
+    """Adds more crews to the day, who share trucks of other sizes, or else each other's tanks."""
+    for count, truck_liters, rounds in [
+        (200, [9000] * 30, 2000),
+        (20, [TANK_LITERS] * 10, 6000),
+        (40, [], 2000),
+    ]:
+        tanks = [add_crews_tank() for _ in range(count)]
+        trucks = [add_container("truck", liters) for liters in truck_liters]
+        record_day(tanks, trucks or tanks, rounds)
+        check_every_crew_is_listed()
+
 
 if shutil.which("psql") is None:
     Path(os.environ["SKIP_FILE"]).write_text("This needs psql.")
@@ -100,6 +118,7 @@ server = subprocess.Popen([os.environ["PROGRAM"]], env={**os.environ, "ADMIN_TOK
 try:
     wait_for_server()
     busy_day()
+    other_ways_of_sharing()
 finally:
     server.terminate()
     server.wait()
