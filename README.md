@@ -86,6 +86,7 @@ A list that has more pages has a `next`, which you pass as `after`. A reply leav
 - Only the low estimate is protected from a crew. Oil with a low estimate of 0 can be sampled or drained away, with nothing shown as lost.
 - A slip that a coordinator recorded belongs to no crew, so any crew's identical slip is taken for a repeat.
 - A slip that its two ends record under two different tickets still counts twice.
+- Whose liters leave a shared container is a guess. A crew gets its own back first, and the rest leave by the order in which their crews were added, latest first. A liter that several crews have stored goes by the earliest of them. So if a crew parks liquid with others', that order can decide whether what it gets back counts toward its pace, and so its place in the queue for trucks.
 
 ## What's proved, and what's tested
 **Proved, for every input.** The proofs cover what the service works out. That each route starts from the right rows and the numbers that it was sent, and then saves or shows the answer, is only tested.
@@ -114,7 +115,7 @@ Forecasts and trucks
 - No crew goes without a truck while one that's forecast to fill later gets one. Crews that tie keep their order, and no truck is given out twice.
 - Of the trucks that are left, each crew gets the one with the least room that takes all it has, or else the one with the most. Finding the available trucks and their room is only tested.
 
-No proof says that a reply comes in time. On a very busy day, the forecast and the recommendations can fail with a 500 (bug 1 in REVIEWS.md).
+No proof says that a reply comes in time. The forecast and the recommendations are tested on the built server, after days of 30,000 to 60,000 entries by crews who share trucks and tanks.
 
 **Checked by the database on each write,** whichever route or program sends it:
 - A container's estimate is within its contents, its contents fit, and a ticket is used once on it. For that, a transfer's ticket is its source's.

@@ -9,8 +9,12 @@ import ./access { Crews, Responder }
 import ./inflow { Inflow }
 
 pub fn add_routes(edit router: http.Router<access.Bearer>) {
-  router.query("GET /forecast", show_forecast)
+  router.with(route_options, group => group.query("GET /forecast", show_forecast))
 }
+
+// For routes that call `outlooks`. That's the usual time limit, but unless a route sets its own,
+// only two of its requests on a core may do a busy day's work at once, and the rest get 500.
+pub const route_options = http.Options { time_limit: 30s }
 
 // A crew's pace is taken from its last day of work. It's spread over an hour at least, so that one
 // fresh entry doesn't look like a flood.

@@ -1,6 +1,9 @@
 // How much liquid has come into each crew's storage. A liter counts once for a crew, even if it
 // leaves and comes back, as when a truck takes it from the crew's boat to its tank.
+import error
+import sorted { SortedMap }
 import sql { Row }
+import tasks
 import server/db { Tx }
 import server/row_ids { Id }
 import ./access { Containers, Crews }
@@ -18,44 +21,82 @@ data Move is Row {
   to_crew: Id<Crews>?,
 }
 
-// Liters, by the crews that have stored them, in order of id.
-type Parcels = Map<List<Id<Crews>>, Int>
+// Some liters, and the crews that have stored them, in order of id.
+data Parcel { crews: List<Id<Crews>>, liters: Int }
 
-// Nobody knows which liters a pump takes, so a crew is taken to get its own back first.
-fn take_out(edit held: Parcels, move: Move) -> Parcels {
-  var taken: Parcels = Map(), left: Int = move.liters
-  order = held.keys().sorted_by(crews => (crews.any(crew => crew == move.to_crew), copy crews))
-  for _, crews in reverse order {
+// Returns false if that crew had stored it already.
+fn Parcel.store_with(edit self, crew: Id<Crews>) -> Bool {
+  at = @crews.partition_point(other => other < crew)
+  if @crews.get(at) == crew { return false }
+  @crews.insert(at, crew)
+  true
+}
+
+// A container's parcels. On a busy day a tank has thousands and a move takes a few, so they're kept
+// in the order that they leave in, which is from the last.
+type Parcels = SortedMap<List<Id<Crews>>, Int>
+
+// Takes up to `most` of the liters that this crew has stored.
+fn take_own(edit held: Parcels, crew: Id<Crews>, most: Int) -> List<Parcel> {
+  var taken = List<Parcel>(), left = most
+  for (crews, liters) in held.iter().descending().pairs() {
+    if not crews.has(crew) { continue }
+    taken.push(Parcel { crews, liters: min(liters, left) })
+    left -= min(liters, left)
     if left == 0 { break }
-    liters = held.swap_remove(crews) else panic("it's one of the keys")
-    if liters > left { held[crews] = liters - left }
-    taken[crews] = min(liters, left)
+  }
+
+  for parcel in taken {
+    liters = held.remove(parcel.crews) else panic("it's one of the keys")
+    if liters > parcel.liters { _ = held.put(parcel.crews, liters - parcel.liters) }
+  }
+
+  taken
+}
+
+// Nobody knows which liters a pump takes, so a crew is taken to get its own back first. This leaves
+// out any that were there before the first move.
+fn take_out(edit held: Parcels, move: Move) -> List<Parcel> {
+  var taken = List<Parcel>()
+  if move.to_crew is some(crew) { taken = take_own(edit held, crew, move.liters) }
+
+  var left = move.liters - taken.sum(parcel => parcel.liters)
+  while left > 0 {
+    sorted.Entry { key: crews, value: liters } = held.pop_last() else break
+    if liters > left { _ = held.put(crews, liters - left) }
+    taken.push(Parcel { crews, liters: min(liters, left) })
     left -= min(liters, left)
   }
 
-  if left > 0 { taken.get_or_insert([], 0) += left }  // These were there before the first move.
   taken
 }
 
 type Tally { inflows: Map<Id<Crews>, Inflow> = Map(), held: Map<Id<Containers>, Parcels> = Map() }
 
 fn Tally.add(edit self, move: Move) {
-  parcels: Parcels = match move.from_id {
-    some(id) => take_out(edit @held.get_or_insert(id, Map()), move)
-    none => Map.of_pairs([(List<Id<Crews>>(), Int(move.liters))])
+  var parcels = List<Parcel>()
+  if move.from_id is some(id) {
+    parcels = take_out(edit @held.get_or_insert_by(id, SortedMap.new), move)
   }
 
-  for stored_by, liters in parcels {
-    var crews = copy stored_by
-    if move.from_crew is some(crew) { crews.push_unique(crew) }
-    if move.to_crew is some(crew) and not crews.has(crew) {
-      @inflows.get_or_insert(crew, Inflow { liters: 0, since: move.recorded_at }).liters += liters
-      crews.push(crew)
+  // The rest has just been collected, or was there before the first move.
+  var rest = Parcel { crews: [], liters: move.liters - parcels.sum(parcel => parcel.liters) }
+  if rest.liters > 0 {
+    if move.from_crew is some(crew) { rest.crews.push(crew) }
+    parcels.push(rest)
+  }
+
+  edit target = @held.get_or_insert_by(move.to_id else return, SortedMap.new)
+  for moved in take parcels {
+    var parcel = moved
+    if move.to_crew is some(crew) and parcel.store_with(crew) {
+      @inflows.get_or_insert(crew, Inflow {
+        liters: 0,
+        since: move.recorded_at,
+      }).liters += parcel.liters
     }
 
-    if move.to_id is some(id) {
-      @held.get_or_insert(id, Map()).get_or_insert(crews.sorted(), 0) += liters
-    }
+    target.get_or_insert(parcel.crews, 0) += parcel.liters
   }
 }
 
@@ -78,6 +119,7 @@ pub fn after(edit tx: Tx, start: Moment) -> Map<Id<Crews>, Inflow> {
     for move in moves {
       tally.add(move)
       last_id = move.id
+      if not tasks.yield_now() { fail error.unavailable("The request was canceled.") }
     }
 
     if moves.size < batch_size { return tally.inflows }

@@ -9,7 +9,10 @@ import ./access { Containers, Responder }
 import ./forecast { Outlook }
 
 pub fn add_routes(edit router: http.Router<access.Bearer>) {
-  router.query("GET /truck-recommendations", show_recommendations)
+  router.with(
+    forecast.route_options,
+    group => group.query("GET /truck-recommendations", show_recommendations),
+  )
 }
 
 data Truck is Json, Row { id: Id<Containers>, name: Text, room_liters: Int }
