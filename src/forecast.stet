@@ -24,6 +24,30 @@ const shortest_period = 1h
 // Some liters came in over some seconds.
 data Pace { liters: Size, seconds: Int } where seconds > 0
 
+spec fn is_at_least(pace: Pace, liters: Int, seconds: Int) -> Bool {
+  pace.liters * seconds >= liters * pace.seconds
+}
+
+fn pace_of(inflows: [Inflow], now: Moment) -> Pace {
+  // The pace is over the time since the first inflow, or an hour if that's longer.
+  claim result.liters == inflows.sum(inflow => inflow.liters)
+  claim if inflows.first() is some(first) {
+    result.seconds == max((now - first.at).seconds(), 3600)
+  }
+
+  period = max(now - (inflows.first()?.at else now), shortest_period)
+  Pace { liters: inflows.sum(inflow => inflow.liters), seconds: period.seconds() }
+}
+
+pub proof fn older_inflows_never_lower_a_pace(inflows: [Inflow], older: Size, now: Moment) {
+  require older <= inflows.size
+  claim is_at_least(
+    pace_of(inflows, now),
+    pace_of(inflows[older..], now).liters,
+    pace_of(inflows[older..], now).seconds,
+  )
+}
+
 // Returns none if it's never full at this pace.
 fn seconds_until_full(room: Size, pace: Pace) -> Int? {
   claim (result is none) == (room > 0 and pace.liters == 0)
@@ -74,20 +98,18 @@ pub fn Outlook.urgency_key(self) -> Int {
   @seconds_until_full else Int.max_value()
 }
 
-fn Storage.outlook(self, recent: Inflow, now: Moment) -> Outlook {
+fn Storage.outlook(self, inflows: [Inflow], now: Moment) -> Outlook {
   claim result.crew_id == @crew_id and result.crew == @crew
   claim result.stored_liters == @stored_liters and result.room_liters == @room_liters
 
-  // The pace is over the time since the first inflow, or an hour if that's longer.
-  spec seconds = max((now - recent.since).seconds(), 3600)
+  spec recent = pace_of(inflows, now)
   claim (result.seconds_until_full is none) == (@room_liters > 0 and recent.liters == 0)
   claim if @room_liters == 0 { result.seconds_until_full == 0 }
   claim if result.seconds_until_full is some(left) {
-    left * recent.liters <= @room_liters * seconds <= (left + 1) * recent.liters
+    left * recent.liters <= @room_liters * recent.seconds <= (left + 1) * recent.liters
   }
 
-  period = max(now - recent.since, shortest_period)
-  pace = Pace { liters: recent.liters, seconds: period.seconds() }
+  pace = pace_of(inflows, now)
   Outlook {
     crew_id: @crew_id,
     crew: @crew,
@@ -102,9 +124,8 @@ fn Storage.outlook(self, recent: Inflow, now: Moment) -> Outlook {
 pub fn outlooks(edit tx: Tx) -> List<Outlook> {
   now = Clock.now()
   inflows = inflow.after(edit tx, now - longest_period)
-  read_storage(edit tx).map(storage => {
-    storage.outlook(inflows.get(storage.crew_id) else Inflow { liters: 0, since: now }, now)
-  })
+  read_storage(edit tx)
+    .map(storage => { storage.outlook(inflows.get(storage.crew_id) else [], now) })
 }
 
 type Hours = Int where 0 <= it <= 365 * 24

@@ -14,7 +14,7 @@ fn fills_in(since: Duration) -> Int? {
   now = Moment.from_seconds(1_800_000_000)
   storage = Storage { crew_id: Id<Crews>(1), crew: "Bodo", stored_liters: 500, room_liters: 1000 }
 
-  storage.outlook(Inflow { liters: 500, since: now - since }, now).seconds_until_full
+  storage.outlook([Inflow { liters: 500, at: now - since }], now).seconds_until_full
 }
 
 expect fills_in(5h) == 10 * 3600

@@ -8,7 +8,8 @@ import server/db { Tx }
 import server/row_ids { Id }
 import ./access { Containers, Crews }
 
-pub data Inflow { liters: Size, since: Moment }
+// The liters of one entry that were new to the crew that got them.
+pub data Inflow { liters: Size, at: Moment }
 
 // An entry that moved liquid, with the crews whose containers it names.
 data Move is Row {
@@ -71,7 +72,10 @@ fn take_out(edit held: Parcels, move: Move) -> List<Parcel> {
   taken
 }
 
-type Tally { inflows: Map<Id<Crews>, Inflow> = Map(), held: Map<Id<Containers>, Parcels> = Map() }
+type Tally {
+  inflows: Map<Id<Crews>, List<Inflow>> = Map(),
+  held: Map<Id<Containers>, Parcels> = Map(),
+}
 
 fn Tally.add(edit self, move: Move) {
   var parcels = List<Parcel>()
@@ -87,24 +91,23 @@ fn Tally.add(edit self, move: Move) {
   }
 
   edit target = @held.get_or_insert_by(move.to_id else return, SortedMap.new)
+  var new_liters = 0
   for moved in take parcels {
     var parcel = moved
-    if move.to_crew is some(crew) and parcel.store_with(crew) {
-      @inflows.get_or_insert(crew, Inflow {
-        liters: 0,
-        since: move.recorded_at,
-      }).liters += parcel.liters
-    }
-
+    if move.to_crew is some(crew) and parcel.store_with(crew) { new_liters += parcel.liters }
     target.get_or_insert(parcel.crews, 0) += parcel.liters
+  }
+
+  if move.to_crew is some(crew) and new_liters > 0 {
+    @inflows.get_or_insert(crew, []).push(Inflow { liters: new_liters, at: move.recorded_at })
   }
 }
 
 // Read all at once, a very busy day would take a request past its limit on CPU time.
 const batch_size = 5000
 
-// Leaves out the crews that have had none.
-pub fn after(edit tx: Tx, start: Moment) -> Map<Id<Crews>, Inflow> {
+// Returns each crew's inflows in the journal's order, and leaves out the crews that have had none.
+pub fn after(edit tx: Tx, start: Moment) -> Map<Id<Crews>, List<Inflow>> {
   var tally = Tally {}, last_id = 0
   loop {
     moves = tx.all<Move>("""

@@ -28,5 +28,6 @@ test "whoever filled a truck, only what a crew takes beyond its own is new to it
   }
 
   tally.add(transfer(none, taker, liters))
-  expect (tally.inflows.get(Id<Crews>(taker))?.liters else 0) == max(liters - own, 0)
+  expect (tally.inflows.get(Id<Crews>(taker))?.sum(inflow => inflow.liters) else 0)
+    == max(liters - own, 0)
 }
