@@ -19,6 +19,7 @@
 13. An extension never changes the load's truck, site, liters or oil, or any other load.
 14. Once anyone is told that a token is revoked or replaced, it changes nothing more.
 15. No new entry lets one ticket count both as a collection in a container and as liquid moved into it.
+16. An older inflow never lowers the pace that a crew's later inflows give.
 
 ## Other rules
 People and names
@@ -75,9 +76,9 @@ Voiding
 
 Forecasts and trucks
 - A crew's storage is all of its boats and tanks together. A crew with none isn't listed.
-- Its pace is what came into them from outside in the last 24 hours, over the time since the first of those entries, or an hour if that's longer.
+- Its inflows are the entries that brought it liters from outside in the last 24 hours. For each, take the liters that came in from that entry on, over the time since it, or an hour if that's longer. The pace is the highest of these.
 - In those 24 hours a liter counts once for a crew, even if it leaves and comes back. From a truck or another crew's container, a crew is taken to get its own liters back first.
-- The forecast says when storage fills if nothing more is drained or hauled away. The pace includes rests, so it warns late of a sudden surge.
+- The forecast says when storage fills if nothing more is drained or hauled away. The liters per hour are rounded up, and the seconds until full are rounded down.
 - A crew that's full fills now. One that has room and no pace isn't filling, and gets no truck. In a tie, the crew that was added first goes first.
 - Each crew in turn gets one truck: the one with the least room that takes all it has stored, or else the one with the most. A recommendation reserves nothing.
 

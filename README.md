@@ -87,6 +87,7 @@ A list that has more pages has a `next`, which you pass as `after`. A reply leav
 - A slip that a coordinator recorded belongs to no crew, so any crew's identical slip is taken for a repeat.
 - A slip that its two ends record under two different tickets still counts twice.
 - Whose liters leave a shared container is a guess. A crew gets its own back first, and the rest leave by the order in which their crews were added, latest first. A liter that several crews have stored goes by the earliest of them. So if a crew parks liquid with others', that order can decide whether what it gets back counts toward its pace, and so its place in the queue for trucks.
+- One large slip reads as a surge. At first all of its liters are taken to have come in an hour, however long they took to collect.
 
 ## What's proved, and what's tested
 **Proved, for every input.** The proofs cover what the service works out. That each route starts from the right rows and the numbers that it was sent, and then saves or shows the answer, is only tested.
@@ -111,7 +112,8 @@ Loads
 - Hours from 1 to 720 are refused just when the load has a receipt, would be due earlier or would stop being overdue.
 
 Forecasts and trucks
-- The time until a crew is full is its room divided by its pace, to the second. Finding its room and what came in, the `liters_per_hour` that's shown, and which crews are listed as running out, are only tested.
+- A crew's pace is the highest that any of its inflows gives: the liters from that one on, over the time since it, or an hour if that's longer. An older inflow never lowers the pace that the later ones give.
+- The time until a crew is full is its room divided by its pace, to the second. Finding its room and its inflows, counting each liter once in those, the `liters_per_hour` that's shown, and which crews are listed as running out, are only tested.
 - No crew goes without a truck while one that's forecast to fill later gets one. Crews that tie keep their order, and no truck is given out twice.
 - Of the trucks that are left, each crew gets the one with the least room that takes all it has, or else the one with the most. Finding the available trucks and their room is only tested.
 

@@ -28,24 +28,47 @@ spec fn is_at_least(pace: Pace, liters: Int, seconds: Int) -> Bool {
   pace.liters * seconds >= liters * pace.seconds
 }
 
+spec fn liters_in(inflows: [Inflow]) -> Int { inflows.sum(inflow => inflow.liters) }
+spec fn period_of(first: Inflow, now: Moment) -> Int { max((now - first.at).seconds(), 3600) }
+
+// Each inflow gives a pace, which is the liters from it on, over the time since it. This returns
+// the highest.
 fn pace_of(inflows: [Inflow], now: Moment) -> Pace {
-  // The pace is over the time since the first inflow, or an hour if that's longer.
-  claim result.liters == inflows.sum(inflow => inflow.liters)
-  claim if inflows.first() is some(first) {
-    result.seconds == max((now - first.at).seconds(), 3600)
+  claim every i in 0..inflows.size {
+    is_at_least(result, liters_in(inflows[i..]), period_of(inflows[i], now))
   }
 
-  period = max(now - (inflows.first()?.at else now), shortest_period)
-  Pace { liters: inflows.sum(inflow => inflow.liters), seconds: period.seconds() }
+  claim result.liters == 0 or any i in 0..inflows.size {
+    result.liters == liters_in(inflows[i..]) and result.seconds == period_of(inflows[i], now)
+  }
+
+  var highest = Pace { liters: 0, seconds: shortest_period.seconds() }, liters: Size = 0
+  for at, inflow in reverse inflows {
+    invariant liters == liters_in(inflows[at..])
+    invariant every i in at..inflows.size {
+      is_at_least(highest, liters_in(inflows[i..]), period_of(inflows[i], now))
+    }
+
+    invariant highest.liters == 0 or any i in at..inflows.size {
+      highest.liters == liters_in(inflows[i..]) and highest.seconds == period_of(inflows[i], now)
+    }
+
+    liters += inflow.liters
+    seconds = max(now - inflow.at, shortest_period).seconds()
+    if i128(liters) * highest.seconds > i128(highest.liters) * seconds {
+      highest = Pace { liters, seconds }
+    }
+  }
+
+  highest
 }
 
 pub proof fn older_inflows_never_lower_a_pace(inflows: [Inflow], older: Size, now: Moment) {
   require older <= inflows.size
-  claim is_at_least(
-    pace_of(inflows, now),
-    pace_of(inflows[older..], now).liters,
-    pace_of(inflows[older..], now).seconds,
-  )
+
+  claim if pace_of(inflows, now) returns whole and pace_of(inflows[older..], now) returns later {
+    is_at_least(whole, later.liters, later.seconds)
+  }
 }
 
 // Returns none if it's never full at this pace.

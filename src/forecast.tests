@@ -75,14 +75,14 @@ fn paces() -> List<Text> {
   reply.running_out.map(outlook => "{outlook.crew}: {outlook.liters_per_hour} L/h")
 }
 
-test "the pace looks back 24 hours, and runs from the first inflow in that time" {
+test "the pace looks back 24 hours, and runs from whichever inflow makes it highest" {
   with_server(() => {
     crew = scene.add_crew("Bodo")
     tank = scene.add_tank("Tank", crew, 2000)
     _ = collect(crew, tank, 1000)
     scene.skip(20h)
     _ = collect(crew, tank, 190)
-    expect paces() == ["Bodo: 60 L/h"]  // 1,190 L in 20 hours
+    expect paces() == ["Bodo: 190 L/h"]  // 190 L in the last hour
 
     scene.skip(4h - 1m)
     expect paces() == ["Bodo: 50 L/h"]  // 1,190 L in 24 hours

@@ -612,13 +612,16 @@ fn Liter.mark(edit self, crew: Person?) {
   if crew == :goi { @goi = true }
 }
 
-data Storage { stored: Int = 0, room: Int = 0, inflow: Int = 0, since: Moment }
+// An inflow's time, and the liters that came in from it on.
+data Stretch { since: Moment, liters: Int }
+
+data Storage { stored: Int = 0, room: Int = 0, stretches: List<Stretch> = [] }
 
 fn Model.storage_of(self, crew: Person) -> Storage? {
   places = Place.all.filter(place => place.crew == crew and not @vessels[Int(place)].is_retired)
   if places.is_empty() { return none }
 
-  var storage = Storage { since: @now }
+  var storage = Storage {}
   for place in places {
     storage.stored += @vessels[Int(place)].lot.liters
     storage.room += @room_in(place)
@@ -638,17 +641,20 @@ fn Model.storage_of(self, crew: Person) -> Storage? {
     held[Int(place)].sort_by(
       liter => (liter.was_with(to?.crew), liter.goi, liter.goi != liter.bodo)
     )
+    var inflow = 0
     for _ in 0..liters {
       var liter = if from is none { Liter {} } else { held[Int(place)].pop() else Liter {} }
       liter.mark(from?.crew)
-      if to?.crew == crew and not liter.was_with(crew) {
-        storage.inflow += 1
-        storage.since = min(storage.since, entry.at)
-      }
-
+      if to?.crew == crew and not liter.was_with(crew) { inflow += 1 }
       liter.mark(to?.crew)
       if to is some(target) { held[Int(target)].push(liter) }
     }
+
+    if inflow > 0 {
+      storage.stretches.push(Stretch { since: entry.at, liters: 0 })
+    }
+
+    for edit stretch in storage.stretches { stretch.liters += inflow }
   }
 
   storage
@@ -657,13 +663,18 @@ fn Model.storage_of(self, crew: Person) -> Storage? {
 // Requests take a moment, so the server's idea of the pace's period may be a second off ours.
 fn Storage.can_fill_in(self, seconds: Int, now: Moment) -> Bool {
   if @room == 0 { return seconds == 0 }
-  period = (now - @since).seconds()
-  [period - 1, period, period + 1].any(near => seconds == @room * max(near, 3600) / @inflow)
+  times = @stretches.map(stretch => {
+    period = (now - stretch.since).seconds()
+    [period - 1, period, period + 1].map(near => @room * max(near, 3600) / stretch.liters)
+  })
+
+  // The highest pace is the one that fills it soonest.
+  times.any(near => near.has(seconds)) and times.all(near => near.any(time => seconds <= time))
 }
 
 fn Model.expect_same_recommendations(self) {
   filling = [Person.bodo, :goi].filter(crew => {
-    @storage_of(crew) is some(storage) and (storage.room == 0 or storage.inflow > 0)
+    @storage_of(crew) is some(storage) and (storage.room == 0 or not storage.stretches.is_empty())
   })
 
   reply = admin().get("/truck-recommendations")
