@@ -1,3 +1,4 @@
+import json
 import keys
 import tasks
 import server/scenarios
@@ -105,6 +106,26 @@ test "an overdue load can't be canceled" {
     scene.skip(6h)
     expect void(admin(), dispatch_id).text_at("code") == "overdue"
     expect scene.missing_list().int_at("items.size") == 1 and recovered() == "25 to 50"
+  })
+}
+
+test "a void is refused just if its load falls due at any point before it's saved" {
+  lead = 50ms + 100ms * each(0..24)
+  with_server(() => {
+    camp = set_up_camp()
+    load = camp.haul(500, scene.add_site("Onne"))
+    due_at = json.decode<Moment>(admin().get("/loads/{load}").json_at("due_at"))
+    scene.skip(due_at - 5s - Clock.now())
+    expect recovered() == "50 to 100"
+    scenarios.wait(due_at - lead - Clock.now())
+    scenarios.set_peer("sql", :slow(100ms))  // The request then takes about 1.9 s.
+    status = void(admin(), dispatch_id).status()
+
+    is_late = Clock.now() >= due_at
+    listed = scene.missing_list().int_at("items.size")
+    canceled = scene.totals().int_at("canceled_loads")
+    expect (status, listed, canceled) == if is_late { (409, 1, 0) } else { (200, 0, 1) }
+    expect contents(camp.truck) == if is_late { "0 L, 0 to 0 oil" } else { "500 L, 25 to 50 oil" }
   })
 }
 
