@@ -1,3 +1,4 @@
+import error
 import keys
 import sql
 import server/scenarios
@@ -274,6 +275,26 @@ test "no write gives an overdue load a due time that's still to come" {
     scene.skip(8h)
     expect_stopped_by("That load is overdue.", making_due_after(8h + 1m))
     expect refusal(making_due_after(8h)) is none
+  })
+}
+
+test "no write that's made in time can hide a load, if that's overdue by the commit" {
+  write = each(making_due_after(10h), cancellation())
+  with_server(() => {
+    _ = scene.set_up_camp().haul(500, scene.add_site("Onne"))
+    scene.skip(6h - 5s)
+    commit_at = Clock.now() + 6s
+
+    // A transaction can't sleep, so it passes the time in slow statements.
+    scenarios.set_peer("sql", :slow(100ms))
+    with db.Pool = db.new_pool(), db.Db = test_db.of_scene() {
+      expect db.transaction(tx => {
+        tx.execute(write)
+        while Clock.now() < commit_at { _ = tx.one<Int>("select 1") }
+      }) fails error.Error { status: 409, .. }
+    }
+
+    expect scene.missing_list().int_at("items.size") == 1
   })
 }
 
