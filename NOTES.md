@@ -60,7 +60,7 @@ Containers and tickets
 Loads
 - A dispatch sends all that a truck holds. The load is due after its site's `travel_hours`, which are at most 720, unless a coordinator extends it.
 - An overdue load's extension gets `overdue` only if the new due time is still to come. The hours that it already has get 200, and fewer get `not_later`. More hours that leave it overdue are saved, and it stays missing.
-- If a load falls due while its extension is being saved, the database refuses that, with a 409 that has no `code`.
+- If a load falls due while its extension or its dispatch's void is being saved, the database refuses that, with a 409 that has no `code`.
 - The truck takes nothing on until the receipt, or until a coordinator returns it once the load is overdue.
 - A load is missing while it's overdue. So is any shortfall in its receipt, with no allowance for meter error.
 - Oil that's missing isn't recovered. It counts as recovered again only if the site confirms it late.

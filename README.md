@@ -126,8 +126,8 @@ No proof says that a reply comes in time. The forecast and the recommendations a
 - An entry has the containers and the sort of amount that its kind calls for. A new disputed sample changes neither estimate.
 - A load has one dispatch, for the same truck, liters and oil. It has arrived just as its one unvoided receipt says, and that adds no oil.
 - A receipt is saved or voided only in the name of someone at the load's site.
-- A load is canceled just if its dispatch is voided, and never if it has a receipt, or was overdue when the void began. One that falls due while the void is being saved can still be canceled (bug 2 in REVIEWS.md).
-- A load keeps its truck, site, liters, oil and time of dispatch. Its due time only moves later, to at most 720 hours after the dispatch, and not while it has a receipt or is canceled. Once that time has passed, it can't be moved to one that's still to come.
+- A load is canceled just if its dispatch is voided, and never if it has a receipt, or is overdue when the void commits.
+- A load keeps its truck, site, liters, oil and time of dispatch. Its due time only moves later, to at most 720 hours after the dispatch, and not while it has a receipt or is canceled. If that time has passed by the commit, it can't be moved to one that's still to come.
 - No entry or load is deleted. An entry is changed only by being voided, once.
 
 **Worked out for each reply from `/public/totals`:** `unaccounted_liters` and `unaccounted_oil_liters` compare the journal's entries with the containers and the loads, and should be 0. The second takes what reassessments changed from the four figures that observers see. Oil that's counted twice makes it negative, unless a reassessment added that oil.
@@ -140,6 +140,6 @@ No proof says that a reply comes in time. The forecast and the recommendations a
 - A slip that both ends record, for each kind of move in either order, and at once.
 - Disputed samples, reassessments, loads and twice-counted slips that an earlier release saved.
 - Each route that writes, over a slow database, with its token revoked or replaced at each point. No row may change after that's answered. On real servers, a token is also revoked while its holder renews it in a loop, or floods them with writes.
-- Extensions over a slow database, whose loads fall due while they're being saved.
+- Extensions and voids of dispatches over a slow database, whose loads fall due while they're being saved.
 - Pairs of runs that differ only in a load's truck and site, or in who confirmed it, where outsiders have to get the same replies.
 - Two real servers racing on one database, where no two writes may deadlock.

@@ -403,8 +403,6 @@ pub Migrations is db.Schema {
           and old.received_liters is null and not old.is_canceled))
         """,
     ),
-    // A load can fall due while its extension is being saved, so this goes by the time of the
-    // commit. now() would be the time when the transaction began.
     db_rules.on_update(
       "overdue_load_stays_overdue",
       "load",
@@ -443,5 +441,18 @@ pub Migrations is db.Schema {
         execute function slip_counts_once()
         """,
     ),
+    // A load can fall due while its void or its extension is being saved, so this goes by the time
+    // of the commit. It's the subquery that makes the check wait until then.
+    db_rules.on_update(
+      "overdue_load_stays_in_view",
+      "load",
+      """
+        (select clock_timestamp()) < old.due_at
+        or (new.due_at <= clock_timestamp() and (old.is_canceled or not new.is_canceled))
+        """,
+      message: "That load is overdue.",
+    ),
+    db_rules.drop("overdue_load_is_not_canceled"),
+    db_rules.drop("overdue_load_stays_overdue"),
   ]
 }
