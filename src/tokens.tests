@@ -108,15 +108,6 @@ fn set_up_writes() {
   _ = scene.transfer(camp.crew, camp.tank, scene.add_truck("Third", 800), 100)
 }
 
-fn all_rows() -> Text {
-  rows = test_db.rows("""
-    select account::text from account union all select crew::text from crew
-    union all select site::text from site union all select container::text from container
-    union all select entry::text from entry union all select load::text from load order by 1
-    """)
-  "{rows}"
-}
-
 test "on every route, at whatever point a token is ended, it changes nothing after the answer" {
   (method, write) = (each("DELETE", "POST"), writes[each(0..writes.size)])
   with_server(() => {
@@ -125,13 +116,13 @@ test "on every route, at whatever point a token is ended, it changes nothing aft
     token_path = "/accounts/{write.by.account}/token"
 
     // The token is ended later each time, until the write gets in ahead of that.
-    for step in 0..40 {
+    for step in 0..60 {
       holder = given_in(admin().post(token_path, ""))
       (rows_at_answer, reply) = tasks.all(
         () => {
-          wait(70ms * step)
+          wait(30ms * step)
           expect admin().call(method, token_path, "").status() < 300
-          all_rows()
+          test_db.read_rows()
         },
         () => {
           wait(600ms)
@@ -139,7 +130,7 @@ test "on every route, at whatever point a token is ended, it changes nothing aft
         },
       )
 
-      expect all_rows() == rows_at_answer
+      expect test_db.read_rows() == rows_at_answer
       if reply.status() != 401 {
         expect step > 0 and reply.status() < 300
         return
