@@ -1,8 +1,5 @@
 # Notes
 
-## Open questions
-- Should a coordinator be able to put an overdue load back on the road? The ticket for extensions makes no exception for one, but that would take it off the observers' list with no receipt, against rule 6. So that extension gets 409 `overdue`, and a delay has to be entered before the load is due. To allow it, rule 6 has to change.
-
 ## Rules that must always hold
 1. Moving liquid between containers never increases the oil reported as recovered.
 2. Every liter is accounted for: what came in is in storage, on the road, delivered, missing, lost or drained off. So is all of the oil that collections, samples and reassessments put in the estimate.
@@ -59,7 +56,7 @@ Containers and tickets
 
 Loads
 - A dispatch sends all that a truck holds. The load is due after its site's `travel_hours`, which are at most 720, unless a coordinator extends it.
-- An overdue load's extension gets `overdue` only if the new due time is still to come. The hours that it already has get 200, and fewer get `not_later`. More hours that leave it overdue are saved, and it stays missing.
+- An overdue load can't be put back on the road. Its extension gets `overdue` only if the new due time is still to come. The hours that it already has get 200, and fewer get `not_later`. More hours that leave it overdue are saved, and it stays missing.
 - If a load falls due while its extension or its dispatch's void is being saved, the database refuses that, with a 409 that has no `code`.
 - The truck takes nothing on until the receipt, or until a coordinator returns it once the load is overdue.
 - A load is missing while it's overdue. So is any shortfall in its receipt, with no allowance for meter error.

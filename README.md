@@ -81,13 +81,17 @@ An extension's `travel_hours`, from 1 to 720, is the time allowed for that load'
 A list that has more pages has a `next`, which you pass as `after`. A reply leaves out any field that has no value.
 
 ## Limits
-- After a skim or a decant, the two containers' estimates add up to the old total. So each can be narrower than what's really known, by up to the reading's width. An honest sample of one may then be disputed, or move the total too far by that much. In the example the tank could really have 150 liters of oil left, and its estimate stops at 100.
+- After a skim or a decant, the two containers' estimates add up to the old total. So each can be narrower than what's really known, by up to the reading's width. An honest sample of one may then be disputed, or move the total too far by that much. In the example the tank could really have 150 liters of oil left, and its estimate stops at 100. That error adds up over repeated skims.
 - A reading is taken on trust. Mixed liquid that's recorded as a decant at 0% can leave with none of its oil shown, and that oil counts as in the tank until a coordinator reassesses it.
 - Only the low estimate is protected from a crew. Oil with a low estimate of 0 can be sampled or drained away, with nothing shown as lost.
 - A slip that a coordinator recorded belongs to no crew, so any crew's identical slip is taken for a repeat.
 - A slip that its two ends record under two different tickets still counts twice.
 - Whose liters leave a shared container is a guess. A crew gets its own back first, and the rest leave by the order in which their crews were added, latest first. A liter that several crews have stored goes by the earliest of them. So if a crew parks liquid with others', that order can decide whether what it gets back counts toward its pace, and so its place in the queue for trucks.
 - One large slip reads as a surge. At first all of its liters are taken to have come in an hour, however long they took to collect.
+- A fast crew can get a truck while its storage is still empty.
+- Observers aren't told of extensions or voided collections, and nothing in the journal says who extended a load.
+- Voiding a receipt leaves its truck free, though its load is waited for again.
+- A dispatch to the wrong site can't be mended once it's due.
 
 ## What's proved, and what's tested
 **Proved, for every input.** The proofs cover what the service works out. That each route starts from the right rows and the numbers that it was sent, and then saves or shows the answer, is only tested.
