@@ -144,7 +144,7 @@ const lowering_dispute: Sql = """
 
 test "a disputed sample can't be saved with a change to the estimate" {
   with_server(() => {
-    _ = scene.set_up_full_tank()
+    _ = scene.set_up_camp(scene.full_tank)
     expect_stopped_by("dispute_changes_nothing", "{lowering_dispute}")
   })
 }

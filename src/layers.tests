@@ -8,18 +8,12 @@ import ./scene { Camp, admin, contents, decant, recovered, skim, with_server }
 with scenarios
 with Keys, keys.KeyChecks = scene.fake_keys()
 
-// A crew whose 20,000 L tank holds one collection of 10,000 L, and an empty 12,000 L truck.
-fn set_up_with(percent: (Percent, Percent)?) -> Camp {
-  crew = scene.add_crew("Bodo")
-  tank = scene.add_tank("Tank", crew, 20_000)
-  expect scene.collect(crew, tank, 10_000, percent).status() == 201
-  Camp { crew, tank, truck: scene.add_truck("Truck", 12_000) }
-}
-
-// Runs the steps on such a camp. Afterwards, no oil may be unaccounted for or reassessed.
+// Runs the steps on a camp with a half-full tank. Afterwards, no oil may be unaccounted for or
+// reassessed.
 fn with_camp_at(percent: (Percent, Percent)?, steps: fn(Camp)) {
+  amounts = scene.Amounts { tank_capacity: 20_000, truck_capacity: 12_000, liters: 10_000, percent }
   with_server(() => {
-    steps(set_up_with(percent))
+    steps(scene.set_up_camp(amounts))
     expect scene.reassessed() == "low +0 -0, high +0 -0"
   })
 }

@@ -63,7 +63,7 @@ test "a shortfall and a leak aren't recovered" {
 
 test "observers see how far reassessments moved the estimate, and rises don't cancel falls" {
   with_server(() => {
-    tank = scene.set_up_full_tank().tank
+    tank = scene.set_up_camp(scene.full_tank).tank
     expect scene.reassess(tank, "R1", 9, 9.5).status() == 201
     expect recovered() == "900 to 950" and scene.reassessed() == "low +100 -0, high +0 -50"
     expect scene.reassess(tank, "R2", 1, 2).status() == 201

@@ -1,6 +1,6 @@
 import keys
 import server/scenarios
-import ./scene { Camp, admin, contents, sample, set_up_camp, set_up_full_tank, with_server }
+import ./scene { Camp, admin, contents, full_tank, sample, set_up_camp, with_server }
 
 with scenarios
 with Keys, keys.KeyChecks = scene.fake_keys()
@@ -40,7 +40,7 @@ test "only a coordinator replaces an estimate" {
 
 test "a crew can't sample oil away, or drain it off as water" {
   with_server(() => {
-    Camp { crew, tank, .. } = set_up_full_tank()
+    Camp { crew, tank, .. } = set_up_camp(full_tank)
     for _ in 0..2 {
       expect sample(crew, tank, 0, 0).text_at("kind") == "disputed_sample"
     }
@@ -55,7 +55,7 @@ test "a crew can't sample oil away, or drain it off as water" {
 
 test "a disputed sample doesn't come to agree in another tank" {
   with_server(() => {
-    Camp { crew, tank, .. } = set_up_full_tank()
+    Camp { crew, tank, .. } = set_up_camp(full_tank)
     second = scene.add_tank("Second", crew, 10_000)
     _ = sample(crew, tank, 0, 0)
     _ = scene.transfer(crew, tank, second, 10_000)
@@ -69,7 +69,7 @@ test "a disputed sample doesn't come to agree in another tank" {
 
 test "oil that's skimmed off and reassessed isn't counted in both containers" {
   with_server(() => {
-    Camp { crew, tank, truck } = set_up_full_tank()
+    Camp { crew, tank, truck } = set_up_camp(full_tank)
     _ = scene.transfer(crew, tank, truck, 1000)
     refusal = scene.reassess(truck, "R1", 85, 90)
     expect scene.recovered() == "800 to 1000"
@@ -86,7 +86,7 @@ test "oil that's skimmed off and reassessed isn't counted in both containers" {
 
 test "oil that a coordinator declares as new counts once, until that's voided" {
   with_server(() => {
-    tank = set_up_full_tank().tank
+    tank = set_up_camp(full_tank).tank
     id = scene.reassess(tank, "R1", 12, 15, is_new_oil: true).int_at("id")
     for is_new_oil in [some(true), false, none] {
       expect scene.reassess(tank, "R1", 12, 15, is_new_oil).text_at("code") == "already_recorded"
@@ -102,7 +102,7 @@ test "oil that a coordinator declares as new counts once, until that's voided" {
 
 test "a reassessment's ticket is looked at before what it would raise" {
   with_server(() => {
-    Camp { crew, tank, .. } = set_up_full_tank()
+    Camp { crew, tank, .. } = set_up_camp(full_tank)
     expect scene.reassess(tank, "R1", 8, 10).status() == 201
     expect sample(crew, tank, 8, 9).text_at("kind") == "sample"
     expect scene.reassess(tank, "R1", 8, 10).text_at("code") == "already_recorded"
@@ -112,7 +112,7 @@ test "a reassessment's ticket is looked at before what it would raise" {
 
 test "is_new_oil may be left out, but can't be null" {
   with_server(() => {
-    path = "/containers/{set_up_full_tank().tank}/reassessments"
+    path = "/containers/{set_up_camp(full_tank).tank}/reassessments"
     body = `{"ticket":"R1","oil_percent":{"low":8,"high":9},"is_new_oil":null}`
     expect admin().post(path, body).status() == 400
     expect admin().post(path, body.replace(`,"is_new_oil":null`, "")).status() == 201

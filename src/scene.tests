@@ -123,20 +123,29 @@ pub fn lose(by: Party, container: Int, liters: Int) -> Reply {
 
 pub data Camp { crew: Party, tank: Int, truck: Int }
 
-// A crew whose 2,000 L tank holds 1,000 L with 50 to 100 L of oil, and an empty 800 L truck.
-pub fn set_up_camp() -> Camp {
-  crew = add_crew("Bodo")
-  tank = add_tank("Tank", crew, 2000)
-  expect collect(crew, tank, 1000, (5, 10)).status() == 201
-  Camp { crew, tank, truck: add_truck("Truck", 800) }
+// The sizes of a camp's containers, and the one collection that its tank starts with. These
+// defaults put 50 to 100 L of oil in the tank.
+pub data Amounts {
+  tank_capacity: Int = 2000,
+  truck_capacity: Int = 800,
+  liters: Int = 1000,
+  percent: (Percent, Percent)? = (5, 10),
 }
 
-// A crew whose tank holds 10,000 L with 800 to 1,000 L of oil, and an empty 1,000 L truck.
-pub fn set_up_full_tank() -> Camp {
+// The tank has 800 to 1,000 L of oil.
+pub const full_tank = Amounts {
+  tank_capacity: 10_000,
+  truck_capacity: 1000,
+  liters: 10_000,
+  percent: (8, 10),
+}
+
+// Adds a crew, its tank with one collection in it, and an empty truck.
+pub fn set_up_camp(amounts: Amounts = Amounts {}) -> Camp {
   crew = add_crew("Bodo")
-  tank = add_tank("Tank", crew, 10_000)
-  expect collect(crew, tank, 10_000, (8, 10)).status() == 201
-  Camp { crew, tank, truck: add_truck("Truck", 1000) }
+  tank = add_tank("Tank", crew, amounts.tank_capacity)
+  expect collect(crew, tank, amounts.liters, amounts.percent).status() == 201
+  Camp { crew, tank, truck: add_truck("Truck", amounts.truck_capacity) }
 }
 
 pub fn sample(by: Party, container: Int, low: Percent, high: Percent) -> Reply {
