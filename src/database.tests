@@ -413,7 +413,7 @@ test "the first release's rows meet the later rules, and can still be built on" 
   old_steps = Migrations.steps[..first_release_steps]
   test_db.run(main.main, old_steps, inserts: [first_release_rows], () => {
     expect scene.recovered() == "45 to 90"
-    expect scene.lose(scene.Party { id: 1, client: scene.admin() }, 1, 100).status() == 201
+    expect scene.lose(scene.admin(), 1, 100).status() == 201
     expect scene.contents(1) == "500 L, 25 to 50 oil" and scene.recovered() == "40 to 80"
   })
 }
@@ -466,8 +466,7 @@ test "a tank that an earlier release filled can be skimmed" {
   old_steps = Migrations.steps[..steps_before_skims]
   test_db.run(main.main, old_steps, inserts: [full_tank], () => {
     truck = scene.add_truck("Truck", 1000)
-    coordinator = scene.Party { id: 1, client: scene.admin() }
-    expect scene.skim(coordinator, 1, truck, 1000, (85, 90)).status() == 201
+    expect scene.skim(scene.admin(), 1, truck, 1000, (85, 90)).status() == 201
     expect scene.contents(truck) == "1000 L, 800 to 900 oil" and scene.recovered() == "800 to 1000"
   })
 }

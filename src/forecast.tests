@@ -192,13 +192,12 @@ test "however liquid is passed around, each liter counts once toward a crew's pa
     _ = collect(bodo, stops[0], 100)
 
     // Each hop pours from all of the other containers, and the last brings everything home.
-    coordinator = scene.Party { ..bodo, client: admin() }
     var held = [100, 0, 0, 0, 0], most_with_goi = 0
     for (to, wanted) in hops + [(0, 100)] {
       for from in 0..stops.size {
         liters = min(wanted, held[from])
         if from == to or liters == 0 { continue }
-        expect scene.transfer(coordinator, stops[from], stops[to], liters).status() == 201
+        expect scene.transfer(admin(), stops[from], stops[to], liters).status() == 201
         held[from] -= liters
         held[to] += liters
       }

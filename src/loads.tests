@@ -68,22 +68,17 @@ test "a truck can return without a receipt, and a late one doesn't end its next 
   })
 }
 
-fn dispatch_as_d1(camp: Camp, site: scene.Party) -> scenarios.Reply {
-  body = json.object().put("ticket", "D1").put("site_id", site.id).finish()
-  camp.crew.client.post("/containers/{camp.truck}/dispatches", body)
-}
-
 test "a dispatch that's sent again is a repeat only if it names the same site" {
   with_server(() => {
     (camp, onne, eleme) = (set_up_camp(), scene.add_site("Onne"), scene.add_site("Eleme"))
     _ = transfer(camp.crew, camp.tank, camp.truck, 500)
-    load = dispatch_as_d1(camp, onne).int_at("load_id")
-    expect dispatch_as_d1(camp, onne).text_at("code") == "already_recorded"
-    expect dispatch_as_d1(camp, eleme).text_at("code") == "ticket_taken"
+    load = dispatch(camp.crew, camp.truck, onne, ticket: "D1").int_at("load_id")
+    expect dispatch(camp.crew, camp.truck, onne, ticket: "D1").text_at("code") == "already_recorded"
+    expect dispatch(camp.crew, camp.truck, eleme, ticket: "D1").text_at("code") == "ticket_taken"
 
     _ = confirm(onne, load, 500)
-    expect dispatch_as_d1(camp, onne).text_at("code") == "already_recorded"
-    expect dispatch_as_d1(camp, eleme).text_at("code") == "ticket_taken"
+    expect dispatch(camp.crew, camp.truck, onne, ticket: "D1").text_at("code") == "already_recorded"
+    expect dispatch(camp.crew, camp.truck, eleme, ticket: "D1").text_at("code") == "ticket_taken"
   })
 }
 
@@ -91,13 +86,13 @@ test "a truck's next load isn't mistaken for its last, if it's sent under the sa
   with_server(() => {
     (camp, onne, eleme) = (set_up_camp(), scene.add_site("Onne"), scene.add_site("Eleme"))
     _ = transfer(camp.crew, camp.tank, camp.truck, 500)
-    _ = confirm(onne, dispatch_as_d1(camp, onne).int_at("load_id"), 500)
+    _ = confirm(onne, dispatch(camp.crew, camp.truck, onne, ticket: "D1").int_at("load_id"), 500)
 
     // The truck holds another amount, and then just as much as before.
     for liters in [300, 200] {
       expect transfer(camp.crew, camp.tank, camp.truck, liters).status() == 201
-      expect dispatch_as_d1(camp, eleme).text_at("code") == "ticket_taken"
-      expect dispatch_as_d1(camp, onne).text_at("code") == "ticket_taken"
+      expect dispatch(camp.crew, camp.truck, eleme, ticket: "D1").text_at("code") == "ticket_taken"
+      expect dispatch(camp.crew, camp.truck, onne, ticket: "D1").text_at("code") == "ticket_taken"
     }
 
     expect contents(camp.truck) == "500 L, 25 to 50 oil"
@@ -109,10 +104,12 @@ test "a canceled dispatch isn't reported as recorded" {
   with_server(() => {
     (camp, onne) = (set_up_camp(), scene.add_site("Onne"))
     _ = transfer(camp.crew, camp.tank, camp.truck, 500)
-    expect scene.void(admin(), dispatch_as_d1(camp, onne).int_at("id")).status() == 200
-    expect dispatch_as_d1(camp, onne).text_at("code") == "ticket_taken"
+    expect scene.void(admin(), dispatch(camp.crew, camp.truck, onne, ticket: "D1").int_at("id"))
+        .status()
+      == 200
+    expect dispatch(camp.crew, camp.truck, onne, ticket: "D1").text_at("code") == "ticket_taken"
     expect transfer(camp.crew, camp.truck, camp.tank, 500).status() == 201
-    expect dispatch_as_d1(camp, onne).text_at("code") == "ticket_taken"
+    expect dispatch(camp.crew, camp.truck, onne, ticket: "D1").text_at("code") == "ticket_taken"
   })
 }
 
@@ -142,9 +139,9 @@ test "whatever fails during a dispatch, sending it again makes one load" {
   with_server(() => {
     (camp, onne) = (set_up_camp(), scene.add_site("Onne"))
     _ = transfer(camp.crew, camp.tank, camp.truck, 500)
-    _ = simulate(() => dispatch_as_d1(camp, onne))
+    _ = simulate(() => dispatch(camp.crew, camp.truck, onne, ticket: "D1"))
 
-    retry = dispatch_as_d1(camp, onne)
+    retry = dispatch(camp.crew, camp.truck, onne, ticket: "D1")
     expect retry.status() == 201 or retry.text_at("code") == "already_recorded"
     expect admin().get("/loads").int_at("items.size") == 1
     expect scene.amount_at(scene.totals(), "balance.on_the_road") == "500 L, 25 to 50 oil"

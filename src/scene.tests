@@ -18,6 +18,15 @@ pub fn fake_keys() -> FakeKeys {
 
 pub fn with_server(steps: fn()) { test_db.run(main.main, database.Migrations.steps, steps) }
 
+// Time passes quickest while the server is off.
+pub fn skip(time: Duration) {
+  kill()
+  wait(time)
+  start([])
+}
+
+// ## People and containers
+
 pub fn with_token(name: Str, token: Str) -> TestClient {
   as_user(name).with_header("authorization", "Bearer {token}")
 }
@@ -70,56 +79,128 @@ pub fn set_retired(container: Int, is_retired: Bool) -> Reply {
   admin().patch("/containers/{container}", json.object().put("is_retired", is_retired).finish())
 }
 
-// Describes an amount in a reply, as in "1000 L, 50 to 125.5 oil".
-pub fn amount_at(reply: Reply, path: Str) -> Text {
-  low = reply.json_at("{path}.oil_low").without_trailing_zeros()
-  high = reply.json_at("{path}.oil_high").without_trailing_zeros()
-  "{reply.int_at("{path}.liters")} L, {low} to {high} oil"
+// ## Records
+
+// Who sends a record: a crew's member, or any other client, such as `admin()`.
+pub trait Sender { send(self, path: Str, body: Str) -> Reply }
+
+pub Party is Sender {
+  fn send(self, path: Str, body: Str) -> Reply { @client.post(path, body) }
 }
 
-pub fn contents(container: Int) -> Text {
-  amount_at(admin().get("/containers/{container}"), "contents")
+pub TestClient is Sender {
+  fn send(self, path: Str, body: Str) -> Reply { @post(path, body) }
 }
 
-// Begins a body with a ticket that hasn't been used.
-fn with_ticket() -> json.Writer { json.object().put("ticket", "T{Random.below(1 << 60)}") }
+// Begins a body with this ticket, or else with one that hasn't been used.
+fn with_ticket(ticket: Text?) -> json.Writer {
+  json.object().put("ticket", ticket else "T{Random.below(1 << 60)}")
+}
+
+fn with_percent(take body: json.Writer, percent: (Percent, Percent)?) -> json.Writer {
+  (low, high) = percent else return body
+  body.put("oil_percent", OilContent { low, high })
+}
 
 pub fn collect(
-  by: Party,
+  by: any Sender,
   container: Int,
   liters: Int,
   percent: (Percent, Percent)? = none,
+  ticket: Text? = none,
 ) -> Reply {
-  var body = with_ticket().put("liters", liters)
-  if percent is some((low, high)) { body = body.put("oil_percent", OilContent { low, high }) }
-  by.client.post("/containers/{container}/collections", body.finish())
+  body = with_percent(with_ticket(ticket).put("liters", liters), percent)
+  by.send("/containers/{container}/collections", body.finish())
 }
 
-pub fn transfer(by: Party, from: Int, to: Int, liters: Int) -> Reply {
-  body = with_ticket().put("to_id", to).put("liters", liters).finish()
-  by.client.post("/containers/{from}/transfers", body)
+// Sends a transfer, a skim or a decant, for a test that has to choose among their routes.
+pub fn pump(
+  by: any Sender,
+  route: Str,
+  from: Int,
+  to: Int,
+  liters: Int,
+  percent: (Percent, Percent)?,
+  ticket: Text?,
+) -> Reply {
+  body = with_percent(with_ticket(ticket).put("to_id", to).put("liters", liters), percent)
+  by.send("/containers/{from}/{route}", body.finish())
 }
 
-fn layer_body(to: Int, liters: Int, percent: (Percent, Percent)) -> Text {
-  reading = OilContent { low: percent.0, high: percent.1 }
-  with_ticket().put("to_id", to).put("liters", liters).put("oil_percent", reading).finish()
+pub fn transfer(by: any Sender, from: Int, to: Int, liters: Int, ticket: Text? = none) -> Reply {
+  pump(by, "transfers", from, to, liters, none, ticket)
 }
 
-pub fn skim(by: Party, from: Int, to: Int, liters: Int, percent: (Percent, Percent)) -> Reply {
-  by.client.post("/containers/{from}/skims", layer_body(to, liters, percent))
+pub fn skim(
+  by: any Sender,
+  from: Int,
+  to: Int,
+  liters: Int,
+  percent: (Percent, Percent),
+  ticket: Text? = none,
+) -> Reply {
+  pump(by, "skims", from, to, liters, percent, ticket)
 }
 
-pub fn decant(by: Party, from: Int, to: Int, liters: Int, percent: (Percent, Percent)) -> Reply {
-  by.client.post("/containers/{from}/decants", layer_body(to, liters, percent))
+pub fn decant(
+  by: any Sender,
+  from: Int,
+  to: Int,
+  liters: Int,
+  percent: (Percent, Percent),
+  ticket: Text? = none,
+) -> Reply {
+  pump(by, "decants", from, to, liters, percent, ticket)
 }
 
-pub fn drain(by: Party, container: Int, liters: Int) -> Reply {
-  by.client.post("/containers/{container}/drains", with_ticket().put("liters", liters).finish())
+pub fn drain(by: any Sender, container: Int, liters: Int, ticket: Text? = none) -> Reply {
+  by.send("/containers/{container}/drains", with_ticket(ticket).put("liters", liters).finish())
 }
 
-pub fn lose(by: Party, container: Int, liters: Int) -> Reply {
-  by.client.post("/containers/{container}/losses", with_ticket().put("liters", liters).finish())
+pub fn lose(by: any Sender, container: Int, liters: Int, ticket: Text? = none) -> Reply {
+  by.send("/containers/{container}/losses", with_ticket(ticket).put("liters", liters).finish())
 }
+
+pub fn sample(
+  by: any Sender,
+  container: Int,
+  low: Percent,
+  high: Percent,
+  ticket: Text? = none,
+) -> Reply {
+  body = with_percent(with_ticket(ticket), (low, high))
+  by.send("/containers/{container}/samples", body.finish())
+}
+
+pub fn reassess(
+  container: Int,
+  ticket: Str,
+  low: Percent,
+  high: Percent,
+  is_new_oil: Bool? = none,
+) -> Reply {
+  var body = with_percent(with_ticket(ticket), (low, high))
+  if is_new_oil is some(is_declared) { body = body.put("is_new_oil", is_declared) }
+  admin().post("/containers/{container}/reassessments", body.finish())
+}
+
+pub fn dispatch(by: any Sender, truck: Int, site: Party, ticket: Text? = none) -> Reply {
+  by.send("/containers/{truck}/dispatches", with_ticket(ticket).put("site_id", site.id).finish())
+}
+
+pub fn confirm(site: Party, load: Int, liters: Int) -> Reply {
+  site.client.post("/loads/{load}/receipt", json.object().put("liters", liters).finish())
+}
+
+pub fn extend(by: TestClient, load: Int, hours: Int) -> Reply {
+  by.post("/loads/{load}/extension", json.object().put("travel_hours", hours).finish())
+}
+
+pub fn void(by: TestClient, entry: Int) -> Reply {
+  by.post("/entries/{entry}/void", `{"reason":"Typed wrongly."}`)
+}
+
+// ## A camp to start from
 
 pub data Camp { crew: Party, tank: Int, truck: Int }
 
@@ -148,46 +229,23 @@ pub fn set_up_camp(amounts: Amounts = Amounts {}) -> Camp {
   Camp { crew, tank, truck: add_truck("Truck", amounts.truck_capacity) }
 }
 
-pub fn sample(by: Party, container: Int, low: Percent, high: Percent) -> Reply {
-  body = with_ticket().put("oil_percent", OilContent { low, high }).finish()
-  by.client.post("/containers/{container}/samples", body)
-}
-
-pub fn reassess(
-  container: Int,
-  ticket: Str,
-  low: Percent,
-  high: Percent,
-  is_new_oil: Bool? = none,
-) -> Reply {
-  var body = json.object().put("ticket", ticket).put("oil_percent", OilContent { low, high })
-  if is_new_oil is some(is_declared) { body = body.put("is_new_oil", is_declared) }
-  admin().post("/containers/{container}/reassessments", body.finish())
-}
-
-pub fn dispatch(by: Party, truck: Int, site: Party) -> Reply {
-  by.client.post("/containers/{truck}/dispatches", with_ticket().put("site_id", site.id).finish())
-}
-
-pub fn confirm(site: Party, load: Int, liters: Int) -> Reply {
-  site.client.post("/loads/{load}/receipt", json.object().put("liters", liters).finish())
-}
-
-pub fn extend(by: TestClient, load: Int, hours: Int) -> Reply {
-  by.post("/loads/{load}/extension", json.object().put("travel_hours", hours).finish())
-}
-
 // Sends some of the tank to a site, and returns the load's id.
 pub fn Camp.haul(self, liters: Int, site: Party) -> Int {
   expect transfer(@crew, @tank, @truck, liters).status() == 201
   dispatch(@crew, @truck, site).int_at("load_id")
 }
 
-// Time passes quickest while the server is off.
-pub fn skip(time: Duration) {
-  kill()
-  wait(time)
-  start([])
+// ## Reading back
+
+// Describes an amount in a reply, as in "1000 L, 50 to 125.5 oil".
+pub fn amount_at(reply: Reply, path: Str) -> Text {
+  low = reply.json_at("{path}.oil_low").without_trailing_zeros()
+  high = reply.json_at("{path}.oil_high").without_trailing_zeros()
+  "{reply.int_at("{path}.liters")} L, {low} to {high} oil"
+}
+
+pub fn contents(container: Int) -> Text {
+  amount_at(admin().get("/containers/{container}"), "contents")
 }
 
 // What an observer sees, which always has to balance.
@@ -220,7 +278,3 @@ pub fn reassessed_in(reply: Reply) -> Text {
 pub fn reassessed() -> Text { reassessed_in(totals()) }
 
 pub fn missing_list() -> Reply { anonymous().get("/public/missing-loads") }
-
-pub fn void(by: TestClient, entry: Int) -> Reply {
-  by.post("/entries/{entry}/void", `{"reason":"Typed wrongly."}`)
-}
