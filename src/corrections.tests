@@ -74,6 +74,21 @@ test "a voided slip isn't called recorded when it's sent again with its idempote
   })
 }
 
+test "a ticket has up to 64 letters, and a void needs a reason of up to 1,000" {
+  with_server(() => {
+    scene.TwoCrews { a, tank_a, .. } = scene.set_up_two_crews()
+    expect scene.collect(a, tank_a, 1000, ticket: "t".repeat(65)).status() == 400
+    entry = scene.collect(a, tank_a, 1000, ticket: "t".repeat(64))
+    expect entry.status() == 201
+
+    id = entry.int_at("id")
+    expect void(a.client, id, reason: " ").status() == 400
+    expect void(a.client, id, reason: "r".repeat(1001)).status() == 400
+    expect void(a.client, id, reason: "r".repeat(1000)).status() == 200
+    expect scene.conflict(void(a.client, id)) == "already_voided"
+  })
+}
+
 test "liquid isn't put back in a retired container" {
   with_server(() => {
     Camp { crew, tank, .. } = set_up_camp()
@@ -155,6 +170,20 @@ test "only its own site takes a receipt back" {
     expect void(onne.client, receipt).status() == 200
     expect confirm(onne, load, 500).status() == 201
     expect recovered() == "50 to 100"
+  })
+}
+
+test "voiding a receipt leaves its truck free, so it can have two loads on the road" {
+  with_server(() => {
+    scene.TwoCrews { a, truck, site, .. } = scene.set_up_two_crews()
+    _ = scene.collect(a, truck, 1000, (20, 30))
+    load = scene.dispatch(a, truck, site).int_at("load_id")
+    expect void(site.client, confirm(site, load, 1000).int_at("id")).status() == 200
+    expect not admin().get("/containers/{truck}").contains("load_id")
+
+    expect scene.collect(a, truck, 500, (20, 30)).status() == 201
+    expect scene.dispatch(a, truck, site).status() == 201
+    expect scene.amount_at(scene.totals(), "balance.on_the_road") == "1500 L, 300 to 450 oil"
   })
 }
 

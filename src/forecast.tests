@@ -131,6 +131,22 @@ test "from a truck that two crews have filled, a crew gets its own liters back f
   })
 }
 
+test "the order in which crews were added decides whose liters are drained from a shared tank" {
+  (is_host_first, hosts_pace, guests_pace) =
+    each((true, "A: 6000 L/h", "B: 2000 L/h"), (false, "B: 6000 L/h", "A: 1000 L/h"))
+  with_server(() => {
+    scene.TwoCrews { a, b, tank_a, tank_b, .. } = scene.set_up_two_crews()
+    (host, hosts_tank) = if is_host_first { (a, tank_a) } else { (b, tank_b) }
+    (guest, guests_tank) = if is_host_first { (b, tank_b) } else { (a, tank_a) }
+    _ = collect(host, hosts_tank, 5000)
+    _ = collect(guest, guests_tank, 1000)
+    expect scene.transfer(guest, guests_tank, hosts_tank, 1000).status() == 201
+    expect scene.drain(host, hosts_tank, 1000).status() == 201
+    expect scene.transfer(host, hosts_tank, guests_tank, 1000).status() == 201
+    expect paces() == [hosts_pace, guests_pace]
+  })
+}
+
 test "a crew that only shifts yesterday's liquid isn't filling" {
   with_server(() => {
     Camp { crew, tank, truck } = set_up_camp()
@@ -171,6 +187,14 @@ test "the forecast looks 24 hours ahead unless it's told otherwise" {
 
     reply = admin().get("/forecast")
     expect reply.int_at("running_out.size") == 1 and reply.text_at("others.0.crew") == "Just after"
+  })
+}
+
+test "the forecast looks ahead by whole hours, from none to a year's" {
+  with_server(() => {
+    for (hours, status) in [("0", 200), ("8760", 200), ("-1", 400), ("1.5", 400), ("8761", 400)] {
+      expect admin().get("/forecast?hours={hours}").status() == status
+    }
   })
 }
 

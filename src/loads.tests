@@ -17,6 +17,20 @@ test "only a truck with something in it is dispatched" {
   })
 }
 
+test "a dispatch's sender and container are checked before its site" {
+  with_server(() => {
+    scene.TwoCrews { a, b, tank_a, truck, site, .. } = scene.set_up_two_crews()
+    nowhere = scene.Party { ..site, id: 99 }
+    expect dispatch(b, tank_a, nowhere).status() == 403
+    expect scene.conflict(dispatch(a, tank_a, nowhere)) == "not_a_truck"
+    expect scene.conflict(dispatch(a, truck, nowhere)) == "empty"
+    for container in [tank_a, truck] {
+      expect scene.set_retired(container, true).status() == 200
+      expect scene.conflict(dispatch(a, container, nowhere)) == "retired"
+    }
+  })
+}
+
 test "a truck is away from its dispatch until the site's receipt" {
   with_server(() => {
     Camp { crew, tank, truck } = set_up_camp()

@@ -14,3 +14,16 @@ test "crews and sites are listed, and each has its own name" {
     expect admin().get(path).int_at("items.size") == 1
   })
 }
+
+fn add_crew_named(name: Str) -> scenarios.Reply {
+  admin().post("/crews", json.object().put("name", name).finish())
+}
+
+test "names that differ in case or spaces are different, and have up to 100 letters" {
+  with_server(() => {
+    for name in ["Bodo", "bodo", "Bodo "] { expect add_crew_named(name).status() == 201 }
+    expect scene.conflict(add_crew_named("Bodo")) == "name_taken"
+    expect add_crew_named("b".repeat(100)).status() == 201
+    expect add_crew_named("b".repeat(101)).status() == 400
+  })
+}

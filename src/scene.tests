@@ -196,11 +196,11 @@ pub fn extend(by: TestClient, load: Int, hours: Int) -> Reply {
   by.post("/loads/{load}/extension", json.object().put("travel_hours", hours).finish())
 }
 
-pub fn void(by: TestClient, entry: Int) -> Reply {
-  by.post("/entries/{entry}/void", `{"reason":"Typed wrongly."}`)
+pub fn void(by: TestClient, entry: Int, reason: Str = "Typed wrongly.") -> Reply {
+  by.post("/entries/{entry}/void", json.object().put("reason", reason).finish())
 }
 
-// ## A camp to start from
+// ## Starting points
 
 pub data Camp { crew: Party, tank: Int, truck: Int }
 
@@ -235,7 +235,22 @@ pub fn Camp.haul(self, liters: Int, site: Party) -> Int {
   dispatch(@crew, @truck, site).int_at("load_id")
 }
 
+pub data TwoCrews { a: Party, b: Party, tank_a: Int, tank_b: Int, truck: Int, site: Party }
+
+// Adds crews A and B in that order, with an empty tank each, an empty truck and a site.
+pub fn set_up_two_crews() -> TwoCrews {
+  (a, b) = (add_crew("A"), add_crew("B"))
+  (tank_a, tank_b) = (add_tank("A", a, 10_000), add_tank("B", b, 10_000))
+  TwoCrews { a, b, tank_a, tank_b, truck: add_truck("Truck", 9000), site: add_site("Onne") }
+}
+
 // ## Reading back
+
+// The code of a reply that has to be a 409.
+pub fn conflict(reply: Reply) -> Text {
+  expect reply.status() == 409
+  reply.text_at("code")
+}
 
 // Describes an amount in a reply, as in "1000 L, 50 to 125.5 oil".
 pub fn amount_at(reply: Reply, path: Str) -> Text {

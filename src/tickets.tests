@@ -4,7 +4,7 @@ import keys
 import tasks
 import server/scenarios { Reply, TestClient }
 import ./mixture { Percent }
-import ./scene { Party, admin, collect, contents, pump, recovered, transfer, with_server }
+import ./scene { Party, admin, collect, conflict, contents, pump, recovered, transfer, with_server }
 
 with scenarios
 with Keys, keys.KeyChecks = scene.fake_keys()
@@ -120,5 +120,33 @@ test "if both ends record a slip at once, just one of them is saved" {
 
     expect replies.count(is_taken) == 1 and replies.count(reply => reply.status() == 201) == 1
     expect contents(b.id) == "1000 L, 200 to 300 oil"
+  })
+}
+
+test "a record's sender is checked before its ticket, and that before its container" {
+  with_server(() => {
+    scene.TwoCrews { a, b, tank_a, .. } = scene.set_up_two_crews()
+    expect collect(a, tank_a, 1000, ticket: "A-1").status() == 201
+    expect scene.drain(a, tank_a, 1000, ticket: "A-2").status() == 201
+    expect scene.set_retired(tank_a, true).status() == 200
+
+    expect conflict(scene.drain(a, tank_a, 1000, ticket: "A-2")) == "already_recorded"
+    expect conflict(scene.drain(a, tank_a, 999, ticket: "A-2")) == "ticket_taken"
+    expect conflict(scene.drain(a, tank_a, 1000, ticket: "A-3")) == "retired"
+    expect scene.drain(b, tank_a, 1000, ticket: "A-2").status() == 403
+  })
+}
+
+test "a slip's other end is checked before its source, and that before its target" {
+  with_server(() => {
+    scene.TwoCrews { a, tank_a, truck, site, .. } = scene.set_up_two_crews()
+    expect collect(a, truck, 1000, ticket: "W-1").status() == 201
+    expect scene.dispatch(a, truck, site, ticket: "D-1").status() == 201
+    expect conflict(transfer(a, tank_a, truck, 500, ticket: "W-1")) == "ticket_taken"
+    expect conflict(transfer(a, tank_a, truck, 500, ticket: "W-2")) == "away"
+
+    expect scene.set_retired(tank_a, true).status() == 200
+    expect conflict(transfer(a, tank_a, truck, 500, ticket: "W-1")) == "ticket_taken"
+    expect conflict(transfer(a, tank_a, truck, 500, ticket: "W-2")) == "retired"
   })
 }
