@@ -7,8 +7,9 @@ import server/row_ids { Id }
 import server/verbs { Verbs }
 import ./access { Containers, Responder }
 import ./containers { Container }
-import ./journal { Details, Entry, Movement, Ticket, Update }
+import ./journal { Details, Entry, Movement, Update }
 import ./mixture { Layer, Mixture, OilContent, SomeLiters, Split }
+import ./tickets { Slip, Ticket }
 
 pub fn add_routes(edit router: http.Router<access.Bearer>) {
   // The ticket tells a repeat. A reply that's stored under a key wouldn't know of a later void.
@@ -28,10 +29,8 @@ fn record_collection(
   id: Id<Containers>,
   new: Collection,
 ) -> Created<Entry> {
-  container = journal.container_for(edit tx, by, id, new.ticket, earlier => {
-    earlier.moved(:collection, new.liters) and earlier.measured(new.oil_percent)
-  }, arrival: :collected_in(id))
-
+  slip = Slip.collection(new.liters, new.oil_percent)
+  container = tickets.admit_slip(edit tx, by, id, new.ticket, slip)
   collected = Mixture(new.liters, new.oil_percent else mixture.unknown_content)
   contents = container.contents.mixed_with(collected, container.capacity_liters) catch e {
     fail refused(e)
@@ -49,10 +48,7 @@ fn record_transfer(
   id: Id<Containers>,
   new: Transfer,
 ) -> Created<Entry> {
-  source = journal.container_for(edit tx, by, id, new.ticket, earlier => {
-    earlier.moved(:transfer, new.liters) and earlier.to_id == new.to_id
-  }, arrival: :moved_to(new.to_id))
-
+  source = tickets.admit_slip(edit tx, by, id, new.ticket, :transfer(new.to_id, new.liters))
   target = target_for(edit tx, source, new.to_id)
   parts = source.contents.split(new.liters) catch e { fail refused(e) }
   details = Details { kind: :transfer, ticket: new.ticket }
@@ -107,13 +103,6 @@ fn record_decant(
   Created(record_layer(by, edit tx, id, :bottom, new))
 }
 
-table kind_of(layer: Layer, agrees: Bool) -> journal.Kind {
-  :top    | true  => :skim
-  :top    | false => :disputed_skim
-  :bottom | true  => :decant
-  :bottom | false => :disputed_decant
-}
-
 // One that's disputed is saved like any other, since the pumping did happen.
 fn record_layer(
   by: Responder,
@@ -122,19 +111,15 @@ fn record_layer(
   layer: Layer,
   new: LayerTransfer,
 ) -> Entry {
-  source = journal.container_for(edit tx, by, id, new.ticket, earlier => {
-    [true, false].any(agrees => earlier.moved(kind_of(layer, agrees), new.liters))
-      and earlier.to_id == new.to_id
-      and earlier.measured(new.oil_percent)
-  }, arrival: :moved_to(new.to_id))
-
+  slip = Slip.layer(layer, new.to_id, new.liters, new.oil_percent)
+  source = tickets.admit_slip(edit tx, by, id, new.ticket, slip)
   target = target_for(edit tx, source, new.to_id)
   parts = source.contents.split_layer(layer, new.liters, new.oil_percent) catch e {
     fail refused(e)
   }
 
   details = Details {
-    kind: kind_of(layer, parts.taken.agrees_with(new.oil_percent)),
+    kind: journal.layer_kind(layer, parts.taken.agrees_with(new.oil_percent)),
     ticket: new.ticket,
     oil_percent: new.oil_percent,
   }
@@ -145,10 +130,7 @@ fn record_layer(
 data Outflow is Json { ticket: Ticket, liters: SomeLiters }
 
 fn record_drain(by: Responder, edit tx: Tx, id: Id<Containers>, new: Outflow) -> Created<Entry> {
-  container = journal.container_for(edit tx, by, id, new.ticket, earlier => {
-    earlier.moved(:drain, new.liters)
-  })
-
+  container = tickets.admit_slip(edit tx, by, id, new.ticket, :drain(new.liters))
   left = container.contents.drained(new.liters) catch e { fail refused(e) }
   details = Details { kind: :drain, ticket: new.ticket }
   Created(journal.record(edit tx, by.account, details, Movement.out_of(container, left)))
@@ -156,10 +138,7 @@ fn record_drain(by: Responder, edit tx: Tx, id: Id<Containers>, new: Outflow) ->
 
 // A leak or a theft, which unlike a drain takes its share of the oil.
 fn record_loss(by: Responder, edit tx: Tx, id: Id<Containers>, new: Outflow) -> Created<Entry> {
-  container = journal.container_for(edit tx, by, id, new.ticket, earlier => {
-    earlier.moved(:loss, new.liters)
-  })
-
+  container = tickets.admit_slip(edit tx, by, id, new.ticket, :loss(new.liters))
   parts = container.contents.split(new.liters) catch e { fail refused(e) }
   details = Details { kind: :loss, ticket: new.ticket }
   Created(journal.record(edit tx, by.account, details, Movement.out_of(container, parts.left)))

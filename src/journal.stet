@@ -8,10 +8,10 @@ import server/http
 import server/row
 import server/row_ids { Id }
 import server/verbs { Verbs }
-import ./access { Account, Accounts, Containers, Entries, Loads, Member, Responder }
+import ./access { Account, Accounts, Containers, Entries, Loads, Member }
 import ./containers { Container }
 import ./inputs { Paging }
-import ./mixture { Amount, Mixture, OilContent, Percent }
+import ./mixture { Amount, Layer, Mixture, OilContent, Percent }
 
 pub fn add_routes(edit router: http.Router<access.Bearer>) {
   router.query("GET /entries", list_entries)
@@ -35,11 +35,13 @@ pub type Kind =
 pub Kind is Json
 pub Kind is Row
 
-// The sender's own number for an entry, such as that of a paper slip. A container takes each ticket
-// once, so a record can be sent again, however much later and by whomever.
-pub type Ticket = Text
-  where 1 <= it.size <= 64 and it.bytes.all(byte => byte is '!'..='~'),
-    "must be 1 to 64 ASCII characters, with no spaces"
+// A skim's or a decant's kind, which says whether its reading agrees with what it carried.
+pub table layer_kind(layer: Layer, agrees: Bool) -> Kind {
+  :top    | true  => :skim
+  :top    | false => :disputed_skim
+  :bottom | true  => :decant
+  :bottom | false => :disputed_decant
+}
 
 pub data Entry is Json, Row {
   id: Id<Entries>,
@@ -262,76 +264,6 @@ pub fn void(edit tx: Tx, by: Account, entry: Entry, reason: Str) -> Entry {
 // A client takes this to mean that its record is safe, so it's only for one that still counts.
 pub fn already_recorded() -> error.Error {
   error.conflict("That has been recorded.", code: "already_recorded")
-}
-
-pub fn ticket_used(edit tx: Tx, by: Responder, earlier: Entry, is_repeat: Bool) -> error.Error {
-  if earlier.voided_at is not none {
-    return error.conflict("That ticket's entry was voided.", code: "ticket_taken")
-  }
-
-  // Crews share trucks, and two of their slips can say just the same.
-  if by.is_in_other_crew_than(edit tx, earlier.recorded_by) {
-    return error.conflict("Another crew has used that ticket.", code: "ticket_taken")
-  }
-
-  if is_repeat { return already_recorded() }
-  error.conflict("That ticket was used for something else.", code: "ticket_taken")
-}
-
-// Returns the container's entry that has this ticket, if the caller may record on that container.
-pub fn entry_under(edit tx: Tx, by: Responder, container: Container, ticket: Ticket) -> Entry? {
-  if not by.may_handle(container.crew_id) {
-    fail error.forbidden("That's another crew's container.")
-  }
-
-  tx.one<Entry>("""
-    select * from {access.entries_for(by.account)}
-    where coalesce(from_id, to_id) = {container.id} and lower(ticket) = lower({ticket})
-    """)
-}
-
-// How a new entry's liquid comes into a container.
-pub type Arrival = collected_in(Id<Containers>) | moved_to(Id<Containers>)
-
-// If a slip's sender records a move and its receiver a collection, its oil would count twice.
-fn check_other_end(edit tx: Tx, arrival: Arrival, ticket: Ticket) {
-  :collected_in(id) | :moved_to(id) = arrival
-  same_slip = tx.all<Entry>("""
-    select * from {access.entries()} where to_id = {id} and lower(ticket) = lower({ticket})
-    """)
-  match arrival {
-    :collected_in(_) => if same_slip.any(entry => entry.from_id is not none) {
-      fail error.conflict(
-        "That ticket's liquid was moved here from another container.",
-        code: "ticket_taken",
-      )
-    }
-    :moved_to(_) => if same_slip.any(entry => entry.kind == :collection) {
-      fail error.conflict("The target has a collection under that ticket.", code: "ticket_taken")
-    }
-  }
-}
-
-// Returns the container that a new entry is about, if the caller may add that entry to it.
-// `is_repeat_of` says whether an earlier entry with this ticket records the same thing.
-pub fn container_for(
-  edit tx: Tx,
-  by: Responder,
-  id: Id<Containers>,
-  ticket: Ticket,
-  is_repeat_of: fn(Entry) -> Bool,
-  arrival: Arrival? = none,
-) -> Container {
-  container = containers.find(edit tx, id)
-
-  // This comes before any look at the contents, which the first try has changed.
-  if entry_under(edit tx, by, container, ticket) is some(earlier) {
-    fail ticket_used(edit tx, by, earlier, is_repeat_of(earlier))
-  }
-
-  if arrival is some(how) { check_other_end(edit tx, how, ticket) }
-  container.check_in_use()
-  container
 }
 
 data Filter is http.Query { container_id: Id<Containers>? = none, kind: Kind? = none }

@@ -13,9 +13,10 @@ import ./access {
 }
 import ./containers { Container }
 import ./inputs { Paging }
-import ./journal { Details, Entry, Movement, Ticket }
+import ./journal { Details, Entry, Movement }
 import ./mixture { Liters, Mixture, Oil }
 import ./parties { TravelHours }
+import ./tickets { Ticket }
 
 pub fn add_routes(edit router: http.Router<access.Bearer>) {
   router.change("POST /containers/:id/dispatches", record_dispatch, key: :ignored)
@@ -65,27 +66,13 @@ fn show_load(by: Member, edit tx: Tx, id: Id<Loads>) -> Load {
 
 data Dispatch is Json { ticket: Ticket, site_id: Id<Sites> }
 
-// A dispatch names no amount, so once the truck has been filled again, a repeat looks just like its
-// next load. Calling that recorded would let it leave with nobody waiting for it.
-fn is_repeat(edit tx: Tx, new: Dispatch, truck: Container, earlier: Entry) -> Bool {
-  if earlier.kind != :dispatch or truck.contents.liters > 0 { return false }
-  load = tx.find<Load>(access.loads(), earlier.load_id else panic("a dispatch has a load"))
-  load?.site_id == new.site_id  // There's none if it was canceled.
-}
-
 fn record_dispatch(
   by: Responder,
   edit tx: Tx,
   id: Id<Containers>,
   new: Dispatch,
 ) -> Created<Entry> {
-  truck = containers.find(edit tx, id)
-  if journal.entry_under(edit tx, by, truck, new.ticket) is some(earlier) {
-    fail journal.ticket_used(edit tx, by, earlier, is_repeat(edit tx, new, truck, earlier))
-  }
-
-  truck.check_in_use()
-
+  truck = tickets.admit_slip(edit tx, by, id, new.ticket, :dispatch(new.site_id))
   if truck.kind != :truck {
     fail error.conflict("Only trucks carry loads.", code: "not_a_truck")
   }

@@ -6,8 +6,9 @@ import server/http { Created }
 import server/row_ids { Id }
 import server/verbs { Verbs }
 import ./access { Containers, Coordinator, Responder }
-import ./journal { Details, Entry, Movement, Ticket }
+import ./journal { Details, Entry, Movement }
 import ./mixture { Mixture, OilContent }
+import ./tickets { Ticket }
 
 pub fn add_routes(edit router: http.Router<access.Bearer>) {
   router.change("POST /containers/:id/samples", record_sample, key: :ignored)
@@ -17,10 +18,7 @@ pub fn add_routes(edit router: http.Router<access.Bearer>) {
 data Sample is Json { ticket: Ticket, oil_percent: OilContent }
 
 fn record_sample(by: Responder, edit tx: Tx, id: Id<Containers>, new: Sample) -> Created<Entry> {
-  container = journal.container_for(edit tx, by, id, new.ticket, earlier => {
-    earlier.kind is :sample | :disputed_sample and earlier.measured(new.oil_percent)
-  })
-
+  container = tickets.admit_slip(edit tx, by, id, new.ticket, :sample(new.oil_percent))
   container.check_not_empty()
 
   contents = container.contents.sampled(new.oil_percent)
@@ -43,10 +41,7 @@ fn reassess(
   new: Reassessment,
 ) -> Created<Entry> {
   by = access.as_responder(coordinator)
-  container = journal.container_for(edit tx, by, id, new.ticket, earlier => {
-    earlier.kind == :reassessment and earlier.measured(new.oil_percent)
-  })
-
+  container = tickets.admit_slip(edit tx, by, id, new.ticket, :reassessment(new.oil_percent))
   container.check_not_empty()
 
   contents = Mixture(container.contents.liters, new.oil_percent)
