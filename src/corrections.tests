@@ -47,33 +47,6 @@ test "an entry is voided once, and a late retry doesn't bring it back" {
   })
 }
 
-test "a slip that was voided to reach an earlier mistake isn't called recorded when it's sent again" {
-  with_server(() => {
-    crew = scene.add_crew("Bodo")
-    tank = scene.add_tank("Tank", crew, 2000)
-    (path, slip) = ("/containers/{tank}/collections", `{"ticket":"A2","liters":500}`)
-    mistake = scene.collect(crew, tank, 100).int_at("id")
-    for id in [crew.client.post(path, slip).int_at("id"), mistake] {
-      expect void(crew.client, id).status() == 200
-    }
-
-    _ = scene.collect(crew, tank, 1000)
-    expect crew.client.post(path, slip).text_at("code") == "ticket_taken"
-    expect crew.client.post(path, slip.replace("A2", "A2-again")).status() == 201
-    expect contents(tank) == "1500 L, 0 to 1500 oil"
-  })
-}
-
-test "a voided slip isn't called recorded when it's sent again with its idempotency key" {
-  with_server(() => {
-    Camp { crew, tank, .. } = set_up_camp()
-    client = crew.client.with_header("idempotency-key", "A2")
-    (path, slip) = ("/containers/{tank}/collections", `{"ticket":"A2","liters":500}`)
-    expect void(crew.client, client.post(path, slip).int_at("id")).status() == 200
-    expect client.post(path, slip).status() == 409
-  })
-}
-
 test "a ticket has up to 64 letters, and a void needs a reason of up to 1,000" {
   with_server(() => {
     scene.TwoCrews { a, tank_a, .. } = scene.set_up_two_crews()

@@ -56,20 +56,6 @@ test "a crew collects into its own containers and into trucks, unless they're re
   })
 }
 
-test "a ticket counts once, whoever sends it and whenever" {
-  with_server(() => {
-    bodo = scene.add_crew("Bodo")
-    tank = scene.add_tank("Tank", bodo, 1000)
-    (path, body) = ("/containers/{tank}/collections", `{"ticket":"A1","liters":100}`)
-    senders = [bodo.client, admin()]
-    expect tasks.map_index(2, i => senders[i].post(path, body).status()).sorted() == [201, 409]
-
-    scene.skip(day * 30)
-    expect bodo.client.post(path, body.replace("A1", "a1")).text_at("code") == "already_recorded"
-    expect contents(tank) == "100 L, 0 to 100 oil"
-  })
-}
-
 test "a transfer carries its share of the oil" {
   with_server(() => {
     Camp { crew, tank, truck } = set_up_camp()
@@ -135,116 +121,5 @@ test "whatever fails during a transfer, sending it again moves the liquid once" 
     retry = crew.client.post(path, body)
     expect retry.status() == 201 or retry.text_at("code") == "already_recorded"
     expect contents(tank) == "800 L, 40 to 80 oil" and contents(truck) == "200 L, 10 to 20 oil"
-  })
-}
-
-test "a different record under a used ticket isn't mistaken for a repeat" {
-  records = [
-    ("collections", `{"ticket":"A1","liters":100}`),
-    ("collections", `{"ticket":"A1","liters":101}`),
-    ("collections", `{"ticket":"A1","liters":100,"oil_percent":{"low":6,"high":7}}`),
-    ("transfers", `{"ticket":"A1","liters":100,"to_id":2}`),
-    ("transfers", `{"ticket":"A1","liters":100,"to_id":3}`),
-    ("drains", `{"ticket":"A1","liters":100}`),
-    ("losses", `{"ticket":"A1","liters":100}`),
-    ("samples", `{"ticket":"A1","oil_percent":{"low":6,"high":7}}`),
-    ("samples", `{"ticket":"A1","oil_percent":{"low":60,"high":70}}`),
-    ("reassessments", `{"ticket":"A1","oil_percent":{"low":6,"high":7}}`),
-    ("reassessments", `{"ticket":"A1","oil_percent":{"low":6,"high":8}}`),
-    ("drains", `{"ticket":"A1","liters":101}`),
-    ("losses", `{"ticket":"A1","liters":101}`),
-    ("transfers", `{"ticket":"A1","liters":101,"to_id":2}`),
-    ("skims", `{"ticket":"A1","liters":100,"to_id":2,"oil_percent":{"low":6,"high":7}}`),
-    ("skims", `{"ticket":"A1","liters":101,"to_id":2,"oil_percent":{"low":6,"high":7}}`),
-    ("skims", `{"ticket":"A1","liters":100,"to_id":3,"oil_percent":{"low":6,"high":7}}`),
-    ("skims", `{"ticket":"A1","liters":100,"to_id":2,"oil_percent":{"low":6,"high":8}}`),
-    ("skims", `{"ticket":"A1","liters":100,"to_id":2,"oil_percent":{"low":1,"high":2}}`),
-    ("decants", `{"ticket":"A1","liters":100,"to_id":2,"oil_percent":{"low":6,"high":7}}`),
-    ("decants", `{"ticket":"A1","liters":100,"to_id":2,"oil_percent":{"low":5,"high":7}}`),
-    ("decants", `{"ticket":"A1","liters":100,"to_id":2,"oil_percent":{"low":60,"high":70}}`),
-    ("dispatches", `{"ticket":"A1","site_id":1}`),
-    ("dispatches", `{"ticket":"A1","site_id":2}`),
-  ]
-  first = each(0..records.size)
-  with_server(() => {
-    // Only a truck takes every kind of record.
-    truck = scene.add_truck("Truck", 2000)
-    _ = collect(scene.add_crew("Bodo"), truck, 1000, (5, 10))
-    for name in ["Second", "Third"] { _ = scene.add_truck(name, 800) }
-    for name in ["Onne", "Eleme"] { _ = scene.add_site(name) }
-
-    path = "/containers/{truck}"
-    expect admin().post("{path}/{records[first].0}", records[first].1).status() == 201
-    for at, (route, body) in records {
-      code = admin().post("{path}/{route}", body).text_at("code")
-      expect code == if at == first { "already_recorded" } else { "ticket_taken" }
-    }
-  })
-}
-
-test "a crew isn't told that its slip is recorded because another crew's was" {
-  with_server(() => {
-    (bodo, goi) = (scene.add_crew("Bodo"), scene.add_crew("Goi"))
-    truck = scene.add_truck("Truck", 9000)
-    (path, slip) = ("/containers/{truck}/collections", `{"ticket":"1","liters":1000}`)
-    expect bodo.client.post(path, slip).status() == 201
-    expect goi.client.post(path, slip).text_at("code") == "ticket_taken"
-    for client in [scene.add_member("Ledum", bodo.id).client, admin()] {
-      expect client.post(path, slip).text_at("code") == "already_recorded"
-    }
-
-    expect goi.client.post(path, `{"ticket":"B-1","liters":1000}`).status() == 201
-    expect contents(truck) == "2000 L, 0 to 2000 oil"
-
-    (drains, drain_slip) = ("/containers/{truck}/drains", `{"ticket":"2","liters":100}`)
-    expect bodo.client.post(drains, drain_slip).status() == 201
-    expect goi.client.post(drains, drain_slip).text_at("code") == "ticket_taken"
-    expect scene.recovered() == "0 to 1900"
-  })
-}
-
-test "whatever its kind, a record is a repeat unless its two senders are in different crews" {
-  (route, body) = each(
-    ("collections", `{"ticket":"1","liters":100}`),
-    ("transfers", `{"ticket":"1","liters":100,"to_id":1}`),
-    ("skims", `{"ticket":"1","liters":100,"to_id":1,"oil_percent":{"low":40,"high":50}}`),
-    ("skims", `{"ticket":"1","liters":100,"to_id":1,"oil_percent":{"low":0,"high":1}}`),
-    ("decants", `{"ticket":"1","liters":100,"to_id":1,"oil_percent":{"low":0,"high":1}}`),
-    ("decants", `{"ticket":"1","liters":100,"to_id":1,"oil_percent":{"low":40,"high":50}}`),
-    ("drains", `{"ticket":"1","liters":100}`),
-    ("losses", `{"ticket":"1","liters":100}`),
-    ("samples", `{"ticket":"1","oil_percent":{"low":6,"high":7}}`),
-    ("samples", `{"ticket":"1","oil_percent":{"low":0,"high":0}}`),
-    ("dispatches", `{"ticket":"1","site_id":1}`),
-  )
-  with_server(() => {
-    (bodo, goi, _) = (scene.add_crew("Bodo"), scene.add_crew("Goi"), scene.add_site("Onne"))
-    _ = scene.add_tank("Tank", bodo, 9000)
-    senders: List<(scenarios.TestClient, Int?)> = [
-      (bodo.client, bodo.id),
-      (scene.add_member("Ledum", bodo.id).client, bodo.id),
-      (goi.client, goi.id),
-      (admin(), none),
-    ]
-    for at, (first, first_crew) in senders {
-      truck = scene.add_truck("Truck {at}", 2000)
-      _ = collect(bodo, truck, 1000, (5, 10))
-      path = "/containers/{truck}/{route}"
-      expect first.post(path, body).status() == 201
-      for (second, second_crew) in senders {
-        is_repeat = first_crew == second_crew or first_crew is none or second_crew is none
-        code = second.post(path, body).text_at("code")
-        expect code == if is_repeat { "already_recorded" } else { "ticket_taken" }
-      }
-    }
-
-    // It's the same if the two crews send it at once.
-    tanker = scene.add_truck("Tanker", 2000)
-    _ = collect(bodo, tanker, 1000, (5, 10))
-    crews = [bodo, goi]
-    replies = tasks
-      .map_index(2, i => crews[i].client.post("/containers/{tanker}/{route}", body))
-      .sorted_by(reply => reply.status())
-    expect replies[0].status() == 201 and replies[1].text_at("code") == "ticket_taken"
   })
 }

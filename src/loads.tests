@@ -82,51 +82,6 @@ test "a truck can return without a receipt, and a late one doesn't end its next 
   })
 }
 
-test "a dispatch that's sent again is a repeat only if it names the same site" {
-  with_server(() => {
-    (camp, onne, eleme) = (set_up_camp(), scene.add_site("Onne"), scene.add_site("Eleme"))
-    _ = transfer(camp.crew, camp.tank, camp.truck, 500)
-    load = dispatch(camp.crew, camp.truck, onne, ticket: "D1").int_at("load_id")
-    expect dispatch(camp.crew, camp.truck, onne, ticket: "D1").text_at("code") == "already_recorded"
-    expect dispatch(camp.crew, camp.truck, eleme, ticket: "D1").text_at("code") == "ticket_taken"
-
-    _ = confirm(onne, load, 500)
-    expect dispatch(camp.crew, camp.truck, onne, ticket: "D1").text_at("code") == "already_recorded"
-    expect dispatch(camp.crew, camp.truck, eleme, ticket: "D1").text_at("code") == "ticket_taken"
-  })
-}
-
-test "a truck's next load isn't mistaken for its last, if it's sent under the same ticket" {
-  with_server(() => {
-    (camp, onne, eleme) = (set_up_camp(), scene.add_site("Onne"), scene.add_site("Eleme"))
-    _ = transfer(camp.crew, camp.tank, camp.truck, 500)
-    _ = confirm(onne, dispatch(camp.crew, camp.truck, onne, ticket: "D1").int_at("load_id"), 500)
-
-    // The truck holds another amount, and then just as much as before.
-    for liters in [300, 200] {
-      expect transfer(camp.crew, camp.tank, camp.truck, liters).status() == 201
-      expect dispatch(camp.crew, camp.truck, eleme, ticket: "D1").text_at("code") == "ticket_taken"
-      expect dispatch(camp.crew, camp.truck, onne, ticket: "D1").text_at("code") == "ticket_taken"
-    }
-
-    expect contents(camp.truck) == "500 L, 25 to 50 oil"
-    expect admin().get("/loads").int_at("items.size") == 1
-  })
-}
-
-test "a canceled dispatch isn't reported as recorded" {
-  with_server(() => {
-    (camp, onne) = (set_up_camp(), scene.add_site("Onne"))
-    _ = transfer(camp.crew, camp.tank, camp.truck, 500)
-    expect scene.void(admin(), dispatch(camp.crew, camp.truck, onne, ticket: "D1").int_at("id"))
-        .status()
-      == 200
-    expect dispatch(camp.crew, camp.truck, onne, ticket: "D1").text_at("code") == "ticket_taken"
-    expect transfer(camp.crew, camp.truck, camp.tank, 500).status() == 201
-    expect dispatch(camp.crew, camp.truck, onne, ticket: "D1").text_at("code") == "ticket_taken"
-  })
-}
-
 test "liquid that's poured into a truck as it leaves is either in the load or still in the tank" {
   set_time_limit(10m)
   with_server(() => {

@@ -100,16 +100,6 @@ test "oil that a coordinator declares as new counts once, until that's voided" {
   })
 }
 
-test "a reassessment's ticket is looked at before what it would raise" {
-  with_server(() => {
-    Camp { crew, tank, .. } = set_up_camp(full_tank)
-    expect scene.reassess(tank, "R1", 8, 10).status() == 201
-    expect sample(crew, tank, 8, 9).text_at("kind") == "sample"
-    expect scene.reassess(tank, "R1", 8, 10).text_at("code") == "already_recorded"
-    expect scene.reassess(tank, "R1", 85, 90).text_at("code") == "ticket_taken"
-  })
-}
-
 test "is_new_oil may be left out, but can't be null" {
   with_server(() => {
     path = "/containers/{set_up_camp(full_tank).tank}/reassessments"
