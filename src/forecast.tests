@@ -5,6 +5,7 @@ import server/test_db
 import ./database
 import ./main
 import ./scene { Camp, admin, collect, set_up_camp, with_server }
+import ./trucks
 
 with scenarios
 with Keys, keys.KeyChecks = scene.fake_keys()
@@ -21,6 +22,8 @@ expect fills_in(5h) == 10 * 3600
 expect fills_in(0s) == 2 * 3600
 expect fills_in(0s - 5m) == 2 * 3600  // The database's clock is ahead of ours.
 expect seconds_until_full(0, Pace { liters: 0, seconds: 3600 }) == 0
+
+// ## Which crews are listed
 
 fn names_in(list: Str, hours: Int = 24) -> List<Text> {
   reply = admin().get("/forecast?hours={hours}")
@@ -51,6 +54,54 @@ test "the crews that will run out are listed soonest first" {
   })
 }
 
+test "a crew is listed only while it has storage" {
+  with_server(() => {
+    _ = scene.add_crew("Bodo")
+    tank = scene.add_tank("Tank", scene.add_crew("Goi"), 400)
+    expect names_in("running_out") == [] and names_in("others") == ["Goi"]
+    _ = scene.set_retired(tank, true)
+    expect names_in("running_out") == [] and names_in("others") == []
+  })
+}
+
+test "the forecast looks 24 hours ahead unless it's told otherwise" {
+  with_server(() => {
+    for (name, capacity) in [("In time", 2500), ("Just after", 2501)] {
+      crew = scene.add_crew(name)
+      _ = collect(crew, scene.add_tank(name, crew, capacity), 100)
+    }
+
+    reply = admin().get("/forecast")
+    expect reply.int_at("running_out.size") == 1 and reply.text_at("others.0.crew") == "Just after"
+  })
+}
+
+test "the forecast looks ahead by whole hours, from none to a year's" {
+  with_server(() => {
+    for (hours, status) in [("0", 200), ("8760", 200), ("-1", 400), ("1.5", 400), ("8761", 400)] {
+      expect admin().get("/forecast?hours={hours}").status() == status
+    }
+  })
+}
+
+// ## The pace
+
+// The crews that are filling, soonest first. The queue for trucks has to show just the same.
+fn filling_crews() -> List<Outlook> {
+  crews = json.decode<Forecast>(admin().get("/forecast?hours=8760").body).running_out
+  expect trucks.waiting_crews() == crews
+  crews
+}
+
+// Each filling crew's pace, as in "Bodo: 50 L/h".
+fn paces() -> List<Text> {
+  filling_crews().map(outlook => "{outlook.crew}: {outlook.liters_per_hour} L/h")
+}
+
+fn seconds_left() -> List<Int> {
+  filling_crews().filter_map(outlook => outlook.seconds_until_full)
+}
+
 test "the pace counts only what comes in from outside the crew's storage" {
   with_server(() => {
     Camp { crew, tank, truck } = set_up_camp()
@@ -69,12 +120,6 @@ test "the pace counts only what comes in from outside the crew's storage" {
   })
 }
 
-// Each filling crew's pace, as in "Bodo: 50 L/h".
-fn paces() -> List<Text> {
-  reply = json.decode<Forecast>(admin().get("/forecast?hours=8760").body)
-  reply.running_out.map(outlook => "{outlook.crew}: {outlook.liters_per_hour} L/h")
-}
-
 test "the pace looks back 24 hours, and runs from whichever inflow makes it highest" {
   with_server(() => {
     crew = scene.add_crew("Bodo")
@@ -90,6 +135,45 @@ test "the pace looks back 24 hours, and runs from whichever inflow makes it high
     expect paces() == ["Bodo: 48 L/h"]  // 190 L in 4 hours
     scene.skip(20h)
     expect paces() == []
+  })
+}
+
+// A collects 100 L, and this much later it collects 8,000 L and B 2,000 L.
+fn set_up_surge(after: Duration) {
+  (a, b) = (scene.add_crew("A"), scene.add_crew("B"))
+  (ours, theirs) = (scene.add_tank("A", a, 10_000), scene.add_tank("B", b, 10_000))
+  _ = scene.add_truck("Truck", 9000)
+  _ = collect(a, ours, 100)
+  scene.skip(after)
+  _ = collect(a, ours, 8000)
+  _ = collect(b, theirs, 2000)
+}
+
+test "one small, old entry doesn't cost a crew its truck" {
+  with_server(() => {
+    set_up_surge(after: 23h)
+    expect trucks.recommended() == ["A: Truck", "B: waits"]
+    expect paces() == ["A: 8000 L/h", "B: 2000 L/h"] and seconds_left() == [855, 14_400]
+  })
+}
+
+test "two hours after a surge, a crew's pace is taken over those two hours" {
+  with_server(() => {
+    set_up_surge(after: 12h)
+    scene.skip(2h)
+    expect trucks.recommended() == ["A: Truck", "B: waits"]
+    expect paces() == ["A: 4000 L/h", "B: 1000 L/h"] and seconds_left() == [1710, 28_800]
+  })
+}
+
+test "one small, new entry doesn't hide a large one before it" {
+  with_server(() => {
+    crew = scene.add_crew("A")
+    tank = scene.add_tank("Tank", crew, 10_000)
+    _ = collect(crew, tank, 6000)
+    scene.skip(3h)
+    _ = collect(crew, tank, 300)
+    expect paces() == ["A: 2100 L/h"] and seconds_left() == [6342]
   })
 }
 
@@ -165,36 +249,6 @@ test "a sample doesn't start the time that the pace is taken over" {
     scene.skip(10h)
     _ = collect(crew, tank, 100)
     expect paces() == ["Bodo: 100 L/h"]
-  })
-}
-
-test "a crew is listed only while it has storage" {
-  with_server(() => {
-    _ = scene.add_crew("Bodo")
-    tank = scene.add_tank("Tank", scene.add_crew("Goi"), 400)
-    expect names_in("running_out") == [] and names_in("others") == ["Goi"]
-    _ = scene.set_retired(tank, true)
-    expect names_in("running_out") == [] and names_in("others") == []
-  })
-}
-
-test "the forecast looks 24 hours ahead unless it's told otherwise" {
-  with_server(() => {
-    for (name, capacity) in [("In time", 2500), ("Just after", 2501)] {
-      crew = scene.add_crew(name)
-      _ = collect(crew, scene.add_tank(name, crew, capacity), 100)
-    }
-
-    reply = admin().get("/forecast")
-    expect reply.int_at("running_out.size") == 1 and reply.text_at("others.0.crew") == "Just after"
-  })
-}
-
-test "the forecast looks ahead by whole hours, from none to a year's" {
-  with_server(() => {
-    for (hours, status) in [("0", 200), ("8760", 200), ("-1", 400), ("1.5", 400), ("8761", 400)] {
-      expect admin().get("/forecast?hours={hours}").status() == status
-    }
   })
 }
 

@@ -5,9 +5,14 @@ import ./scene { add_truck, admin, collect, with_server }
 with scenarios
 with Keys, keys.KeyChecks = scene.fake_keys()
 
-fn recommended() -> List<Text> {
-  reply = json.decode<Recommendations>(admin().get("/truck-recommendations").body)
-  reply.items.map(item => "{item.outlook.crew}: {item.truck?.name else "waits"}")
+fn read_recommendations() -> List<Recommendation> {
+  json.decode<Recommendations>(admin().get("/truck-recommendations").body).items
+}
+
+pub fn waiting_crews() -> List<Outlook> { read_recommendations().map(item => item.outlook) }
+
+pub fn recommended() -> List<Text> {
+  read_recommendations().map(item => "{item.outlook.crew}: {item.truck?.name else "waits"}")
 }
 
 fn add_crew_holding(name: Str, liters: Int, capacity: Int) {
@@ -88,50 +93,5 @@ test "a crew doesn't jump the queue by trucking its liquid from its boat to its 
     expect scene.transfer(bodo, boat, truck, 1000).status() == 201
     expect scene.transfer(bodo, truck, tank, 1000).status() == 201
     expect recommended() == ["Goi: Truck", "Bodo: waits"]
-  })
-}
-
-// A collects 100 L, and this much later it collects 8,000 L and B 2,000 L.
-fn set_up_surge(after: Duration) {
-  (a, b) = (scene.add_crew("A"), scene.add_crew("B"))
-  (ours, theirs) = (scene.add_tank("A", a, 10_000), scene.add_tank("B", b, 10_000))
-  _ = add_truck("Truck", 9000)
-  _ = collect(a, ours, 100)
-  scene.skip(after)
-  _ = collect(a, ours, 8000)
-  _ = collect(b, theirs, 2000)
-}
-
-// Each waiting crew's liters per hour, and its seconds until it's full.
-fn paces() -> List<(Int, Int?)> {
-  reply = json.decode<Recommendations>(admin().get("/truck-recommendations").body)
-  reply.items.map(item => (item.outlook.liters_per_hour, item.outlook.seconds_until_full))
-}
-
-test "one small, old entry doesn't cost a crew its truck" {
-  with_server(() => {
-    set_up_surge(after: 23h)
-    expect recommended() == ["A: Truck", "B: waits"]
-    expect paces() == [(8000, 855), (2000, 14_400)]
-  })
-}
-
-test "two hours after a surge, a crew's pace is taken over those two hours" {
-  with_server(() => {
-    set_up_surge(after: 12h)
-    scene.skip(2h)
-    expect recommended() == ["A: Truck", "B: waits"]
-    expect paces() == [(4000, 1710), (1000, 28_800)]
-  })
-}
-
-test "one small, new entry doesn't hide a large one before it" {
-  with_server(() => {
-    crew = scene.add_crew("A")
-    tank = scene.add_tank("Tank", crew, 10_000)
-    _ = collect(crew, tank, 6000)
-    scene.skip(3h)
-    _ = collect(crew, tank, 300)
-    expect paces() == [(2100, 6342)]
   })
 }
