@@ -1,5 +1,5 @@
 // Who is calling, and which rows they may reach. A statement takes each table from one of these
-// functions.
+// functions. tokens.stet has how a token signs in, and how it ends.
 
 import error
 import json { Json }
@@ -13,6 +13,8 @@ import server/row_ids { Id }
 import server/tables
 import server/verbs
 
+part tokens
+
 // ## Callers
 
 // In order of rank, since the library knows a role by its number.
@@ -20,38 +22,7 @@ pub type Role = site | crew | coordinator
 pub Role is Json
 pub Role is Row
 
-// Who a request signed in as, and with which token. The admin's isn't stored, so it has no hash.
-pub type Bearer { account_id: Int, token_hash: [u8; 32]? }
-
 pub data Account is Row { id: Id<Accounts>, role: Role, crew_id: Id<Crews>?, site_id: Id<Sites>? }
-
-// Changes share this lock on their caller's token, and one that ends a token takes it alone. It's
-// an advisory lock because those are granted in turn, whereas a stream of writes could keep a row's
-// shared lock forever. In a read, this locks nothing and returns false.
-fn lock_token(edit tx: Tx, account_id: Int, is_ending: Bool) -> Bool {
-  locked = tx.one<Text>("""
-    select case when {is_ending} then pg_advisory_xact_lock(key)
-      else pg_advisory_xact_lock_shared(key) end::text
-    from (select hashtextextended(current_schema() || '.token', {account_id}) as key) token
-    where current_setting('transaction_read_only') = 'off'
-    """)
-  locked is not none
-}
-
-// The token may have ended since the request signed in, so this checks it again. A change then
-// holds it until the commit, and whoever is ending it gets no answer before that.
-fn account_of(edit tx: Tx, caller: SignedIn<Bearer>) -> Account {
-  Bearer { account_id, token_hash } = caller.id
-  own = Accounts.writable(caller.owner()).where("token_hash is not distinct from {token_hash}")
-  found = if account_id != admin_id and lock_token(edit tx, account_id, is_ending: false) {
-    // If the token has ended since our snapshot was taken, locking its row makes us start again.
-    tx.one<Account>("select * from {own} for share")
-  } else {
-    tx.one<Account>("select * from {own}")
-  }
-
-  found else fail error.new(401, "That token has been revoked or replaced.")
-}
 
 // Anyone who has an account.
 pub check Member { pub account: Account }
@@ -106,25 +77,6 @@ fn coordinator_of(edit tx: Tx, take staff: Staff<Bearer>) -> Coordinator {
 
 pub fn as_responder(by: Coordinator) -> Responder { Responder { account: by.account } }
 
-// A coordinator who may end the token of the account in the path. The writes that held that token
-// have finished, and any more wait for this one.
-pub check TokenKeeper { coordinator: Coordinator, account_id: Int }
-
-data InPath { id: Int }
-
-pub TokenKeeper is verbs.Caller<Bearer> {
-  checks = []
-
-  fn admit(take by: Staff<Bearer>, given: InPath, edit tx: Tx) -> TokenKeeper {
-    // Go in order of id, or two coordinators who end each other's tokens could deadlock.
-    comes_first = given.id <= by.id.account_id
-    if comes_first { _ = lock_token(edit tx, given.id, is_ending: true) }
-    coordinator = coordinator_of(edit tx, by)
-    if not comes_first { _ = lock_token(edit tx, given.id, is_ending: true) }
-    TokenKeeper { coordinator, account_id: given.id }
-  }
-}
-
 // Whether they may record what happens to a container of this crew's. A truck has no crew.
 pub fn Responder.may_handle(self, owner: Id<Crews>?) -> Bool {
   @account.role == :coordinator or owner is none or owner == @account.crew_id
@@ -138,34 +90,6 @@ pub fn Responder.is_in_other_crew_than(self, edit tx: Tx, other: Id<Accounts>) -
   found = row.required(Accounts.whole().any_owner_lookup_in<Membership>(edit tx, "id", other))
   found.crew_id is some(theirs) and theirs != ours
 }
-
-// The first migration adds this account, which is a coordinator's.
-pub const admin_id = 1
-
-data TokenOwner is Row { id: Int, role: Role }
-
-// The admin's token is a setting. Every other is stored, as its hash.
-pub fn sign_in(request: http.SignInRequest, admin_token: keys.Key) -> auth.SignIn<Bearer> {
-  proof = auth.verify_key("ADMIN_TOKEN", request.bearer(), admin_token) catch e {
-    return auth.key_unavailable(e)
-  }
-
-  if proof is not none {
-    admin = Bearer { account_id: admin_id, token_hash: none }
-    return auth.by_proof_lookup_with_id(proof, _ => :found(admin, Int(Role.coordinator)), name_of)
-  }
-
-  auth.by_hash_with_id(request.bearer(), hash => {
-    owner = Accounts.whole().find_by_token<TokenOwner>("token_hash", hash) else return :unknown
-
-    // This has us called again once the body is here. The server's own check after a slow body
-    // would answer 503, and not 401, for a token that had ended meanwhile.
-    if request.with_body() is none { return :down }
-    :found(Bearer { account_id: owner.id, token_hash: hash }, Int(owner.role))
-  }, name_of)
-}
-
-fn name_of(bearer: Bearer) -> Text { "{bearer.account_id}" }
 
 // ## Tables
 
@@ -183,10 +107,6 @@ pub Accounts is row_ids.Table {
 
 pub fn manage_accounts(by: Coordinator) -> sql.Writable<Accounts, sql.Everyone> {
   Accounts.whole().for_staff(by.staff)
-}
-
-pub fn TokenKeeper.account(self) -> sql.Writable<Accounts, sql.Everyone> {
-  manage_accounts(@coordinator).where("id = {@account_id}")
 }
 
 pub type Crews {}
