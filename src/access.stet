@@ -22,7 +22,13 @@ pub type Role = site | crew | coordinator
 pub Role is Json
 pub Role is Row
 
-pub data Account is Row { id: Id<Accounts>, role: Role, crew_id: Id<Crews>?, site_id: Id<Sites>? }
+pub data Account is Json, Row {
+  id: Id<Accounts>,
+  name: Text,
+  role: Role,
+  crew_id: Id<Crews>?,
+  site_id: Id<Sites>?,
+}
 
 // Anyone who has an account.
 pub check Member { pub account: Account }

@@ -1,14 +1,13 @@
 // Coordinators add accounts, and hand out and revoke their tokens.
 import error
 import json { Json }
-import sql { Row }
 import server/auth
 import server/db { Page, Tx }
 import server/http { Created }
 import server/row
 import server/row_ids { Id }
 import server/verbs { Verbs }
-import ./access { Accounts, Coordinator, Crews, Role, Sites, TokenKeeper }
+import ./access { Account, Accounts, Coordinator, Crews, Role, Sites, TokenKeeper }
 import ./inputs { Name, Paging }
 import ./parties
 
@@ -19,14 +18,6 @@ pub fn add_routes(edit router: http.Router<access.Bearer>) {
   // A token is never stored, so a retry can't be sent the same one. It gets a new one.
   router.change("POST /accounts/:id/token", replace_token, key: :ignored)
   router.change("DELETE /accounts/:id/token", revoke_token)
-}
-
-data Account is Json, Row {
-  id: Id<Accounts>,
-  name: Text,
-  role: Role,
-  crew_id: Id<Crews>?,
-  site_id: Id<Sites>?,
 }
 
 data NewAccount is Json { name: Name, role: Role, crew_id: Id<Crews>?, site_id: Id<Sites>? }
