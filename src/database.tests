@@ -22,6 +22,24 @@ fn expect_stopped_by(rule: Str, statement: sql.Statement) {
   expect refusal(statement) is some(reason) and reason.contains(rule)
 }
 
+// A step from db_rules makes triggers with names like st_rule_entry_is_kept_1.
+const rule_names: Sql = """
+  with rule (name, table_id) as (
+    select conname, conrelid from pg_constraint where contype in ('c', 'x')
+    union select relname, indrelid from pg_index join pg_class on pg_class.oid = indexrelid
+      where indisunique and not indisprimary
+    union select tgname, tgrelid from pg_trigger where not tgisinternal)
+  select distinct coalesce(substring(name from '^st_rule_(.*)_[0-9]+$'), name)
+  from rule join pg_class on pg_class.oid = table_id
+  where relnamespace = current_schema()::regnamespace
+  """
+
+test "the list of rules in force is just what the migrations leave" {
+  with_server(() => {
+    expect test_db.rows(rule_names).filter_map(row => row[0]).sorted() == rules_in_force.sorted()
+  })
+}
+
 test "the database refuses a write that breaks a rule, whoever sends it" {
   with_server(() => {
     onne = scene.add_site("Onne")
