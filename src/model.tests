@@ -183,16 +183,22 @@ fn Record.is_collection_of(self, moved: Record) -> Bool {
   @act is :collect(_, _) and @place == to and @ticket == moved.ticket
 }
 
+type Sent = record(Record) | receipt(Receipt)
+
 // The server voids an entry by subtracting it. The model puts back what its containers held before.
 data Entry {
   id: Int,
   at: Moment,
   by: Person,
-  record: Record? = none,  // It has either this or a receipt.
-  receipt: Receipt? = none,
+  sent: Sent,
   load_id: Int?,
   before: List<(Place, Lot)> = [],
   is_voided: Bool = false,
+}
+
+fn Entry.as_record(self) -> Record? {
+  :record(record) = @sent else return none
+  record
 }
 
 fn Entry.touches(self, place: Place) -> Bool { @before.any(((touched, _)) => touched == place) }
@@ -215,10 +221,10 @@ data Model {
 }
 
 fn Model.live_entries(self) -> List<Entry> { @entries.filter(entry => not entry.is_voided) }
-fn Model.records(self) -> List<Record> { @entries.filter_map(entry => entry.record) }
+fn Model.records(self) -> List<Record> { @entries.filter_map(entry => entry.as_record()) }
 
 fn Model.receipts_of(self, load_id: Int) -> List<Entry> {
-  @entries.filter(entry => entry.receipt?.load_id == load_id)
+  @entries.filter(entry => entry.sent is :receipt(receipt) and receipt.load_id == load_id)
 }
 
 fn back_from_end<T: Copy>(items: [T], recent: Recent) -> T? { items.get(items.size - 1 - recent) }
@@ -317,7 +323,7 @@ fn Model.record(edit self, record: Record) -> Outcome {
   if act.layer_reading() is some(reading) and reading.width > 10 { return :refused }
 
   for entry in @entries {
-    if entry.record is some(earlier) and earlier.place == place and earlier.ticket == ticket {
+    if entry.sent is :record(earlier) and earlier.place == place and earlier.ticket == ticket {
       if by != earlier.by and by != :admin and earlier.by != :admin { return :ticket_taken }
       would_be_new_load = act is :dispatch(_) and @vessels[Int(place)].lot.liters > 0
       return if act.repeats(earlier.act) and not entry.is_voided and not would_be_new_load {
@@ -328,7 +334,7 @@ fn Model.record(edit self, record: Record) -> Outcome {
     }
   }
 
-  for other in @live_entries().filter_map(entry => entry.record) {
+  for other in @live_entries().filter_map(entry => entry.as_record()) {
     if record.is_collection_of(other) or other.is_collection_of(record) { return :ticket_taken }
   }
 
@@ -340,7 +346,15 @@ fn Model.record(edit self, record: Record) -> Outcome {
   if not @handle(place, act) { return :refused }
 
   load_id = @vessels[Int(place)].away_with
-  @entries.push(Entry { id: @entries.size + 1, at: @now, by, record, load_id, before })
+  @entries.push(Entry {
+    id: @entries.size + 1,
+    at: @now,
+    by,
+    sent: :record(record),
+    load_id,
+    before,
+  })
+
   :accepted
 }
 
@@ -350,10 +364,10 @@ fn Model.confirm(edit self, receipt: Receipt) -> Outcome {
   if by != load.site or load.is_canceled { return :refused }
   if load.received == liters { return :already_recorded }
   if load.received is not none { return :refused }
-  if @entries.any(entry => entry.receipt == receipt) { return :refused }
+  if @entries.any(entry => entry.sent == :receipt(receipt)) { return :refused }
 
   @loads[load_id - 1].received = liters
-  @entries.push(Entry { id: @entries.size + 1, at: @now, by, receipt, load_id })
+  @entries.push(Entry { id: @entries.size + 1, at: @now, by, sent: :receipt(receipt), load_id })
   @end_trip(load_id)
   :accepted
 }
@@ -369,7 +383,7 @@ fn Model.extend(edit self, by: Person, load_id: Int, hours: TripHours) -> Outcom
 }
 
 fn Model.may_void(self, by: Person, entry: Entry) -> Bool {
-  if entry.record is none { return by == entry.by }
+  if entry.sent is :receipt(_) { return by == entry.by }
   for (place, _) in entry.before {
     if @vessels[Int(place)].is_retired { return false }
     if @live_entries().any(later => later.id > entry.id and later.touches(place)) { return false }
@@ -384,7 +398,7 @@ fn Model.void(edit self, entry: Entry) {
   for (place, lot) in entry.before { @vessels[Int(place)].lot = lot }
 
   id = entry.load_id else return
-  if entry.record is none {
+  if entry.sent is :receipt(_) {
     @loads[id - 1].received = none
   } else {
     @loads[id - 1].is_canceled = true
@@ -501,7 +515,8 @@ fn send(clients: [TestClient], request: Request) -> Outcome {
 fn Model.expect_same_flows(self, totals: Reply) {
   var collected = 0, drained = 0, lost = Lot {}
   for entry in @live_entries() {
-    match (entry.record else continue).act {
+    :record(record) = entry.sent else continue
+    match record.act {
       :collect(liters, _) => collected += liters
       :drain(liters) => drained += liters
       :lose(liters) => {
@@ -527,7 +542,7 @@ fn rises_and_falls(changes: [Int]) -> Text {
 fn Model.expect_same_reassessed(self, totals: Reply) {
   var lows = List<Int>(), highs = List<Int>()
   for entry in @live_entries() {
-    :reassess(shares, _) = (entry.record else continue).act else continue
+    :record(Record { act: :reassess(shares, _), .. }) = entry.sent else continue
     before = entry.before[0].1
     after = lot_of(before.liters, shares)
     lows.push(after.low - before.low)
@@ -585,7 +600,7 @@ fn Model.expect_same_balance(self, totals: Reply) {
 // If the last entry is a skim or a decant, this returns the kind that the journal shows for it.
 fn Model.expect_same_layer_entry(self) -> Text? {
   entry = try @entries.last()
-  act = (try entry.record).act
+  :record(Record { act, .. }) = entry.sent else return none
   :skim(_, liters, reading) | :decant(_, liters, reading) = act else return none
 
   var source = copy entry.before[0].1
@@ -629,7 +644,7 @@ fn Model.storage_of(self, crew: Person) -> Storage? {
 
   var held = Place.all.map(_ => List<Liter>())
   for entry in @live_entries().filter(entry => @now - entry.at < 24h) {
-    Record { place, act, .. } = entry.record else continue
+    :record(Record { place, act, .. }) = entry.sent else continue
     (from, to, liters): (Place?, Place?, Int) = match act {
       :collect(liters, _) => (none, place, liters)
       :transfer(to, liters) | :skim(to, liters, _) | :decant(to, liters, _) => (place, to, liters)
@@ -707,17 +722,19 @@ fn Model.expect_same_recommendations(self) {
 
 // What a voided receipt says still counts if its site has said the same again.
 fn Model.counts(self, entry: Entry) -> Bool {
-  receipt = entry.receipt else return not entry.is_voided
-  @loads[receipt.load_id - 1].received == receipt.liters
+  match entry.sent {
+    :record(_) => not entry.is_voided
+    :receipt(receipt) => @loads[receipt.load_id - 1].received == receipt.liters
+  }
 }
 
 // Whatever the rules for repeats are, an entry that's sent again mustn't count twice or come back
 // from being voided, and its sender mustn't be told that it's safe unless it counts.
 fn Model.expect_safe_to_resend(edit self, clients: [TestClient], id: Int, edit seen: Set<Text>) {
   entry = @entries[id - 1]
-  request: Request = match entry.record {
-    some(record) => :record(record)
-    none => :confirm(entry.receipt else panic("it has one or the other"))
+  request: Request = match entry.sent {
+    :record(record) => :record(record)
+    :receipt(receipt) => :confirm(receipt)
   }
 
   outcome = send(clients, request)
@@ -755,7 +772,7 @@ fn expect_no_harm(request: Request, before: Reply, after: Reply) {
 fn Model.is_about_layer(self, request: Request) -> Bool {
   match request {
     :record(record) => record.act.layer_reading() is not none
-    :void(_, id) => @entries[id - 1].record is some(record) and @is_about_layer(:record(record))
+    :void(_, id) => @entries[id - 1].sent is :record(record) and @is_about_layer(:record(record))
     else => false
   }
 }
@@ -801,9 +818,9 @@ fn run_on_both(steps: [Step]) -> Set<Text> {
 fn Model.kind_of(self, request: Request) -> Text {
   match request {
     :record(record) => case_name("{record.act}")
-    :void(_, id) => {
-      record = @entries[id - 1].record else return "void_receipt"
-      "void_{case_name("{record.act}")}"
+    :void(_, id) => match @entries[id - 1].sent {
+      :record(record) => "void_{case_name("{record.act}")}"
+      :receipt(_) => "void_receipt"
     }
     else => case_name("{request}")
   }
