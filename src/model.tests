@@ -627,52 +627,82 @@ fn Liter.mark(edit self, crew: Person?) {
   if crew == :goi { @goi = true }
 }
 
+// After the receiving crew's own liters, those that rank highest leave a container first. A liter
+// goes by the earliest of the crews that have stored it, and a later crew's leave sooner. Bodo was
+// added before Goi, so a liter that both have stored goes with Bodo's, at the head of those.
+table leaving_rank(was_with_bodo: Bool, was_with_goi: Bool) -> Int {
+  false | true  => 3
+  true  | true  => 2
+  true  | false => 1
+  false | false => 0
+}
+
+// Liquid that an entry moved. It has no `from` if it was collected, and no `to` if it's gone.
+data Move { from: Place?, to: Place?, liters: Int, at: Moment }
+
+fn Entry.as_move(self) -> Move? {
+  :record(Record { place, act, .. }) = @sent else return none
+  (from, to, liters): (Place?, Place?, Int) = match act {
+    :collect(liters, _) => (none, place, liters)
+    :transfer(to, liters) | :skim(to, liters, _) | :decant(to, liters, _) => (place, to, liters)
+    :drain(liters) | :lose(liters) => (place, none, liters)
+    :dispatch(_) => (place, none, @before[0].1.liters)
+    :sample(_) | :reassess(_, _) => return none
+  }
+
+  Move { from, to, liters, at: @at }
+}
+
+// `held` has the liters that earlier moves put in each Place. Any others have just been collected,
+// or were there before the first move, and have no marks yet.
+fn take_liters(edit held: List<List<Liter>>, move: Move) -> List<Liter> {
+  from = move.from else return List.filled(move.liters, Liter {})
+  edit source = held[Int(from)]
+  source.sort_by(liter => (liter.was_with(move.to?.crew), leaving_rank(liter.bodo, liter.goi)))
+  List.filled_by(move.liters, _ => source.pop() else Liter {})
+}
+
+// The liters of one move that were new to the crew that got them.
+data Inflow { liters: Int, at: Moment }
+
+fn inflows_of(crew: Person, moves: [Move]) -> List<Inflow> {
+  var held = Place.all.map(_ => List<Liter>()), inflows = List<Inflow>()
+  for move in moves {
+    var moved = take_liters(edit held, move), new_liters = 0
+    for edit liter in moved {
+      liter.mark(move.from?.crew)
+      if move.to?.crew == crew and not liter.was_with(crew) { new_liters += 1 }
+      liter.mark(move.to?.crew)
+    }
+
+    if move.to is some(target) { held[Int(target)].append(moved) }
+    if new_liters > 0 { inflows.push(Inflow { liters: new_liters, at: move.at }) }
+  }
+
+  inflows
+}
+
 // An inflow's time, and the liters that came in from it on.
 data Stretch { since: Moment, liters: Int }
 
-data Storage { stored: Int = 0, room: Int = 0, stretches: List<Stretch> = [] }
+fn stretches_of(inflows: [Inflow]) -> List<Stretch> {
+  List.filled_by(inflows.size, first => {
+    Stretch { since: inflows[first].at, liters: inflows[first..].sum(inflow => inflow.liters) }
+  })
+}
+
+data Storage { stored: Int, room: Int, stretches: List<Stretch> }
 
 fn Model.storage_of(self, crew: Person) -> Storage? {
   places = Place.all.filter(place => place.crew == crew and not @vessels[Int(place)].is_retired)
   if places.is_empty() { return none }
 
-  var storage = Storage {}
-  for place in places {
-    storage.stored += @vessels[Int(place)].lot.liters
-    storage.room += @room_in(place)
+  moves = @live_entries().filter_map(entry => entry.as_move()).filter(move => @now - move.at < 24h)
+  Storage {
+    stored: places.sum(place => @vessels[Int(place)].lot.liters),
+    room: places.sum(place => @room_in(place)),
+    stretches: stretches_of(inflows_of(crew, moves)),
   }
-
-  var held = Place.all.map(_ => List<Liter>())
-  for entry in @live_entries().filter(entry => @now - entry.at < 24h) {
-    :record(Record { place, act, .. }) = entry.sent else continue
-    (from, to, liters): (Place?, Place?, Int) = match act {
-      :collect(liters, _) => (none, place, liters)
-      :transfer(to, liters) | :skim(to, liters, _) | :decant(to, liters, _) => (place, to, liters)
-      :drain(liters) | :lose(liters) => (place, none, liters)
-      :dispatch(_) => (place, none, entry.before[0].1.liters)
-      :sample(_) | :reassess(_, _) => continue
-    }
-
-    held[Int(place)].sort_by(
-      liter => (liter.was_with(to?.crew), liter.goi, liter.goi != liter.bodo)
-    )
-    var inflow = 0
-    for _ in 0..liters {
-      var liter = if from is none { Liter {} } else { held[Int(place)].pop() else Liter {} }
-      liter.mark(from?.crew)
-      if to?.crew == crew and not liter.was_with(crew) { inflow += 1 }
-      liter.mark(to?.crew)
-      if to is some(target) { held[Int(target)].push(liter) }
-    }
-
-    if inflow > 0 {
-      storage.stretches.push(Stretch { since: entry.at, liters: 0 })
-    }
-
-    for edit stretch in storage.stretches { stretch.liters += inflow }
-  }
-
-  storage
 }
 
 // Requests take a moment, so the server's idea of the pace's period may be a second off ours.
