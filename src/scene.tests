@@ -82,13 +82,13 @@ pub fn set_retired(container: Int, is_retired: Bool) -> Reply {
 // ## Records
 
 // Who sends a record: a crew's member, or any other client, such as `admin()`.
-pub trait Sender { send(self, path: Str, body: Str) -> Reply }
+pub trait Recorder { send(self, path: Str, body: Str) -> Reply }
 
-pub Party is Sender {
+pub Party is Recorder {
   fn send(self, path: Str, body: Str) -> Reply { @client.post(path, body) }
 }
 
-pub TestClient is Sender {
+pub TestClient is Recorder {
   fn send(self, path: Str, body: Str) -> Reply { @post(path, body) }
 }
 
@@ -103,7 +103,7 @@ fn with_percent(take body: json.Writer, percent: (Percent, Percent)?) -> json.Wr
 }
 
 pub fn collect(
-  by: any Sender,
+  by: any Recorder,
   container: Int,
   liters: Int,
   percent: (Percent, Percent)? = none,
@@ -115,7 +115,7 @@ pub fn collect(
 
 // Sends a transfer, a skim or a decant, for a test that has to choose among their routes.
 pub fn pump(
-  by: any Sender,
+  by: any Recorder,
   route: Str,
   from: Int,
   to: Int,
@@ -127,12 +127,12 @@ pub fn pump(
   by.send("/containers/{from}/{route}", body.finish())
 }
 
-pub fn transfer(by: any Sender, from: Int, to: Int, liters: Int, ticket: Text? = none) -> Reply {
+pub fn transfer(by: any Recorder, from: Int, to: Int, liters: Int, ticket: Text? = none) -> Reply {
   pump(by, "transfers", from, to, liters, none, ticket)
 }
 
 pub fn skim(
-  by: any Sender,
+  by: any Recorder,
   from: Int,
   to: Int,
   liters: Int,
@@ -143,7 +143,7 @@ pub fn skim(
 }
 
 pub fn decant(
-  by: any Sender,
+  by: any Recorder,
   from: Int,
   to: Int,
   liters: Int,
@@ -153,16 +153,16 @@ pub fn decant(
   pump(by, "decants", from, to, liters, percent, ticket)
 }
 
-pub fn drain(by: any Sender, container: Int, liters: Int, ticket: Text? = none) -> Reply {
+pub fn drain(by: any Recorder, container: Int, liters: Int, ticket: Text? = none) -> Reply {
   by.send("/containers/{container}/drains", with_ticket(ticket).put("liters", liters).finish())
 }
 
-pub fn lose(by: any Sender, container: Int, liters: Int, ticket: Text? = none) -> Reply {
+pub fn lose(by: any Recorder, container: Int, liters: Int, ticket: Text? = none) -> Reply {
   by.send("/containers/{container}/losses", with_ticket(ticket).put("liters", liters).finish())
 }
 
 pub fn sample(
-  by: any Sender,
+  by: any Recorder,
   container: Int,
   low: Percent,
   high: Percent,
@@ -184,7 +184,7 @@ pub fn reassess(
   admin().post("/containers/{container}/reassessments", body.finish())
 }
 
-pub fn dispatch(by: any Sender, truck: Int, site: Party, ticket: Text? = none) -> Reply {
+pub fn dispatch(by: any Recorder, truck: Int, site: Party, ticket: Text? = none) -> Reply {
   by.send("/containers/{truck}/dispatches", with_ticket(ticket).put("site_id", site.id).finish())
 }
 
