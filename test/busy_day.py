@@ -1,88 +1,22 @@
 #!/usr/bin/env python3
 """Runs two copies of the built server on one database, with the largest inputs and racing crews."""
 import itertools
-import json
-import os
 import random
-import subprocess
-import sys
-import tempfile
 import time
-import urllib.error
-import urllib.request
 from collections import Counter
 from concurrent.futures import ThreadPoolExecutor
 from datetime import datetime, timedelta
 from decimal import Decimal
 
-TOKEN = "a-token-that-only-this-test-uses"
-PORTS = [int(os.environ["PORT"]) + i for i in range(2)]
-MAX_LITERS = 100_000_000
-tickets = itertools.count()
-opener = urllib.request.build_opener(urllib.request.ProxyHandler({}))
-
-
-def call(path, body=None, port=PORTS[0], token=TOKEN, method=None):
-    request = urllib.request.Request(
-        f"http://127.0.0.1:{port}{path}",
-        data=None if body is None else json.dumps(body).encode(),
-        headers={"authorization": f"Bearer {token}", "content-type": "application/json"},
-        method=method,
-    )
-    try:
-        reply = opener.open(request, timeout=60)
-    except urllib.error.HTTPError as refusal:
-        reply = refusal
-    return reply.status, json.loads(reply.read() or "{}", parse_float=Decimal)
-
-
-def ok(path, body=None):
-    status, reply = call(path, body)
-    assert status == (200 if body is None else 201), (path, status, reply)
-    return reply
-
-
-def ticketed(**fields):
-    return {"ticket": f"{next(tickets):064}", **fields}
-
-
-def wait_for(port):
-    for _ in range(600):
-        try:
-            return call("/crews", port=port)
-        except OSError:
-            time.sleep(0.1)
-    raise SystemExit("the server didn't start")
-
-
-def add_container(name, capacity, crew=None):
-    kind = "truck" if crew is None else "tank"
-    body = {"name": name, "kind": kind, "crew_id": crew, "capacity_liters": capacity}
-    return ok("/containers", body)["id"]
-
-
-def add_site(name):
-    """Returns the site's id, and its clerk's token."""
-    site = ok("/sites", {"name": name, "travel_hours": 6})["id"]
-    clerk = ok("/accounts", {"name": name, "role": "site", "site_id": site})["id"]
-    return site, ok(f"/accounts/{clerk}/token", {})["token"]
-
-
-def at_once(sends):
-    with ThreadPoolExecutor(8) as pool:
-        return list(pool.map(lambda send: call(*send), sends))
-
-
-def recovered():
-    totals = ok("/public/totals")
-    assert totals["unaccounted_liters"] == 0, totals
-    assert totals["unaccounted_oil_liters"] == {"low": 0, "high": 0}, totals
-    return totals["recovered_oil_liters"]
+from harness import (
+    MAX_LITERS, PORTS, TOKEN, add_container, add_crew, add_site, at_once, call, ok, psql, recovered,
+    running_servers, serials, ticketed,
+)
 
 
 def largest_inputs():
     name = "ọ" * 100
-    crew = ok("/crews", {"name": name})["id"]
+    crew = add_crew(name)
     site = ok("/sites", {"name": name, "travel_hours": 720})["id"]
     tank, truck = add_container(name, MAX_LITERS, crew), add_container("Truck", MAX_LITERS)
     percent = {"low": 99.99, "high": 100}
@@ -109,7 +43,7 @@ def largest_inputs():
 
 
 def largest_layers():
-    crew = ok("/crews", {"name": "Bomu"})["id"]
+    crew = add_crew("Bomu")
     tank, truck = add_container("Lagoon", MAX_LITERS, crew), add_container("Barge", MAX_LITERS)
     percent = {"low": 99.99, "high": 100}
     ok(f"/containers/{tank}/collections", ticketed(liters=MAX_LITERS, oil_percent=percent))
@@ -155,7 +89,7 @@ def longest_extension():
 
 
 def racing_transfers():
-    crew = ok("/crews", {"name": "Bodo"})["id"]
+    crew = add_crew("Bodo")
     tanks = [add_container(f"Tank {i}", 100_000, crew) for i in range(6)]
     for i, tank in enumerate(tanks):
         percent = {"low": i + 0.25, "high": 7 * i + 1}
@@ -184,7 +118,7 @@ def racing_transfers():
 
 
 def opposite_transfers():
-    crew = ok("/crews", {"name": "Goi"})["id"]
+    crew = add_crew("Goi")
     pair = [add_container(f"Boat {i}", 1000, crew) for i in range(2)]
     for boat in pair:
         ok(f"/containers/{boat}/collections", ticketed(liters=500))
@@ -214,11 +148,11 @@ def receipts_against_cancellations():
 
 def every_pair_of_writes():
     """Races each two writes that touch a truck, its load or its tank, at each stage of a trip."""
-    crew, (site, clerk) = ok("/crews", {"name": "Kpor"})["id"], add_site("Eleme")
+    crew, (site, clerk) = add_crew("Kpor"), add_site("Eleme")
 
     def writes_at(stage):
-        tank = add_container(f"Pit {next(tickets)}", 1000, crew)
-        truck = add_container(f"Lorry {next(tickets)}", 1000)
+        tank = add_container(f"Pit {next(serials)}", 1000, crew)
+        truck = add_container(f"Lorry {next(serials)}", 1000)
         ok(f"/containers/{tank}/collections", ticketed(liters=500))
         entries = [ok(f"/containers/{tank}/transfers", ticketed(liters=100, to_id=truck))]
         writes = [
@@ -304,11 +238,6 @@ def ending_each_others_tokens():
         assert sorted(status for status, _ in at_once(sends)) == [201, 401]
 
 
-def psql(statements):
-    command = ["psql", "-XqAt", "-c", statements, os.environ["DATABASE_URL"]]
-    return subprocess.check_output(command, text=True)
-
-
 def void_held_past_due():
     """In a scene, the database's clock stands still while a statement waits for a lock."""
     (site, _), truck = add_site("Okrika"), add_container("Late truck", 1000)
@@ -330,8 +259,10 @@ def void_held_past_due():
 
     with ThreadPoolExecutor(1) as pool:
         holding = pool.submit(psql, f"""
+            begin;
             select from load where id = {load} for no key update;
-            select pg_sleep_until(to_timestamp({due_at + 1}))
+            select pg_sleep_until(to_timestamp({due_at + 1}));
+            commit;
         """)
         time.sleep(max(due_at - 0.5 - time.time(), 0))
         status, reply = call(f"/entries/{dispatch}/void", {"reason": "It never left."})
@@ -346,14 +277,7 @@ def void_held_past_due():
     assert (away["load_id"], away["contents"]["liters"]) == (load, 0)
 
 
-log = tempfile.TemporaryFile("a+")
-servers = []
-try:
-    for port in PORTS:
-        settings = {**os.environ, "PORT": str(port), "ADMIN_TOKEN": TOKEN}
-        servers.append(subprocess.Popen([os.environ["PROGRAM"]], env=settings, stderr=log))
-    for port in PORTS:
-        wait_for(port)
+with running_servers(2):
     largest_inputs()
     largest_layers()
     longest_extension()
@@ -365,14 +289,3 @@ try:
     writing_against_revoking()
     ending_each_others_tokens()
     void_held_past_due()
-finally:
-    for server in servers:
-        server.terminate()
-    for server in servers:
-        server.wait()
-    log.seek(0)
-    logged = [line for line in log if "audit:" not in line]
-    sys.stderr.writelines(logged)
-
-# A deadlock is retried, so it's usually seen only as a stall, but under load it ends in a 503.
-assert not any("deadlock" in line for line in logged), "two writes deadlocked"

@@ -1,51 +1,29 @@
 #!/usr/bin/env python3
 """Asks the built server for a forecast on a day when crews' liquid is mixed in shared containers."""
-import json
 import os
 import random
 import shutil
-import subprocess
 import sys
-import time
-import urllib.request
 from concurrent.futures import ThreadPoolExecutor
 from pathlib import Path
 
-TOKEN = "a-token-that-only-this-test-uses"
+from harness import add_container, add_crew, ok, psql, running_servers
+
 TANK_LITERS = 10_000_000
-opener = urllib.request.build_opener(urllib.request.ProxyHandler({}))
 rng = random.Random(1)
 crews, capacity, held = [], {}, {}
 
 
-def call(path, body=None):
-    request = urllib.request.Request(
-        f"http://127.0.0.1:{os.environ['PORT']}{path}",
-        data=None if body is None else json.dumps(body).encode(),
-        headers={"authorization": f"Bearer {TOKEN}", "content-type": "application/json"},
-    )
-    return json.load(opener.open(request, timeout=60))
-
-
-def wait_for_server():
-    for _ in range(600):
-        try:
-            return call("/crews")
-        except OSError:
-            time.sleep(0.1)
-    raise SystemExit("the server didn't start")
-
-
-def add_container(kind, liters, crew=None):
-    body = {"name": f"{kind} {len(held)}", "kind": kind, "crew_id": crew, "capacity_liters": liters}
-    container = call("/containers", body)["id"]
+def add_tracked(liters, crew=None):
+    """Adds a truck or a crew's tank, whose contents the draws will keep track of."""
+    container = add_container(f"container {len(held)}", liters, crew)
     capacity[container], held[container] = liters, 0
     return container
 
 
 def add_crews_tank():
-    crews.append(call("/crews", {"name": f"crew {len(crews)}"})["id"])
-    return add_container("tank", TANK_LITERS, crews[-1])
+    crews.append(add_crew(f"crew {len(crews)}"))
+    return add_tracked(TANK_LITERS, crews[-1])
 
 
 def draw_round(tanks, trucks):
@@ -76,20 +54,19 @@ def record_day(tanks, trucks, rounds):
             where total.container_id = container.id and total.liters <> container.liters;
             commit;
         """)
-    psql = ["psql", "-Xq", "-v", "ON_ERROR_STOP=1", os.environ["DATABASE_URL"]]
-    subprocess.run(psql, input="".join(batches), text=True, check=True)
+    psql("".join(batches))
 
 
 def check_every_crew_is_listed():
-    forecast = call("/forecast")
+    forecast = ok("/forecast")
     assert sorted(crew["crew_id"] for crew in forecast["running_out"] + forecast["others"]) == crews
-    waiting = call("/truck-recommendations")["items"]
+    waiting = ok("/truck-recommendations")["items"]
     assert sorted(each["outlook"]["crew_id"] for each in waiting) == crews
 
 
 def busy_day():
     tanks = [add_crews_tank() for _ in range(20)]
-    record_day(tanks, [add_container("truck", 30_000) for _ in range(10)], rounds=10_000)
+    record_day(tanks, [add_tracked(30_000) for _ in range(10)], rounds=10_000)
     check_every_crew_is_listed()
 
     # Each crew may ask at the same moment.
@@ -105,7 +82,7 @@ def other_ways_of_sharing():
         (40, [], 2000),
     ]:
         tanks = [add_crews_tank() for _ in range(count)]
-        trucks = [add_container("truck", liters) for liters in truck_liters]
+        trucks = [add_tracked(liters) for liters in truck_liters]
         record_day(tanks, trucks or tanks, rounds)
         check_every_crew_is_listed()
 
@@ -114,11 +91,6 @@ if shutil.which("psql") is None:
     Path(os.environ["SKIP_FILE"]).write_text("This needs psql.")
     sys.exit()
 
-server = subprocess.Popen([os.environ["PROGRAM"]], env={**os.environ, "ADMIN_TOKEN": TOKEN})
-try:
-    wait_for_server()
+with running_servers(1):
     busy_day()
     other_ways_of_sharing()
-finally:
-    server.terminate()
-    server.wait()
