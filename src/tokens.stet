@@ -43,31 +43,39 @@ pub fn sign_in(request: http.SignInRequest, admin_token: keys.Key) -> auth.SignI
 fn name_of(bearer: Bearer) -> Text { "{bearer.account_id}" }
 
 // ## Holding a token
-// Each token has a lock. Writes share it, and `lock_out_writes` takes it alone, by the same key.
-// It's an advisory lock because those are granted in turn, whereas a stream of writes could keep a
-// row's shared lock forever.
+
+// Each token has a lock, whose key is a hash of this name and its account's id. Writes share that
+// lock, and one that ends the token takes it alone. It's an advisory lock because those are granted
+// in turn, whereas a stream of writes could keep a row's shared lock forever.
+const lock_name: Sql = "current_schema() || '.token'"
 
 // The library doesn't tell `admit` whether its transaction may write, but the database can.
 const may_write: Sql = "current_setting('transaction_read_only') = 'off'"
 
-fn is_write(edit tx: Tx) -> Bool { row.required(tx.one<Bool>("select {may_write}")) }
+type Hold = held | not_needed
 
-// The token may have ended since the request signed in, so this checks it again. A write then holds
-// it until the commit.
+// Keeps the token from being ended until the commit, unless this is a read, which saves nothing.
+// Keep this a statement of its own. The library resets the connection after one that takes the lock
+// and also reads a table's rows, which made writes 5% slower.
+fn hold_token(edit tx: Tx, bearer: Bearer) -> Hold {
+  if not bearer.can_be_ended() { return :not_needed }
+
+  locked = tx.one<Text>("""
+    select pg_advisory_xact_lock_shared(hashtextextended({lock_name}, {bearer.account_id}))::text
+    where {may_write}
+    """)
+  if locked is none { :not_needed } else { :held }
+}
+
+// The token may have ended since the request signed in, so this holds it and then checks it again.
 fn account_of(edit tx: Tx, caller: SignedIn<Bearer>) -> Account {
-  Bearer { account_id, token_hash } = caller.id
-  own = Accounts.writable(caller.owner()).where("token_hash is not distinct from {token_hash}")
-  found = if caller.id.can_be_ended() and is_write(edit tx) {
+  hash = caller.id.token_hash
+  own = Accounts.writable(caller.owner()).where("token_hash is not distinct from {hash}")
+  hold = hold_token(edit tx, caller.id)
+  found = match hold {
     // If the token has ended since our snapshot was taken, locking its row makes us start again.
-    // The row is locked second, or we could deadlock with whoever is ending the token.
-    tx.one<Account>("""
-      select * from {own}
-      where (select pg_advisory_xact_lock_shared(
-        hashtextextended(current_schema() || '.token', {account_id}))) is not null
-      for share
-      """)
-  } else {
-    tx.one<Account>("select * from {own}")
+    :held => tx.one<Account>("select * from {own} for share")
+    :not_needed => tx.one<Account>("select * from {own}")
   }
 
   found else fail error.new(401, "That token has been revoked or replaced.")
@@ -79,7 +87,7 @@ fn account_of(edit tx: Tx, caller: SignedIn<Bearer>) -> Account {
 // The library may also admit a caller in a read, ahead of the body, and that has to lock nothing.
 fn lock_out_writes(edit tx: Tx, account_id: Int) {
   _ = tx.one<Text>("""
-    select pg_advisory_xact_lock(hashtextextended(current_schema() || '.token', {account_id}))::text
+    select pg_advisory_xact_lock(hashtextextended({lock_name}, {account_id}))::text
     where {may_write}
     """)
 }
