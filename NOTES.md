@@ -48,7 +48,7 @@ Containers
 
 Tickets
 - A ticket has 1 to 64 ASCII characters, with no spaces. It's used once on a container, whatever its case.
-- A record is refused first for being on another crew's container, then for its ticket, then because its container is retired or away, and only then for what it says.
+- A well-formed record is refused first for being on another crew's container, then for its ticket, then because its container is retired or away, and only then for what it says.
 - The same record is a repeat if its two senders are in one crew, or either is a coordinator. Crews share trucks, so each should give its tickets its own prefix.
 - A skim's or a decant's repeat has the same route, target, liters and reading, whether or not the first was disputed. `is_new_oil` plays no part in telling a reassessment's.
 - If an earlier release saved both a collection and a move into its container under one ticket, both stand, and each one's repeat gets `already_recorded`.
